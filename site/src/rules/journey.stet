@@ -1,0 +1,72 @@
+// One clerk's ride, from stepping in to stepping out.
+import ./shaft { Shaft }
+
+// A clerk who misses their floor stays aboard until the car is next level with it.
+pub data Destination { floor: Int, is_missed: Bool = false }
+
+// `boarded` and `left` are ticks.
+pub data Journey { boarded: Int, car: Int, destination: Destination, left: Int }
+
+// Works out when a clerk steps out. It's none if the car isn't heading for their floor, since
+// nobody sets off the wrong way.
+pub fn Journey.plan(shaft: Shaft, boarded: Int, car: Int, destination: Destination) -> Journey? {
+  (from, to) = (shaft.height(car, boarded), destination.floor)
+  if not (1 <= to <= shaft.floors) { return none }
+
+  is_rising = shaft.is_rising(car, boarded)
+  distance = if is_rising { to - from } else { from - to }
+  if distance <= 0 { return none }
+
+  to_the_turn = if is_rising { shaft.loft() - to } else { to }
+  detour = if destination.is_missed { 2 * to_the_turn } else { 0 }
+  Journey { boarded, car, destination, left: boarded + distance + detour }
+}
+
+// A clerk steps out the first time that their car is at their floor, or the second if they miss it.
+pub proof fn stays_until_the_floor_comes_round(
+  shaft: Shaft,
+  boarded: u8,
+  car: u8,
+  goal: Destination,
+) {
+  claim if Journey.plan(shaft, boarded, car, goal) is some(journey) {
+    first_chance = Int(boarded) + (goal.floor - shaft.height(car, boarded)).abs()
+    boarded < first_chance <= journey.left
+      and goal.is_missed == (first_chance < journey.left)
+      and every tick in Int(boarded)..=journey.left {
+        (shaft.height(car, tick) == goal.floor) == (tick == first_chance or tick == journey.left)
+      }
+  }
+}
+
+// Nobody is put out among the machinery, or carried round for a whole lap.
+pub proof fn nobody_is_stranded(shaft: Shaft, boarded: u8, car: u8, goal: Destination) {
+  claim if Journey.plan(shaft, boarded, car, goal) is some(journey) {
+    1 <= shaft.height(car, journey.left) <= shaft.floors
+      and journey.left - boarded < shaft.car_count()
+  }
+}
+
+// Whether the clerk is in the car as it moves on from this tick. Clerks step out before others step
+// in, so someone who leaves at this tick takes up no room.
+pub fn Journey.is_riding(self, tick: Int) -> Bool { @boarded <= tick < @left }
+
+pub fn Journey.shares_car_with(self, other: Journey) -> Bool {
+  @car == other.car and max(@boarded, other.boarded) < min(@left, other.left)
+}
+
+pub fn Journey.starts_upward(self, shaft: Shaft) -> Bool { shaft.is_rising(@car, @boarded) }
+
+pub fn Journey.goes_over_the_top(self, shaft: Shaft) -> Bool {
+  @destination.is_missed and @starts_upward(shaft)
+}
+
+// The tick at which two clerks are level with a floor, on opposite sides of the loop.
+pub fn Journey.passes(self, other: Journey, shaft: Shaft, floor: Int) -> Int? {
+  if @car == other.car { return none }
+  for tick in max(@boarded, other.boarded)..=min(@left, other.left) {
+    if shaft.height(@car, tick) == floor and shaft.height(other.car, tick) == floor { return tick }
+  }
+
+  none
+}
