@@ -1,0 +1,63 @@
+// What the player is told at the start of a case, and the journeys that it leaves open.
+import ./journey { Destination, Journey }
+import ./shaft { Shaft }
+
+// A tick is shown as a minute past nine.
+pub type Minute = Int where 0 <= it < 60
+
+// A clerk is known by their position in `homes`, which has the floor where each one waits. They all
+// step in between tick 0 and `last_boarding`.
+pub data Office { shaft: Shaft, homes: List<Int>, last_boarding: Minute }
+
+pub fn Office.clerk_count(self) -> Size { @homes.size }
+
+// The longest ride goes from floor 1, over the top, and down to floor 2.
+pub fn Office.last_tick(self) -> Int { @last_boarding + @shaft.car_count() - 3 }
+
+// Whether the rules let this clerk make this journey, if there's room in the car.
+pub fn Office.permits(self, clerk: Int, journey: Journey) -> Bool {
+  0 <= journey.boarded <= @last_boarding
+    and 0 <= journey.car < @shaft.car_count()
+    and @shaft.height(journey.car, journey.boarded) == @homes[clerk]
+    and Journey.plan(@shaft, journey.boarded, journey.car, journey.destination) == journey
+}
+
+pub fn Office.journeys(self, clerk: Int) -> List<Journey> {
+  require 0 <= clerk < @clerk_count()
+  claim every journey: Journey {
+    if @permits(clerk, journey) { result.has(journey) }
+  }
+
+  var found = List<Journey>()
+  for tick in 0..=@last_boarding {
+    invariant every ride: Journey {
+      if @permits(clerk, ride) and ride.boarded < tick { found.has(ride) }
+    }
+
+    for car in 0..@shaft.car_count() {
+      invariant every ride: Journey {
+        if @permits(clerk, ride) and (ride.boarded, ride.car) < (tick, car) { found.has(ride) }
+      }
+
+      if @shaft.height(car, tick) == @homes[clerk] { found.append(rides_from(@shaft, tick, car)) }
+    }
+  }
+
+  found
+}
+
+// Every ride that begins in this car at this tick.
+pub fn rides_from(shaft: Shaft, tick: Int, car: Int) -> List<Journey> {
+  claim every destination: Destination {
+    if Journey.plan(shaft, tick, car, destination) is some(ride) { result.has(ride) }
+  }
+
+  var found = List<Journey>()
+  for floor in 1..=shaft.floors {
+    (direct, missed) = (Destination { floor }, Destination { floor, is_missed: true })
+    if Journey.plan(shaft, tick, car, direct) is some(ride) { found.push(ride) }
+    if Journey.plan(shaft, tick, car, missed) is some(ride) { found.push(ride) }
+  }
+
+  found
+}
