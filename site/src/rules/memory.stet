@@ -1,0 +1,84 @@
+// What clerks remember, and when a memory is true.
+import ./journey { Journey }
+import ./shaft { Shaft }
+
+// `other`, `first` and `second` are clerks.
+pub type Detail =
+  | boarded_at(tick: Int)
+  | left_at(tick: Int)
+  | took_car(car: Int)
+  | set_off(is_upward: Bool)
+  | bound_for(floor: Int)
+  | rode_for(ticks: Int)
+  | kept_awake
+  | went_round(is_over_the_top: Bool)
+  | rode_alone
+  | rode_with(other: Int)
+  | left_with(other: Int)
+  | outstayed(other: Int, floor: Int)
+  | passed(other: Int, floor: Int)
+  | let_go(first: Int, second: Int, car: Int?)
+
+pub data Memory { teller: Int, detail: Detail }
+
+// Whether the memory says something about this clerk, who isn't its teller.
+pub fn Memory.involves(self, clerk: Int) -> Bool {
+  match @detail {
+    :rode_alone => clerk != @teller
+    :rode_with(other) | :left_with(other) | :outstayed(other, _) | :passed(other, _) =>
+      clerk == other
+    :let_go(first, second, _) => clerk == first or clerk == second
+    else => false
+  }
+}
+
+pub fn Memory.concerns(self, clerk: Int) -> Bool { clerk == @teller or @involves(clerk) }
+
+// The part of the memory that's about the teller's journey alone.
+pub fn Memory.suits(self, shaft: Shaft, mine: Journey) -> Bool {
+  match @detail {
+    :boarded_at(tick) => mine.boarded == tick
+    :left_at(tick) => mine.left == tick
+    :took_car(car) => mine.car == car
+    :set_off(is_upward) => mine.starts_upward(shaft) == is_upward
+    :bound_for(floor) => mine.destination.floor == floor
+    :rode_for(ticks) => mine.left - mine.boarded == ticks
+    :kept_awake => not mine.destination.is_missed
+    :went_round(is_over_the_top) =>
+      mine.destination.is_missed and mine.starts_upward(shaft) == is_over_the_top
+    :let_go(_, _, some(car)) => shaft.car_ahead(mine.car) == car
+    else => true
+  }
+}
+
+// The part that's about the teller's journey and that of one clerk whom it involves.
+pub fn Memory.links(self, shaft: Shaft, mine: Journey, theirs: Journey) -> Bool {
+  match @detail {
+    :rode_alone => not mine.shares_car_with(theirs)
+    :rode_with(_) => mine.shares_car_with(theirs)
+    :left_with(_) => mine.car == theirs.car and mine.left == theirs.left
+    :outstayed(_, floor) =>
+      mine.shares_car_with(theirs) and theirs.left < mine.left and theirs.destination.floor == floor
+    :passed(_, floor) => mine.passes(theirs, shaft, floor) is not none
+    :let_go(_, _, _) =>
+      theirs.car == shaft.car_ahead(mine.car) and theirs.is_riding(mine.boarded - 1)
+    else => true
+  }
+}
+
+// `morning` has each clerk's journey.
+pub fn Memory.is_true(self, shaft: Shaft, morning: [Journey]) -> Bool {
+  claim result
+    == (0 <= @teller < morning.size
+      and @suits(shaft, morning[@teller])
+      and every clerk in 0..morning.size {
+        if @involves(clerk) { @links(shaft, morning[@teller], morning[clerk]) }
+      })
+
+  mine = morning.get(@teller) else return false
+  for clerk, theirs in morning {
+    if @involves(clerk) and not @links(shaft, mine, theirs) { return false }
+  }
+
+  @suits(shaft, mine)
+}

@@ -1,0 +1,35 @@
+import ./sample { small_morning, small_office }
+
+fn recalls(teller: Int, detail: Detail) -> Bool {
+  Memory { teller, detail }.is_true(small_office.shaft, small_morning)
+}
+
+test "a memory of one's own ride is true only of that ride" {
+  expect recalls(1, :boarded_at(1)) and not recalls(1, :boarded_at(6))
+  expect recalls(1, :left_at(6)) and not recalls(1, :left_at(2))
+  expect recalls(3, :took_car(6)) and not recalls(3, :took_car(1))
+  expect recalls(3, :set_off(false)) and not recalls(1, :set_off(false))
+  expect recalls(1, :bound_for(3)) and not recalls(1, :bound_for(4))
+  expect recalls(1, :rode_for(5)) and not recalls(1, :rode_for(6))
+  expect recalls(0, :kept_awake) and not recalls(1, :kept_awake)
+  expect recalls(1, :went_round(true)) and not recalls(1, :went_round(false))
+  expect not recalls(0, :went_round(true))
+}
+
+test "clerks remember whom they rode with" {
+  expect recalls(2, :rode_alone) and not recalls(0, :rode_alone)
+  expect recalls(0, :rode_with(1)) and not recalls(0, :rode_with(2))
+  expect recalls(1, :outstayed(0, 4)) and not recalls(1, :outstayed(0, 3))
+  expect not recalls(0, :outstayed(1, 3))
+  expect not recalls(0, :left_with(1)) and not recalls(2, :left_with(3))
+}
+
+test "clerks remember who passed them, and where" {
+  expect recalls(3, :passed(0, 3)) and recalls(1, :passed(3, 3))
+  expect not recalls(3, :passed(0, 2)) and not recalls(3, :passed(2, 3))
+}
+
+test "a clerk remembers the full car just ahead of their own" {
+  expect recalls(2, :let_go(0, 1, none)) and recalls(2, :let_go(0, 1, 0))
+  expect not recalls(2, :let_go(0, 1, 1)) and not recalls(2, :let_go(0, 3, none))
+}

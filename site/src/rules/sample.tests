@@ -1,0 +1,24 @@
+// A morning that was worked out by hand, for other tests to share.
+import ./journey { Destination, Journey }
+import ./office { Office }
+import ./shaft { Shaft }
+
+pub const small_office = Office {
+  shaft: Shaft { floors: 4 },
+  homes: [1, 2, 3, 4],
+  last_boarding: 5,
+}
+
+// Clerks 0 and 1 fill car 0, and clerk 1 stays in it over the top. Clerk 2 has to let that car go,
+// and takes the next. Clerk 3 is on the way down, and passes car 0 at floor 3.
+pub const small_morning: List<Journey> = [
+  Journey { boarded: 0, car: 0, destination: Destination { floor: 4 }, left: 3 },
+  Journey { boarded: 1, car: 0, destination: Destination { floor: 3, is_missed: true }, left: 6 },
+  Journey { boarded: 3, car: 1, destination: Destination { floor: 4 }, left: 4 },
+  Journey { boarded: 1, car: 6, destination: Destination { floor: 1 }, left: 4 },
+]
+
+test "the sample morning keeps the rules" {
+  clerk = each(0..4)
+  expect small_office.permits(clerk, small_morning[clerk])
+}
