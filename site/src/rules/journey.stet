@@ -1,15 +1,14 @@
 // One clerk's ride, from stepping in to stepping out.
-import ./shaft { Shaft }
+import ./shaft { Car, Shaft, Tick }
 
 // A clerk who misses their floor stays aboard until the car is next level with it.
 pub data Destination { floor: Int, is_missed: Bool = false }
 
-// `boarded` and `left` are ticks.
-pub data Journey { boarded: Int, car: Int, destination: Destination, left: Int }
+pub data Journey { boarded: Tick, car: Car, destination: Destination, left: Tick }
 
 // Works out when a clerk steps out. It's none if the car isn't heading for their floor, since
-// nobody sets off the wrong way.
-pub fn Journey.plan(shaft: Shaft, boarded: Int, car: Int, destination: Destination) -> Journey? {
+// nobody sets off the wrong way, or if the ride would outlast the hour.
+pub fn Journey.plan(shaft: Shaft, boarded: Tick, car: Car, destination: Destination) -> Journey? {
   (from, to) = (shaft.height(car, boarded), destination.floor)
   if not (1 <= to <= shaft.floors) { return none }
 
@@ -19,28 +18,28 @@ pub fn Journey.plan(shaft: Shaft, boarded: Int, car: Int, destination: Destinati
 
   to_the_turn = if is_rising { shaft.loft() - to } else { to }
   detour = if destination.is_missed { 2 * to_the_turn } else { 0 }
-  Journey { boarded, car, destination, left: boarded + distance + detour }
+  Journey { boarded, car, destination, left: try Tick.of(boarded + distance + detour) }
 }
 
 // A clerk steps out the first time that their car is at their floor, or the second if they miss it.
 pub proof fn stays_until_the_floor_comes_round(
   shaft: Shaft,
-  boarded: u8,
-  car: u8,
+  boarded: Tick,
+  car: Car,
   goal: Destination,
 ) {
   claim if Journey.plan(shaft, boarded, car, goal) is some(journey) {
-    first_chance = Int(boarded) + (goal.floor - shaft.height(car, boarded)).abs()
+    first_chance = boarded + (goal.floor - shaft.height(car, boarded)).abs()
     boarded < first_chance <= journey.left
       and goal.is_missed == (first_chance < journey.left)
-      and every tick in Int(boarded)..=journey.left {
+      and every tick in boarded..=journey.left {
         (shaft.height(car, tick) == goal.floor) == (tick == first_chance or tick == journey.left)
       }
   }
 }
 
 // Nobody is put out among the machinery, or carried round for a whole lap.
-pub proof fn nobody_is_stranded(shaft: Shaft, boarded: u8, car: u8, goal: Destination) {
+pub proof fn nobody_is_stranded(shaft: Shaft, boarded: Tick, car: Car, goal: Destination) {
   claim if Journey.plan(shaft, boarded, car, goal) is some(journey) {
     1 <= shaft.height(car, journey.left) <= shaft.floors
       and journey.left - boarded < shaft.car_count()

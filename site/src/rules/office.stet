@@ -1,13 +1,10 @@
 // What the player is told at the start of a case, and the journeys that it leaves open.
 import ./journey { Destination, Journey }
-import ./shaft { Shaft }
-
-// A tick is shown as a minute past nine.
-pub type Minute = Int where 0 <= it < 60
+import ./shaft { Car, Shaft, Tick }
 
 // A clerk is known by their position in `homes`, which has the floor where each one waits. They all
 // step in between tick 0 and `last_boarding`.
-pub data Office { shaft: Shaft, homes: List<Int>, last_boarding: Minute }
+pub data Office { shaft: Shaft, homes: List<Int>, last_boarding: Tick }
 
 pub fn Office.clerk_count(self) -> Size { @homes.size }
 
@@ -47,7 +44,7 @@ pub fn Office.journeys(self, clerk: Int) -> List<Journey> {
 }
 
 // Every ride that begins in this car at this tick.
-pub fn rides_from(shaft: Shaft, tick: Int, car: Int) -> List<Journey> {
+pub fn rides_from(shaft: Shaft, tick: Tick, car: Car) -> List<Journey> {
   claim every destination: Destination {
     if Journey.plan(shaft, tick, car, destination) is some(ride) { result.has(ride) }
   }

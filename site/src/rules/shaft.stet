@@ -7,6 +7,12 @@
 // The drawing has room for six floors, and with fewer than two there'd be nowhere to go.
 pub type FloorCount = Int where 2 <= it <= 6
 
+// Six floors make a loop of fourteen cars.
+pub type Car = Int where 0 <= it < 14
+
+// A tick is shown as a minute past nine.
+pub type Tick = Int where 0 <= it < 60
+
 pub data Shaft { floors: FloorCount }
 
 pub const pit = 0
@@ -34,7 +40,7 @@ pub fn Shaft.height(self, car: Int, tick: Int) -> Int {
 pub fn Shaft.is_rising(self, car: Int, tick: Int) -> Bool { @place(car, tick) < @loft() }
 
 // The car that's level with a floor, on the rising or the falling side.
-pub fn Shaft.car_at(self, floor: Int, tick: Int, is_rising: Bool) -> Int {
+pub fn Shaft.car_at(self, floor: Int, tick: Int, is_rising: Bool) -> Car {
   require 1 <= floor <= @floors
   claim 0 <= result < @car_count()
   claim @height(result, tick) == floor and @is_rising(result, tick) == is_rising
@@ -44,9 +50,9 @@ pub fn Shaft.car_at(self, floor: Int, tick: Int, is_rising: Bool) -> Int {
 }
 
 // The car that reaches each place one tick before this one does.
-pub fn Shaft.car_ahead(self, car: Int) -> Int { (car - 1).floor_mod(@car_count()) }
+pub fn Shaft.car_ahead(self, car: Int) -> Car { (car - 1).floor_mod(@car_count()) }
 
-pub proof fn cars_advance_one_place_per_tick(shaft: Shaft, car: u8, tick: u32) {
+pub proof fn cars_advance_one_place_per_tick(shaft: Shaft, car: Car, tick: u32) {
   spec (now, next) = (Int(tick), Int(tick) + 1)
   claim shaft.place(car, next) == (shaft.place(car, now) + 1) % shaft.car_count()
   claim shaft.place(car, next) == shaft.place(shaft.car_ahead(car), now)
@@ -56,7 +62,7 @@ pub proof fn cars_advance_one_place_per_tick(shaft: Shaft, car: u8, tick: u32) {
   claim shaft.height(car, next) == shaft.height(car, now) + climb
 }
 
-pub proof fn cars_never_collide(shaft: Shaft, car: u8, other: u8, tick: u32) {
+pub proof fn cars_never_collide(shaft: Shaft, car: Car, other: Car, tick: u32) {
   require car < other < shaft.car_count()
   claim shaft.place(car, tick) != shaft.place(other, tick)
 }

@@ -1,0 +1,100 @@
+// What the player has written down about each clerk, and whose journeys that settles.
+import ./capacity
+import ./journey { Destination, Journey }
+import ./office { Office }
+import ./shaft { Car, Tick }
+
+pub type Field = time | car | destination
+
+pub fn Field.is_same(self, a: Journey, b: Journey) -> Bool {
+  match self {
+    :time => a.boarded == b.boarded
+    :car => a.car == b.car
+    :destination => a.destination == b.destination
+  }
+}
+
+// A ledger is a list with an entry for each clerk.
+pub data Entry { boarded: Tick? = none, car: Car? = none, destination: Destination? = none }
+
+pub fn blank(office: Office) -> List<Entry> { List.filled(office.clerk_count(), Entry {}) }
+
+pub fn Entry.describing(journey: Journey) -> Entry {
+  Entry { boarded: journey.boarded, car: journey.car, destination: journey.destination }
+}
+
+pub fn Entry.has(self, field: Field) -> Bool {
+  match field {
+    :time => @boarded is not none
+    :car => @car is not none
+    :destination => @destination is not none
+  }
+}
+
+pub fn Entry.is_complete(self) -> Bool { Field.all.all(field => @has(field)) }
+
+// Copies one field from a journey.
+pub fn Entry.fill(edit self, field: Field, journey: Journey) {
+  match field {
+    :time => @boarded = journey.boarded
+    :car => @car = journey.car
+    :destination => @destination = journey.destination
+  }
+}
+
+// Whether all that's been filled in is true of this journey.
+pub fn Entry.allows(self, journey: Journey) -> Bool {
+  (@boarded is none or @boarded == journey.boarded)
+    and (@car is none or @car == journey.car)
+    and (@destination is none or @destination == journey.destination)
+}
+
+// The journey that the entry describes, if it's complete and the clerk could have made it.
+fn Entry.to_journey(self, office: Office, clerk: Int) -> Journey? {
+  claim if result is some(ride) {
+    office.permits(clerk, ride) and self == Entry.describing(ride)
+  }
+
+  ride = try Journey.plan(office.shaft, try @boarded, try @car, try @destination)
+  if office.permits(clerk, ride) { ride } else { none }
+}
+
+fn written_journeys(office: Office, entries: [Entry]) -> List<Journey?> {
+  List.filled_by(entries.size, clerk => entries[clerk].to_journey(office, clerk))
+}
+
+// A journey is settled once it's written out in full and keeps the elevator's rules. It needn't be
+// the right one, or the picture would give the answer away to anyone who guessed.
+pub fn settled_journeys(office: Office, entries: [Entry]) -> List<Journey?> {
+  claim result.size == entries.size
+  claim capacity.is_within_capacity(result)
+  claim every clerk in 0..entries.size {
+    if result[clerk] is some(ride) {
+      office.permits(clerk, ride) and entries[clerk] == Entry.describing(ride)
+    }
+  }
+
+  capacity.without_crowds(written_journeys(office, entries))
+}
+
+// The ways in which an entry can break the elevator's rules, whatever anyone remembers.
+pub type Problem =
+  | car_elsewhere(car: Car, tick: Tick)
+  | car_never_comes(car: Car)
+  | wrong_way
+  | crowded
+
+pub fn problem(office: Office, entries: [Entry], clerk: Int) -> Problem? {
+  (entry, journeys) = (entries[clerk], office.journeys(clerk))
+  if entry.car is some(car) {
+    if entry.boarded is some(tick) and office.shaft.height(car, tick) != office.homes[clerk] {
+      return :car_elsewhere(car, tick)
+    }
+
+    if not journeys.any(ride => ride.car == car) { return :car_never_comes(car) }
+  }
+
+  if not journeys.any(ride => entry.allows(ride)) { return :wrong_way }
+  if capacity.is_crowded(written_journeys(office, entries), clerk) { return :crowded }
+  none
+}

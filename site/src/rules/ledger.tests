@@ -1,0 +1,39 @@
+import ./sample { small_morning, small_office }
+
+fn solved() -> List<Entry> { small_morning.map(Entry.describing) }
+
+fn with_entry(clerk: Int, entry: Entry) -> List<Entry> {
+  var entries = solved()
+  entries[clerk] = entry
+  entries
+}
+
+fn settled_clerks(entries: [Entry]) -> List<Bool> {
+  settled_journeys(small_office, entries).map(ride => ride is not none)
+}
+
+test "a journey is settled once all three fields are filled" {
+  expect settled_journeys(small_office, solved()) == small_morning.map(ride => some(ride))
+  entries = with_entry(1, Entry { boarded: 1, car: 0 })
+  expect settled_clerks(entries) == [true, false, true, true]
+  expect problem(small_office, entries, each(0..4)) is none
+}
+
+test "a car has to be at the clerk's floor" {
+  entries = with_entry(0, Entry { boarded: 1, car: 0, destination: Destination { floor: 4 } })
+  expect problem(small_office, entries, 0) == Problem.car_elsewhere(0, 1)
+  expect settled_clerks(entries) == [false, true, true, true]
+  expect problem(small_office, with_entry(0, Entry { car: 7 }), 0) == Problem.car_never_comes(7)
+}
+
+test "a car has to be heading for the clerk's destination" {
+  entries = with_entry(1, Entry { boarded: 1, car: 0, destination: Destination { floor: 1 } })
+  expect problem(small_office, entries, 1) == Problem.wrong_way
+}
+
+test "a third rider unsettles all three" {
+  entries = with_entry(2, Entry { boarded: 2, car: 0, destination: Destination { floor: 4 } })
+  expect settled_clerks(entries) == [false, false, false, true]
+  expect problem(small_office, entries, each(0..3)) == Problem.crowded
+  expect problem(small_office, entries, 3) is none
+}
