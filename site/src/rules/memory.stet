@@ -67,13 +67,16 @@ pub fn Memory.links(self, shaft: Shaft, mine: Journey, theirs: Journey) -> Bool 
 }
 
 // `morning` has each clerk's journey.
+pub spec fn Memory.holds(self, shaft: Shaft, morning: [Journey]) -> Bool {
+  0 <= @teller < morning.size
+    and @suits(shaft, morning[@teller])
+    and every clerk in 0..morning.size {
+      if @involves(clerk) { @links(shaft, morning[@teller], morning[clerk]) }
+    }
+}
+
 pub fn Memory.is_true(self, shaft: Shaft, morning: [Journey]) -> Bool {
-  claim result
-    == (0 <= @teller < morning.size
-      and @suits(shaft, morning[@teller])
-      and every clerk in 0..morning.size {
-        if @involves(clerk) { @links(shaft, morning[@teller], morning[clerk]) }
-      })
+  claim result == @holds(shaft, morning)
 
   mine = morning.get(@teller) else return false
   for clerk, theirs in morning {

@@ -1,5 +1,6 @@
 // A morning that was worked out by hand, for other tests to share.
 import ./journey { Destination, Journey }
+import ./memory { Memory }
 import ./office { Office }
 import ./shaft { Shaft }
 
@@ -17,6 +18,21 @@ pub const small_morning: List<Journey> = [
   Journey { boarded: 3, car: 1, destination: Destination { floor: 4 }, left: 4 },
   Journey { boarded: 1, car: 6, destination: Destination { floor: 1 }, left: 4 },
 ]
+
+pub const small_memories: List<Memory> = [
+  Memory { teller: 0, detail: :boarded_at(0) },
+  Memory { teller: 1, detail: :outstayed(0, 4) },
+  Memory { teller: 2, detail: :let_go(0, 1, none) },
+  Memory { teller: 3, detail: :passed(1, 3) },
+  Memory { teller: 0, detail: :kept_awake },
+  Memory { teller: 1, detail: :left_at(6) },
+  Memory { teller: 2, detail: :rode_for(1) },
+  Memory { teller: 3, detail: :rode_for(3) },
+]
+
+test "the sample memories are true" {
+  expect small_memories.all(clue => clue.is_true(small_office.shaft, small_morning))
+}
 
 test "the sample morning keeps the rules" {
   clerk = each(0..4)

@@ -1,0 +1,125 @@
+// What counts as a deduction, and the proof that a chain of them leaves only one answer.
+//
+// A step fills in one field for one clerk, from a few memories and the fields that are known so
+// far. Nothing else is carried from step to step, and nothing is ever supposed and then taken back.
+import ./journey { Journey }
+import ./ledger { Field }
+import ./memory { Memory }
+import ./office { Office }
+import ./shaft { Shaft }
+
+// For each clerk, the journeys that fit the fields that are known.
+pub type Options = List<List<Journey>>
+
+// `clues` are positions in the case's list of memories.
+pub data Step { clerk: Int, field: Field, clues: List<Int> }
+
+// Whether this could be what happened. Crowded cars aren't ruled out, since no step relies on that.
+pub spec fn explains(office: Office, memories: [Memory], morning: [Journey]) -> Bool {
+  morning.size == office.homes.size
+    and (every clerk in 0..morning.size { office.permits(clerk, morning[clerk]) })
+    and (every clue in memories { clue.holds(office.shaft, morning) })
+}
+
+spec fn covers(options: Options, morning: [Journey]) -> Bool {
+  morning.size == options.size
+    and every clerk in 0..morning.size { options[clerk].has(morning[clerk]) }
+}
+
+// Whether the memory could be true if its teller made this journey.
+pub fn can_tell(shaft: Shaft, options: Options, clue: Memory, mine: Journey) -> Bool {
+  claim result
+    == (clue.suits(shaft, mine) and every clerk in 0..options.size {
+      if clue.involves(clerk) {
+        any theirs in options[clerk] { clue.links(shaft, mine, theirs) }
+      }
+    })
+
+  if not clue.suits(shaft, mine) { return false }
+  for clerk, rides in options {
+    if clue.involves(clerk) and not rides.any(theirs => clue.links(shaft, mine, theirs)) {
+      return false
+    }
+  }
+
+  true
+}
+
+// Keeps those of a clerk's candidate journeys that one memory leaves room for.
+pub fn narrow(
+  shaft: Shaft,
+  options: Options,
+  clue: Memory,
+  clerk: Int,
+  candidates: [Journey],
+) -> List<Journey> {
+  // What really happened is never ruled out.
+  claim every morning: List<Journey> {
+    if covers(options, morning) and clue.holds(shaft, morning) and 0 <= clerk < morning.size {
+      if candidates.has(morning[clerk]) { result.has(morning[clerk]) }
+    }
+  }
+
+  if clerk == clue.teller {
+    return candidates.filter(mine => can_tell(shaft, options, clue, mine))
+  }
+
+  if not clue.involves(clerk) { return candidates }
+
+  tellers = options[clue.teller].filter(mine => can_tell(shaft, options, clue, mine))
+  candidates.filter(theirs => tellers.any(mine => clue.links(shaft, mine, theirs)))
+}
+
+// Returns one of the candidates, if they all have the same value for this field.
+pub fn agreed(field: Field, candidates: [Journey]) -> Journey? {
+  claim if result is some(found) {
+    every ride in candidates { field.is_same(ride, found) }
+  }
+
+  first = try candidates.first()
+  if candidates.all(ride => field.is_same(ride, first)) { first } else { none }
+}
+
+// Returns a journey that has the value which the step arrives at, or none if it leaves a choice.
+fn conclusion(shaft: Shaft, options: Options, memories: [Memory], step: Step) -> Journey? {
+  require 0 <= step.clerk < options.size
+  claim every morning: List<Journey> {
+    if covers(options, morning) and (every clue in memories { clue.holds(shaft, morning) }) {
+      if result is some(found) { step.field.is_same(morning[step.clerk], found) }
+    }
+  }
+
+  var candidates = options[step.clerk]
+  for position in step.clues {
+    invariant every morning: List<Journey> {
+      if covers(options, morning) and (every clue in memories { clue.holds(shaft, morning) }) {
+        candidates.has(morning[step.clerk])
+      }
+    }
+
+    candidates = narrow(shaft, options, memories[position], step.clerk, candidates)
+  }
+
+  agreed(step.field, candidates)
+}
+
+// Whether each step follows from those before it, and together they lead to `answer`.
+pub fn leads_to(office: Office, memories: [Memory], steps: [Step], answer: [Journey]) -> Bool {
+  claim if result {
+    every morning: List<Journey> {
+      if explains(office, memories, morning) { morning == answer }
+    }
+  }
+
+  var options = List.filled_by(office.clerk_count(), clerk => office.journeys(clerk))
+  for step in steps {
+    invariant every morning: List<Journey> {
+      if explains(office, memories, morning) { covers(options, morning) }
+    }
+
+    found = conclusion(office.shaft, options, memories, step) else return false
+    options[step.clerk] = options[step.clerk].filter(ride => step.field.is_same(ride, found))
+  }
+
+  options.size == answer.size and options == answer.map(ride => List.filled(1, ride))
+}
