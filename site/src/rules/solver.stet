@@ -1,0 +1,115 @@
+// Looks for deductions, both to set cases and to give hints. The search isn't proved, so a case's
+// steps are checked afterward by deduction.stet.
+import ./deduction { Options, Step }
+import ./journey { Journey }
+import ./ledger { Entry, Field }
+import ./memory { Memory }
+import ./office { Office }
+import ./shaft { Shaft }
+
+// `max_clues` is how many memories one step may combine.
+pub type Solver {
+  shaft: Shaft,
+  memories: List<Memory>,
+  max_clues: Int,
+  options: Options,
+  pub readonly entries: List<Entry>,
+}
+
+// `example` is a journey that has the value which the step arrives at.
+type Finding { step: Step, example: Journey }
+
+pub fn options_for(office: Office, entries: [Entry]) -> Options {
+  List.filled_by(
+    entries.size,
+    clerk => office.journeys(clerk).filter(ride => entries[clerk].allows(ride)),
+  )
+}
+
+pub fn Solver.new(office: Office, memories: [Memory], entries: [Entry], max_clues: Int) -> Solver {
+  Solver {
+    shaft: office.shaft,
+    memories,
+    max_clues,
+    options: options_for(office, entries),
+    entries,
+  }
+}
+
+pub fn Solver.is_done(self) -> Bool { @entries.all(Entry.is_complete) }
+
+// Fills in all that can be deduced, and returns the steps in order.
+pub fn Solver.run(edit self) -> List<Step> {
+  var steps = List<Step>()
+  loop {
+    count_before = steps.size
+    for clerk in 0..@entries.size {
+      while @find(clerk) is some(finding) {
+        @write_down(finding)
+        steps.push(finding.step)
+      }
+    }
+
+    if steps.size == count_before { return steps }
+  }
+}
+
+// Of the steps that could be taken now, the one that needs the fewest memories.
+pub fn Solver.easiest_step(self) -> Step? {
+  findings = List.filled_by(@entries.size, clerk => @find(clerk))
+  findings.filter_map(finding => finding?.step).min_by(step => step.clues.size)
+}
+
+// The clerk's journeys that are left once these memories have been taken into account.
+pub fn Solver.narrowed(self, clerk: Int, clues: [Int]) -> List<Journey> {
+  var candidates = @options[clerk]
+  for position in clues {
+    candidates = deduction.narrow(@shaft, @options, @memories[position], clerk, candidates)
+  }
+
+  candidates
+}
+
+fn Solver.write_down(edit self, finding: Finding) {
+  (clerk, field) = (finding.step.clerk, finding.step.field)
+  @entries[clerk].fill(field, finding.example)
+  @options[clerk].retain(ride => field.is_same(ride, finding.example))
+}
+
+fn Solver.find(self, clerk: Int) -> Finding? {
+  if @entries[clerk].is_complete() { return none }
+  relevant = List.filled_by(@memories.size, at => at).filter(at => @memories[at].concerns(clerk))
+
+  // Usually not even all of the memories together are enough, which saves trying each few.
+  if @find_with(clerk, relevant) is none { return none }
+  for count in 0..=@max_clues {
+    for clues in combinations(relevant, count) {
+      if @find_with(clerk, clues) is some(finding) { return finding }
+    }
+  }
+
+  none
+}
+
+fn Solver.find_with(self, clerk: Int, clues: [Int]) -> Finding? {
+  candidates = @narrowed(clerk, clues)
+  for field in Field.all {
+    if not @entries[clerk].has(field) and deduction.agreed(field, candidates) is some(example) {
+      return Finding { step: Step { clerk, field, clues }, example }
+    }
+  }
+
+  none
+}
+
+// Every way to choose `count` of the items, keeping their order.
+fn combinations(items: [Int], count: Int) -> List<List<Int>> {
+  if count == 0 { return [[]] }
+
+  var found = List<List<Int>>()
+  for at, item in items {
+    for rest in combinations(items[at + 1..], count - 1) { found.push([item] + rest) }
+  }
+
+  found
+}

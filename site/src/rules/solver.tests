@@ -1,0 +1,29 @@
+import ./sample { small_memories, small_morning, small_office }
+
+fn fresh(memories: [Memory], max_clues: Int = 2) -> Solver {
+  Solver(small_office, memories, ledger.blank(small_office), max_clues)
+}
+
+expect combinations([1, 2, 3], 2) == [[1, 2], [1, 3], [2, 3]]
+
+test "the solver works out the sample morning, by steps that pass the check" {
+  var solver = fresh(small_memories)
+  steps = solver.run()
+  expect solver.entries == small_morning.map(Entry.describing)
+  expect deduction.leads_to(small_office, small_memories, steps, small_morning)
+}
+
+test "the solver stops short sooner than guess" {
+  var solver = fresh(small_memories[..7])
+  _ = solver.run()
+  expect solver.entries[3] == Entry { boarded: 1, car: 6 }
+  expect not solver.is_done()
+}
+
+test "the solver combines no more memories than it's allowed" {
+  var solver = fresh(small_memories, max_clues: 1)
+  expect solver.run().all(step => step.clues.size <= 1)
+  expect solver.entries[0] == Entry { boarded: 0, car: 0 }
+}
+
+expect fresh(small_memories).easiest_step() == Step { clerk: 0, field: :time, clues: [0] }
