@@ -44,27 +44,35 @@ fn shared_ride(shaft: Shaft, morning: [Journey], teller: Int, other: Int) -> Lis
 
 // Players could differ on whether someone who's stepping in or out is passing by. So a clerk only
 // remembers a passing in which both were in the middle of their rides.
-fn passing(shaft: Shaft, morning: [Journey], teller: Int, other: Int) -> List<Memory> {
-  (mine, theirs) = (morning[teller], morning[other])
-  var found = List<Memory>()
+pub fn passing_floors(shaft: Shaft, mine: Journey, theirs: Journey) -> List<Int> {
+  var floors = List<Int>()
   for floor in 1..=shaft.floors {
     tick = mine.passes(theirs, shaft, floor) else continue
-    if max(mine.boarded, theirs.boarded) < tick < min(mine.left, theirs.left) {
-      found.push(Memory { teller, detail: :passed(other, floor) })
-    }
+    if max(mine.boarded, theirs.boarded) < tick < min(mine.left, theirs.left) { floors.push(floor) }
   }
 
-  found
+  floors
+}
+
+fn passing(shaft: Shaft, morning: [Journey], teller: Int, other: Int) -> List<Memory> {
+  floors = passing_floors(shaft, morning[teller], morning[other])
+  floors.map(floor => Memory { teller, detail: :passed(other, floor) })
+}
+
+// Who was in the car that left the clerk's floor just before their own came.
+pub fn riders_ahead(shaft: Shaft, morning: [Journey], mine: Journey) -> List<Int> {
+  car = shaft.car_ahead(mine.car)
+  var riders = List<Int>()
+  for clerk, ride in morning {
+    if ride.car == car and ride.is_riding(mine.boarded - 1) { riders.push(clerk) }
+  }
+
+  riders
 }
 
 fn full_car(shaft: Shaft, morning: [Journey], teller: Int) -> List<Memory> {
-  car = shaft.car_ahead(morning[teller].car)
-  var riders = List<Int>()
-  for clerk, ride in morning {
-    if ride.car == car and ride.is_riding(morning[teller].boarded - 1) { riders.push(clerk) }
-  }
-
-  [first, second] = riders else return []
+  [first, second] = riders_ahead(shaft, morning, morning[teller]) else return []
+  car = morning[first].car
   true_ones(shaft, morning, teller, [:let_go(first, second, none), :let_go(first, second, car)])
 }
 
