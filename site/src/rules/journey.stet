@@ -10,7 +10,7 @@ pub data Journey { boarded: Tick, car: Car, destination: Destination, left: Tick
 // nobody sets off the wrong way, or if the ride would outlast the hour.
 pub fn Journey.plan(shaft: Shaft, boarded: Tick, car: Car, destination: Destination) -> Journey? {
   (from, to) = (shaft.height(car, boarded), destination.floor)
-  if not (1 <= to <= shaft.floors) { return none }
+  if not (1 <= from <= shaft.floors and 1 <= to <= shaft.floors) { return none }
 
   is_rising = shaft.is_rising(car, boarded)
   distance = if is_rising { to - from } else { from - to }
@@ -38,10 +38,11 @@ pub proof fn stays_until_the_floor_comes_round(
   }
 }
 
-// Nobody is put out among the machinery, or carried round for a whole lap.
+// Nobody steps in or out among the machinery, or is carried round for a whole lap.
 pub proof fn nobody_is_stranded(shaft: Shaft, boarded: Tick, car: Car, goal: Destination) {
   claim if Journey.plan(shaft, boarded, car, goal) is some(journey) {
-    1 <= shaft.height(car, journey.left) <= shaft.floors
+    1 <= shaft.height(car, boarded) <= shaft.floors
+      and 1 <= shaft.height(car, journey.left) <= shaft.floors
       and journey.left - boarded < shaft.car_count()
   }
 }

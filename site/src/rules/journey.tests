@@ -22,6 +22,10 @@ test "nobody sets off the wrong way, for their own floor, or for the loft" {
   expect Journey.plan(four_floors, 1, 0, Destination { floor: each(1, 2, 5) }) is none
 }
 
+test "nobody steps in from the loft or the pit" {
+  expect Journey.plan(four_floors, each(4, 9), 0, Destination { floor: 2 }) is none
+}
+
 test "taking the place of someone who steps out isn't riding with them" {
   expect ride(0, 0, 3).shares_car_with(ride(1, 0, 4))
   expect not ride(0, 0, 3).shares_car_with(ride(2, 0, 4))
