@@ -21,6 +21,17 @@ pub type Detail =
 
 pub data Memory { teller: Int, detail: Detail }
 
+pub type Topic = own_ride | company | passing | full_car
+
+pub fn Memory.topic(self) -> Topic {
+  match @detail {
+    :rode_with(_) | :left_with(_) | :outstayed(_, _) => :company
+    :passed(_, _) => :passing
+    :let_go(_, _, _) => :full_car
+    else => :own_ride
+  }
+}
+
 // Whether the memory says something about this clerk, who isn't its teller.
 pub fn Memory.involves(self, clerk: Int) -> Bool {
   match @detail {

@@ -78,7 +78,9 @@ fn Solver.write_down(edit self, finding: Finding) {
 
 fn Solver.find(self, clerk: Int) -> Finding? {
   if @entries[clerk].is_complete() { return none }
-  relevant = List.filled_by(@memories.size, at => at).filter(at => @memories[at].concerns(clerk))
+  relevant = List
+    .filled_by(@memories.size, at => at)
+    .filter(at => @memories[at].concerns(clerk) and @has_foothold(@memories[at]))
 
   // Usually not even all of the memories together are enough, which saves trying each few.
   if @find_with(clerk, relevant) is none { return none }
@@ -89,6 +91,17 @@ fn Solver.find(self, clerk: Int) -> Finding? {
   }
 
   none
+}
+
+// A program could get something from a meeting of two clerks who might each be anywhere, by trying
+// every pair of journeys. A person needs a car or a time to start from.
+fn Solver.has_foothold(self, clue: Memory) -> Bool {
+  if clue.topic() == :own_ride or clue.detail is :let_go(_, _, some(_)) { return true }
+  for clerk, entry in @entries {
+    if clue.concerns(clerk) and (entry.has(:car) or entry.has(:time)) { return true }
+  }
+
+  false
 }
 
 fn Solver.find_with(self, clerk: Int, clues: [Int]) -> Finding? {

@@ -27,3 +27,8 @@ test "the solver combines no more memories than it's allowed" {
 }
 
 expect fresh(small_memories).easiest_step() == Step { clerk: 0, field: :time, clues: [0] }
+
+test "a meeting is no use until there's a car or a time for someone in it" {
+  var solver = fresh([small_memories[1], small_memories[4]])
+  expect solver.run().is_empty()
+}

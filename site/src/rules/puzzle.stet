@@ -1,0 +1,72 @@
+// A case for the player to solve.
+import random
+import ./capacity
+import ./deduction { Step }
+import ./journey { Journey }
+import ./ledger { Entry }
+import ./level { Level }
+import ./memory { Memory }
+import ./office { Office }
+import ./rush
+import ./selection
+import ./shaft { Shaft }
+import ./solver { Solver }
+
+pub type Puzzle {
+  pub readonly office: Office,
+  pub readonly memories: List<Memory>,
+  pub readonly answer: List<Journey>,
+  pub readonly max_clues: Int,
+}
+  // The answer keeps the elevator's rules, and nobody misremembers it.
+  claim deduction.explains(@office, @memories, @answer)
+  claim capacity.is_within_capacity(@answer.map(ride => some(ride)))
+  // A player who finds a morning that fits every memory is never told that it's the wrong one.
+  claim every morning: List<Journey> {
+    if deduction.explains(@office, @memories, morning) { morning == @answer }
+  }
+
+// The same level and number always give the same case.
+pub fn Puzzle.new(level: Level, number: Int) -> Puzzle {
+  var rng = random.stream(number, Int(level))
+  shaft = Shaft { floors: level.floors }
+  answer = rush.invent(level, edit rng)
+  homes = answer.map(ride => shaft.height(ride.car, ride.boarded))
+  office = Office { shaft, homes, last_boarding: level.last_boarding }
+  memories = selection.choose(office, answer, level.max_clues, edit rng)
+  Puzzle.checked(office, memories, answer, level.max_clues) else panic("the case isn't fair")
+}
+
+// It's none unless the answer is true, and can be deduced from `max_clues` memories at a time.
+pub fn Puzzle.checked(
+  office: Office,
+  memories: [Memory],
+  answer: [Journey],
+  max_clues: Int,
+) -> Puzzle? {
+  if not is_explanation(office, memories, answer) { return none }
+
+  riders = answer.map(ride => some(ride))
+  if capacity.without_crowds(riders) != riders { return none }
+
+  var attempt = Solver(office, memories, ledger.blank(office), max_clues)
+  steps = attempt.run()
+  if steps.any(step => step.clues.size > max_clues) { return none }
+  if not deduction.leads_to(office, memories, steps, answer) { return none }
+  Puzzle { office, memories, answer, max_clues }
+}
+
+fn is_explanation(office: Office, memories: [Memory], morning: [Journey]) -> Bool {
+  claim result == deduction.explains(office, memories, morning)
+
+  if morning.size != office.clerk_count() { return false }
+  for clerk, ride in morning {
+    if not office.permits(clerk, ride) { return false }
+  }
+
+  memories.all(clue => clue.is_true(office.shaft, morning))
+}
+
+pub fn Puzzle.is_solved_by(self, entries: [Entry]) -> Bool {
+  entries == @answer.map(Entry.describing)
+}

@@ -1,0 +1,82 @@
+// Chooses the memories for a case: enough that every field can be deduced, and few to spare.
+import random { Rng }
+import ./journey { Journey }
+import ./ledger
+import ./memory { Detail, Memory }
+import ./office { Office }
+import ./solver { Solver }
+import ./witnesses
+
+pub fn choose(office: Office, morning: [Journey], max_clues: Int, edit rng: Rng) -> List<Memory> {
+  var chosen = List<Memory>()
+  for tellings in witnesses.encounters(office.shaft, morning) {
+    chosen.push(tellings[rng.below(tellings.size)])
+  }
+
+  rng.shuffle(edit chosen)
+  for clerk in 0..morning.size {
+    chosen.push(pick(witnesses.own_memories(office.shaft, morning, clerk), edit rng))
+  }
+
+  add_until_solvable(office, morning, max_clues, edit chosen, edit rng)
+  remove_spares(office, max_clues, edit chosen)
+  chosen.sorted_by(clue => (clue.teller, Int(clue.topic())))
+}
+
+// Whenever the solver is stuck, a clerk whom it's stuck on remembers something of their own ride.
+// Those memories give the time and the car outright, so they can't run out.
+fn add_until_solvable(
+  office: Office,
+  morning: [Journey],
+  max_clues: Int,
+  edit chosen: List<Memory>,
+  edit rng: Rng,
+) {
+  var entries = ledger.blank(office)
+  loop {
+    var attempt = Solver(office, chosen, entries, max_clues)
+    _ = attempt.run()
+    if attempt.is_done() { return }
+
+    entries = attempt.entries
+    var untold = List<Memory>()
+    for clerk, entry in entries {
+      if not entry.is_complete() {
+        untold.append(witnesses.own_memories(office.shaft, morning, clerk))
+      }
+    }
+
+    chosen.push(pick(untold.filter(clue => not chosen.has(clue)), edit rng))
+  }
+}
+
+fn pick(memories: [Memory], edit rng: Rng) -> Memory {
+  at = rng.weighted(memories.map(clue => appeal(clue.detail))) else panic("nothing is left to tell")
+  memories[at]
+}
+
+// A memory that settles a destination by itself would crowd out the subtler ones if it came as
+// often.
+table appeal(detail: Detail) -> F64 {
+  :left_at(_) or :rode_for(_)    => 1.0
+  :boarded_at(_) or :took_car(_) => 3.0
+  else                           => 5.0
+}
+
+// The clerks' own memories were added last and are tried first, so a case leans on their meetings.
+// Each clerk keeps something to say, and so that every case has some of each, so does each topic.
+fn remove_spares(office: Office, max_clues: Int, edit chosen: List<Memory>) {
+  for at in reverse 0..chosen.size {
+    spare = chosen.remove(at)
+    can_go = chosen.any(clue => clue.topic() == spare.topic())
+      and chosen.any(clue => clue.teller == spare.teller)
+      and is_solvable(office, chosen, max_clues)
+    if not can_go { chosen.insert(at, spare) }
+  }
+}
+
+fn is_solvable(office: Office, memories: [Memory], max_clues: Int) -> Bool {
+  var attempt = Solver(office, memories, ledger.blank(office), max_clues)
+  _ = attempt.run()
+  attempt.is_done()
+}
