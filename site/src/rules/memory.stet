@@ -14,6 +14,8 @@ pub type Detail =
   | went_round(is_over_the_top: Bool)
   | rode_alone
   | rode_with(other: Int)
+  | rode_together(other: Int, ticks: Int)
+  | replaced(other: Int)
   | left_with(other: Int)
   | outstayed(other: Int, floor: Int)
   | passed(other: Int, floor: Int)
@@ -25,7 +27,8 @@ pub type Topic = own_ride | company | passing | full_car
 
 pub fn Memory.topic(self) -> Topic {
   match @detail {
-    :rode_with(_) | :left_with(_) | :outstayed(_, _) => :company
+    :rode_with(_) | :rode_together(_, _) | :replaced(_) | :left_with(_) | :outstayed(_, _) =>
+      :company
     :passed(_, _) => :passing
     :let_go(_, _, _) => :full_car
     else => :own_ride
@@ -36,8 +39,8 @@ pub fn Memory.topic(self) -> Topic {
 pub fn Memory.involves(self, clerk: Int) -> Bool {
   match @detail {
     :rode_alone => clerk != @teller
-    :rode_with(other) | :left_with(other) | :outstayed(other, _) | :passed(other, _) =>
-      clerk == other
+    :rode_with(other) | :replaced(other) | :left_with(other) => clerk == other
+    :rode_together(other, _) | :outstayed(other, _) | :passed(other, _) => clerk == other
     :let_go(first, second, _) => clerk == first or clerk == second
     else => false
   }
@@ -67,6 +70,9 @@ pub fn Memory.links(self, shaft: Shaft, mine: Journey, theirs: Journey) -> Bool 
   match @detail {
     :rode_alone => not mine.shares_car_with(theirs)
     :rode_with(_) => mine.shares_car_with(theirs)
+    :rode_together(_, ticks) => mine.shares_car_with(theirs)
+      and min(mine.left, theirs.left) - max(mine.boarded, theirs.boarded) == ticks
+    :replaced(_) => mine.car == theirs.car and mine.boarded == theirs.left
     :left_with(_) => mine.car == theirs.car and mine.left == theirs.left
     :outstayed(_, floor) =>
       mine.shares_car_with(theirs) and theirs.left < mine.left and theirs.destination.floor == floor

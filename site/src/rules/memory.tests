@@ -19,9 +19,20 @@ test "a memory of one's own ride is true only of that ride" {
 test "clerks remember whom they rode with" {
   expect recalls(2, :rode_alone) and not recalls(0, :rode_alone)
   expect recalls(0, :rode_with(1)) and not recalls(0, :rode_with(2))
+  expect recalls(0, :rode_together(1, 2)) and not recalls(0, :rode_together(1, 3))
   expect recalls(1, :outstayed(0, 4)) and not recalls(1, :outstayed(0, 3))
   expect not recalls(0, :outstayed(1, 3))
   expect not recalls(0, :left_with(1)) and not recalls(2, :left_with(3))
+}
+
+fn links(detail: Detail, boarded: shaft.Tick, left: shaft.Tick) -> Bool {
+  mine = Journey { ..small_morning[0], boarded, left }
+  Memory { teller: 1, detail }.links(small_office.shaft, mine, small_morning[0])
+}
+
+test "clerks remember who stepped out beside them, or as they stepped in" {
+  expect links(:left_with(0), 1, 3) and not links(:left_with(0), 1, 2)
+  expect links(:replaced(0), 3, 5) and not links(:replaced(0), 2, 5)
 }
 
 test "clerks remember who passed them, and where" {

@@ -8,10 +8,10 @@ import ./office
 import ./shaft { Shaft }
 import ./witnesses
 
-type Role = go_over_the_top | share_a_car | let_a_car_go | pass_someone
+type Role = go_over_the_top | share_a_car | take_a_place | let_a_car_go | pass_someone
 
 const first_roles: List<Role> = [:go_over_the_top, :share_a_car, :let_a_car_go, :pass_someone]
-const later_roles: List<Role> = [:share_a_car, :share_a_car, :let_a_car_go, :pass_someone]
+const later_roles: List<Role> = [:share_a_car, :take_a_place, :let_a_car_go, :pass_someone]
 
 pub fn invent(level: Level, edit rng: Rng) -> List<Journey> {
   shaft = Shaft { floors: level.floors }
@@ -49,6 +49,7 @@ fn plays(role: Role, shaft: Shaft, others: [Journey], ride: Journey) -> Bool {
   match role {
     :go_over_the_top => ride.goes_over_the_top(shaft)
     :share_a_car => others.any(other => ride.shares_car_with(other)) and not others.has(ride)
+    :take_a_place => others.any(other => other.car == ride.car and other.left == ride.boarded)
     :let_a_car_go => witnesses.riders_ahead(shaft, others, ride).size == 2
     :pass_someone =>
       others.any(other => not witnesses.passing_floors(shaft, ride, other).is_empty())

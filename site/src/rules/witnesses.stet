@@ -34,12 +34,15 @@ pub fn encounters(shaft: Shaft, morning: [Journey]) -> List<List<Memory>> {
 }
 
 fn shared_ride(shaft: Shaft, morning: [Journey], teller: Int, other: Int) -> List<Memory> {
-  floor = morning[other].destination.floor
-  true_ones(shaft, morning, teller, [
+  (mine, theirs) = (morning[teller], morning[other])
+  details: List<Detail> = [
     :rode_with(other),
+    :rode_together(other, min(mine.left, theirs.left) - max(mine.boarded, theirs.boarded)),
+    :replaced(other),
     :left_with(other),
-    :outstayed(other, floor),
-  ])
+    :outstayed(other, theirs.destination.floor),
+  ]
+  true_ones(shaft, morning, teller, details)
 }
 
 // Players could differ on whether someone who's stepping in or out is passing by. So a clerk only
