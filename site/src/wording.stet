@@ -1,0 +1,48 @@
+// Puts the rules' values into English.
+import ./cast { name }
+import ./rules/journey { Destination }
+import ./rules/memory { Memory }
+
+pub fn time(tick: Int) -> Text { "9:{tick.zero_pad(2)}" }
+
+pub fn letter(car: Int) -> Text { "{Char(u8(Int('A') + car))}" }
+
+pub fn destination(goal: Destination) -> Text {
+  if goal.is_missed { "Floor {goal.floor}, missed" } else { "Floor {goal.floor}" }
+}
+
+// Joins words as in "A, B or C".
+pub fn series(words: [Text], conjunction: Str) -> Text {
+  if words.size < 2 { return words.join("") }
+  "{words[..words.size - 1].join(", ")} {conjunction} {words[words.size - 1]}"
+}
+
+fn minutes(ticks: Int) -> Text { ticks.with_noun("minute", "minutes") }
+
+// The memory in its teller's own words.
+pub fn testimony(clue: Memory) -> Text {
+  match clue.detail {
+    :boarded_at(tick) => "The clock said {time(tick)} as I stepped in."
+    :left_at(tick) => "It was {time(tick)} when I stepped out."
+    :took_car(car) => "I took car {letter(car)}. My umbrella is still in it."
+    :set_off(true) => "I stepped into a rising car."
+    :set_off(false) => "I stepped into a descending car."
+    :bound_for(floor) => "I had a file to deliver to floor {floor}."
+    :rode_for(ticks) => "My whole ride took {minutes(ticks)}."
+    :kept_awake => "I have never missed my floor in my life."
+    :went_round(true) => "I missed my floor and went over the top."
+    :went_round(false) => "I missed my floor and went through the pit."
+    :rode_alone => "I had the car to myself the whole way."
+    :rode_with(other) => "I shared a car with {name(other)}."
+    :rode_together(other, ticks) => "{name(other)} and I shared a car for exactly {minutes(ticks)}."
+    :replaced(other) => "{name(other)} stepped out of my car just as I stepped in."
+    :left_with(other) => "{name(other)} and I stepped out of one car together."
+    :outstayed(other, floor) =>
+      "I rode with {name(other)}, who got out before me, at floor {floor}."
+    :passed(other, floor) => "{name(other)} passed me at floor {floor}, going the other way."
+    :let_go(first, second, car) => {
+      full_car = if car is some(known) { "car {letter(known)}" } else { "a car" }
+      "I had to let {full_car} go, as {name(first)} and {name(second)} filled it. I took the next."
+    }
+  }
+}

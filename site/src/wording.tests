@@ -1,0 +1,22 @@
+expect time(7) == "9:07" and time(12) == "9:12"
+expect letter(0) == "A" and letter(13) == "N"
+expect series(["A"], "or") == "A" and series(["A", "B", "C"], "or") == "A, B or C"
+
+fn said(detail: memory.Detail) -> Text { testimony(Memory { teller: 0, detail }) }
+
+test "opposite memories aren't put in each other's words" {
+  expect said(:boarded_at(3)) == "The clock said 9:03 as I stepped in."
+  expect said(:left_at(3)) == "It was 9:03 when I stepped out."
+  expect said(:set_off(true)) == "I stepped into a rising car."
+  expect said(:set_off(false)) == "I stepped into a descending car."
+  expect said(:went_round(true)) == "I missed my floor and went over the top."
+  expect said(:went_round(false)) == "I missed my floor and went through the pit."
+}
+
+test "a memory names its clerks, floors, cars and minutes" {
+  expect said(:passed(1, 3)) == "Pia passed me at floor 3, going the other way."
+  expect said(:outstayed(2, 4)) == "I rode with Rosa, who got out before me, at floor 4."
+  expect said(:rode_together(3, 1)) == "Sami and I shared a car for exactly 1 minute."
+  expect said(:let_go(1, 2, 3))
+    == "I had to let car D go, as Pia and Rosa filled it. I took the next."
+}
