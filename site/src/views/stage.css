@@ -1,0 +1,31 @@
+.stage {
+  position: sticky;
+  top: 0;
+  z-index: 3;
+  display: flex;
+  flex-direction: column;
+  gap: 0.75rem;
+  height: 100dvh;
+  padding: 1.25rem 1.5rem;
+  color: var(--cream);
+  background: radial-gradient(circle at 50% 40%, #27504a, var(--night) 75%);
+  --ring: var(--brass);
+}
+
+.picture { flex: 1; min-height: 0; padding: 0 }
+.picture :global(svg) { display: block; width: 100%; height: 100% }
+
+.crank { display: flex; align-items: center; gap: 0.5rem }
+.crank input { flex: 1; min-width: 0; accent-color: var(--brass) }
+.crank button { flex: none; border-radius: 50%; color: inherit; background: none; border-color: #ffffff40 }
+.crank button:hover { border-color: var(--brass) }
+.crank .play { color: var(--night); background: var(--brass) }
+
+.clock {
+  padding: 0.1rem 0.6rem;
+  border: 1px solid #6b5636;
+  border-radius: 4px;
+  font: 700 1.5rem var(--font-typed);
+  color: #ffdf8e;
+  background: #0d1c1b;
+}
