@@ -1,5 +1,6 @@
+import ./views/dossier { Dossier }
 import ./views/stage { Stage }
 
 view Page() {
-  <main class="game light"><Stage/></main>
+  <main class="game light"><Stage/><Dossier/></main>
 }

@@ -1,4 +1,5 @@
 import test_tabs { css, open_tab, wait }
+import ./player { fill_in, solve_first_case }
 
 with test_tabs
 
@@ -33,4 +34,52 @@ test "Play runs to the end, starts again from there, and gives way to the slider
   tab.type("Turn the loop", "5")
   wait(3s)
   expect tab.texts(css(".clock")) == ["9:05"]
+}
+
+test "the first case tells where each clerk starts, and what they remember" {
+  tab = open_tab("/")
+  expect tab.has_text(css(".brief"), "Between 9:00 and 9:05, 4 clerks")
+  expect tab.texts(css(".route")) == [4, 3, 1, 2].map(floor => "Steps in at floor {floor}")
+  expect tab.texts(css("#card-pia .memory")) == [
+    "It was 9:06 when I stepped out.",
+    "I had to let car C go, as Rosa and Sami filled it. I took the next.",
+  ]
+  expect tab.count(css(".memory")) == 6
+}
+
+test "filling in a card settles a journey, and blanking a field unsettles it" {
+  tab = open_tab("/")
+  fill_in(tab, "Sami", "9:03", "C", "Floor 4, missed")
+  fill_in(tab, "Otto", "9:01", "G", "Floor 2, missed")
+  fill_in(tab, "Rosa", "9:00", "A", "Floor 3")
+  expect tab.texts(css(".progress")) == ["3 of 4 journeys settled"]
+  expect tab.texts(css(".route")) == [
+    "Floor 4 through the pit to 2, out at 9:07",
+    "Steps in at floor 3",
+    "Floor 1 to 3, out at 9:02",
+    "Floor 2 over the top to 4, out at 9:07",
+  ]
+  tab.type(each("Sami's time", "Sami's car", "Sami's destination"), "?")
+  expect tab.texts(css(".progress")) == ["2 of 4 journeys settled"]
+}
+
+test "a journey that the elevator couldn't make is explained, and isn't settled" {
+  tab = open_tab("/")
+  fill_in(tab, "Sami", "9:03", "A", "Floor 4")
+  expect tab.texts(css(".problem")) == ["At 9:03 the cars at floor 2 are C and G, not A."]
+  tab.type("Sami's car", "G")
+  expect tab.has_text(css(".problem"), "going the wrong way")
+  expect tab.texts(css(".progress")) == ["0 of 4 journeys settled"]
+  tab.type("Sami's car", "C")
+  tab.type("Rosa's car", "H")
+  expect tab.texts(css(".problem"))
+    == ["Car H doesn't leave floor 1 for another floor between 9:00 and 9:05."]
+}
+
+test "three clerks can't be put in one car" {
+  tab = open_tab("/")
+  solve_first_case(tab)
+  fill_in(tab, "Pia", "9:04", "C", "Floor 4")
+  expect tab.count(css(".problem", text: "That puts more than two clerks in one car.")) == 3
+  expect tab.texts(css(".progress")) == ["1 of 4 journeys settled"]
 }

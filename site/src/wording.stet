@@ -1,7 +1,9 @@
 // Puts the rules' values into English.
 import ./cast { name }
-import ./rules/journey { Destination }
+import ./rules/journey { Destination, Journey }
+import ./rules/ledger { Problem }
 import ./rules/memory { Memory }
+import ./rules/office { Office }
 
 pub fn time(tick: Int) -> Text { "9:{tick.zero_pad(2)}" }
 
@@ -44,5 +46,34 @@ pub fn testimony(clue: Memory) -> Text {
       full_car = if car is some(known) { "car {letter(known)}" } else { "a car" }
       "I had to let {full_car} go, as {name(first)} and {name(second)} filled it. I took the next."
     }
+  }
+}
+
+// Where a clerk starts, and once their journey is settled, how it ends.
+pub fn route(office: Office, clerk: Int, settled: Journey?) -> Text {
+  home = office.homes[clerk]
+  ride = settled else return "Steps in at floor {home}"
+  detour = if ride.goes_over_the_top(office.shaft) {
+    " over the top"
+  } else if ride.destination.is_missed {
+    " through the pit"
+  } else {
+    ""
+  }
+
+  "Floor {home}{detour} to {ride.destination.floor}, out at {time(ride.left)}"
+}
+
+pub fn objection(office: Office, clerk: Int, problem: Problem) -> Text {
+  home = office.homes[clerk]
+  match problem {
+    :car_elsewhere(car, tick) => {
+      rising = letter(office.shaft.car_at(home, tick, true))
+      falling = letter(office.shaft.car_at(home, tick, false))
+      "At {time(tick)} the cars at floor {home} are {rising} and {falling}, not {letter(car)}."
+    }
+    :car_never_comes(car) => "Car {letter(car)} doesn't leave floor {home} for another floor between 9:00 and {time(office.last_boarding)}."
+    :wrong_way => "That car is going the wrong way. Clerks set off toward their floor."
+    :crowded => "That puts more than two clerks in one car."
   }
 }

@@ -43,6 +43,12 @@ pub fn Office.journeys(self, clerk: Int) -> List<Journey> {
   found
 }
 
+// The floors that a clerk might go straight to, and then the same floors, missed.
+pub fn Office.destinations(self, clerk: Int) -> List<Destination> {
+  floors = List.filled_by(@shaft.floors, at => at + 1).filter(floor => floor != @homes[clerk])
+  [false, true].flat_map(is_missed => floors.map(floor => Destination { floor, is_missed }))
+}
+
 // Every ride that begins in this car at this tick.
 pub fn rides_from(shaft: Shaft, tick: Tick, car: Car) -> List<Journey> {
   claim every destination: Destination {

@@ -1,0 +1,16 @@
+// What the page tests do as a player would.
+import test_tabs { BrowserTab }
+
+pub fn fill_in(tab: BrowserTab, name: Str, time: Str, car: Str, destination: Str) {
+  tab.type("{name}'s time", time)
+  tab.type("{name}'s car", car)
+  tab.type("{name}'s destination", destination)
+}
+
+// The first case's answer, worked out by hand from its memories.
+pub fn solve_first_case(tab: BrowserTab) {
+  fill_in(tab, "Rosa", "9:02", "C", "Floor 4")
+  fill_in(tab, "Sami", "9:03", "C", "Floor 4, missed")
+  fill_in(tab, "Pia", "9:05", "D", "Floor 4")
+  fill_in(tab, "Otto", "9:01", "G", "Floor 1")
+}

@@ -1,0 +1,35 @@
+// A clerk's index card, with their memories and the three fields to fill in.
+import ../cast
+import ../rules/ledger
+import ../state/desk
+import ../wording
+import ./fields { Fields }
+import ./figure { Portrait }
+
+pub view Card(clerk: Int) {
+  live problem = ledger.problem(desk.office, desk.entries, clerk)
+  live ride = desk.settled[clerk]
+
+  who = cast.member(clerk)
+
+  <article class="index-card" id="card-{who.name}" style.--coat={who.coat} aria-label={who.title}>
+    <header>
+      <Portrait clerk={clerk} is_alarmed={@ride is some(it) and it.destination.is_missed}/>
+      <div>
+        <h3>{who.title}</h3>
+        <p class="route">{wording.route(desk.office, clerk, @ride)}</p>
+      </div>
+    </header>
+    <ul>
+      for at, clue in desk.mystery.memories if clue.teller == clerk key at {
+        <li class="memory">{wording.testimony(clue)}</li>
+      }
+    </ul>
+    <div role="status">
+      if @problem is some(problem) {
+        <p class="problem">{wording.objection(desk.office, clerk, problem)}</p>
+      }
+    </div>
+    <Fields clerk={clerk}/>
+  </article>
+}
