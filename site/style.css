@@ -20,3 +20,5 @@
 }
 
 .game { display: grid; grid-template-columns: minmax(0, 9fr) minmax(0, 11fr); align-items: start; padding: 0; color: var(--ink); background: var(--cream) }
+
+:where(.game) :where(h1, h2, h3, p) { margin: 0 }

@@ -14,3 +14,9 @@ pub fn solve_first_case(tab: BrowserTab) {
   fill_in(tab, "Pia", "9:05", "D", "Floor 4")
   fill_in(tab, "Otto", "9:01", "G", "Floor 1")
 }
+
+// Turns the loop, and waits for the picture to catch up.
+pub fn turn_to(tab: BrowserTab, tick: Int) {
+  tab.type("Turn the loop", "{tick}")
+  test_tabs.wait(2s)
+}

@@ -30,6 +30,6 @@ pub fn car_point(shaft: Shaft, car: Int, time: F64) -> Point {
 }
 
 // The cars rise on the left.
-fn side(is_rising: Bool) -> F64 {
+pub fn side(is_rising: Bool) -> F64 {
   if is_rising { -1.0 } else { 1.0 }
 }

@@ -5,6 +5,7 @@ import ../state/desk
 import ../state/dial
 import ../wording
 import ./building { Building, FloorNumbers }
+import ./riders { Riders }
 
 // The chain holds each car by its middle, this far above its floor.
 const hanger = 27.0
@@ -22,6 +23,7 @@ pub view Elevator() {
     <Machinery shaft={desk.office.shaft}/>
     <FloorNumbers shaft={desk.office.shaft}/>
     for car in 0..desk.office.shaft.car_count() { <Cabin car={car}/> }
+    <Riders/>
   </svg>
 }
 
