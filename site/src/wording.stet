@@ -77,3 +77,22 @@ pub fn objection(office: Office, clerk: Int, problem: Problem) -> Text {
     :crowded => "That puts more than two clerks in one car."
   }
 }
+
+// Names the clerks who missed their floors. In every case, someone goes over the top.
+pub fn findings(office: Office, morning: [Journey]) -> Text {
+  var over = List<Text>(), under = List<Text>()
+  for clerk, ride in morning {
+    if ride.goes_over_the_top(office.shaft) {
+      over.push(name(clerk))
+    } else if ride.destination.is_missed {
+      under.push(name(clerk))
+    }
+  }
+
+  var report = "{series(over, "and")} went over the top, and came down the right way up."
+  if not under.is_empty() {
+    report += " {series(under, "and")} would rather not discuss the pit."
+  }
+
+  report
+}

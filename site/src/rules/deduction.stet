@@ -21,7 +21,7 @@ pub spec fn explains(office: Office, memories: [Memory], morning: [Journey]) -> 
     and (every clue in memories { clue.holds(office.shaft, morning) })
 }
 
-spec fn covers(options: Options, morning: [Journey]) -> Bool {
+pub spec fn covers(options: Options, morning: [Journey]) -> Bool {
   morning.size == options.size
     and every clerk in 0..morning.size { options[clerk].has(morning[clerk]) }
 }

@@ -19,6 +19,11 @@ pub fn play_or_pause() {
   @is_playing = not @is_playing
 }
 
+pub fn replay() {
+  turn_to(0)
+  play_or_pause()
+}
+
 task animate {
   run while @is_playing or @time != F64(@tick)
 

@@ -5,6 +5,7 @@ import ../state/desk
 import ../wording
 import ./fields { Fields }
 import ./figure { Portrait }
+import ./testimony { Testimony }
 
 pub view Card(clerk: Int) {
   live problem = ledger.problem(desk.office, desk.entries, clerk)
@@ -22,7 +23,7 @@ pub view Card(clerk: Int) {
     </header>
     <ul>
       for at, clue in desk.mystery.memories if clue.teller == clerk key at {
-        <li class="memory">{wording.testimony(clue)}</li>
+        <Testimony clue={clue}/>
       }
     </ul>
     <div role="status">

@@ -2,6 +2,7 @@
 import ../state/desk
 import ../wording
 import ./card { Card }
+import ./closing { Closing }
 
 pub view Dossier() {
   live clerk_count = desk.office.clerk_count()
@@ -16,6 +17,9 @@ pub view Dossier() {
     <p class="progress" role="status">"{desk.settled_count} of {@clerk_count} journeys settled"</p>
     <div class="cards">
       for clerk in 0..@clerk_count { <Card clerk={clerk}/> }
+    </div>
+    <div class="slips" aria-live="polite">
+      if desk.is_solved { <Closing/> }
     </div>
   </section>
 }

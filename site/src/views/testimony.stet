@@ -1,0 +1,40 @@
+// One memory on a clerk's card, marked by how it compares with the player's entries.
+import icons { Icon }
+import ../cast { Clerk }
+import ../rules/memory { Memory }
+import ../rules/verdict
+import ../state/desk
+import ../wording
+
+pub view Testimony(clue: Memory) {
+  live mark = verdict.judge(desk.office.shaft, desk.options, clue)
+
+  <li class="memory {@mark.name}">
+    <span class="mark" role="img" aria-label={description(@mark)}>
+      match @mark {
+        :open => <Icon name={icons.circle_dashed}/>
+        :fits => <Icon name={icons.check}/>
+        :clashes => <Icon name={icons.x}/>
+      }
+    </span>
+    <q><WithNames text={wording.testimony(clue)}/></q>
+  </li>
+}
+
+table description(mark: verdict.Verdict) -> Str {
+  :open    => "Not yet accounted for"
+  :fits    => "Fits your entries"
+  :clashes => "Contradicts your entries"
+}
+
+// Shows each clerk's name in the color of their coat.
+pub view WithNames(text: Text) {
+  for at, word in text.split(' ').list() key at {
+    if at > 0 { " " }
+    if Clerk.all.first_where(it => word.starts_with(it.title)) is some(who) {
+      <b style.color={who.coat}>{word}</b>
+    } else {
+      {word}
+    }
+  }
+}
