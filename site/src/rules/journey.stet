@@ -1,8 +1,10 @@
 // One clerk's ride, from stepping in to stepping out.
+import json { Json }
 import ./shaft { Car, Shaft, Tick }
 
 // A clerk who misses their floor stays aboard until the car is next level with it.
 pub data Destination { floor: Int, is_missed: Bool = false }
+pub Destination is Json
 
 pub data Journey { boarded: Tick, car: Car, destination: Destination, left: Tick }
 

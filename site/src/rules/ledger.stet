@@ -1,4 +1,5 @@
 // What the player has written down about each clerk, and whose journeys that settles.
+import json { Json }
 import ./capacity
 import ./journey { Destination, Journey }
 import ./office { Office }
@@ -16,8 +17,25 @@ pub fn Field.is_same(self, a: Journey, b: Journey) -> Bool {
 
 // A ledger is a list with an entry for each clerk.
 pub data Entry { boarded: Tick? = none, car: Car? = none, destination: Destination? = none }
+pub Entry is Json
 
 pub fn blank(office: Office) -> List<Entry> { List.filled(office.clerk_count(), Entry {}) }
+
+// Saved entries may have been written by hand, or for another version's case. They're only used if
+// the player could have chosen them all on this case's cards.
+pub fn restore(office: Office, saved: [Entry]) -> List<Entry> {
+  claim result.size == office.clerk_count()
+
+  if saved.size != office.clerk_count() { return blank(office) }
+  for clerk, entry in saved {
+    is_offered = (entry.boarded else 0) <= office.last_boarding
+      and (entry.car else 0) < office.shaft.car_count()
+      and (entry.destination.map(it => office.destinations(clerk).has(it)) else true)
+    if not is_offered { return blank(office) }
+  }
+
+  saved
+}
 
 pub fn Entry.describing(journey: Journey) -> Entry {
   Entry { boarded: journey.boarded, car: journey.car, destination: journey.destination }

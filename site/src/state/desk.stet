@@ -1,15 +1,70 @@
-// The case that's open, and what the player has written about it.
+// The case that's open, and what the player has written about it. The address says which case that
+// is, and the browser keeps the player's entries for every case.
+import json { Json }
+import router
+import storage
+import extra/undo { History }
+import ../case_id { CaseId }
 import ../rules/ledger { Entry }
 import ../rules/puzzle { Puzzle }
 import ../rules/solver
 
-pub live mystery = Puzzle(:junior, 1)
+// Cases are known here by their slugs.
+data Drawer { last_case: Text = "", ledgers: Map<Text, List<Entry>> = Map() }
+Drawer is Json
+
+var history = History<List<Entry>>.new()
+live drawer = storage.slot("endless-elevator", Drawer {}, on.outside_change: @history.clear())
+
+pub live id = CaseId.parse(router.query("case") else @drawer.value.last_case) else CaseId {}
+pub live mystery = Puzzle(@id.level, @id.number)
 pub live office = @mystery.office
 
-pub var entries = ledger.blank(@office)
+pub live entries = ledger.restore(@office, @drawer.value.ledgers.get(@id.slug()) else [])
 pub live options = solver.options_for(@office, @entries)
 pub live settled = ledger.settled_journeys(@office, @entries)
 pub live settled_count = @settled.count(ride => ride is not none)
+pub live is_blank = @entries == ledger.blank(@office)
 pub live is_solved = @mystery.is_solved_by(@entries)
+pub live can_undo = @history.can_undo()
+pub live can_redo = @history.can_redo()
 
-pub fn write(clerk: Int, entry: Entry) { @entries[clerk] = entry }
+pub fn open(other: CaseId) {
+  if other != @id { router.push("?case={other.slug()}") }
+}
+
+// Putting the case in the address also keeps it open here when another tab moves on.
+task follow_case {
+  restart on @id
+
+  slug = @id.slug()
+  @history.clear()
+  @drawer.change(it => it.last_case = copy slug)
+  if router.query("case") != slug { router.replace("?case={slug}") }
+}
+
+pub fn write(clerk: Int, entry: Entry) {
+  var changed = copy @entries
+  @history.change(edit changed, it => it[clerk] = entry)
+  save(changed)
+}
+
+pub fn erase_all() {
+  @history.record(@entries)
+  save(ledger.blank(@office))
+}
+
+pub fn go_back() {
+  var changed = copy @entries
+  if @history.undo(edit changed) { save(changed) }
+}
+
+pub fn go_forward() {
+  var changed = copy @entries
+  if @history.redo(edit changed) { save(changed) }
+}
+
+fn save(changed: List<Entry>) {
+  slug = @id.slug()
+  @drawer.change(it => it.ledgers[slug] = changed)
+}

@@ -24,6 +24,13 @@ pub fn replay() {
   play_or_pause()
 }
 
+task rewind {
+  restart on desk.id
+
+  turn_to(0)
+  @time = 0.0
+}
+
 task animate {
   run while @is_playing or @time != F64(@tick)
 

@@ -11,6 +11,7 @@ pub view Closing() {
       <p><WithNames text={wording.findings(desk.office, desk.mystery.answer)}/></p>
       <div class="row">
         <button on.click={dial.replay()}>"Watch the morning"</button>
+        <button class="primary" on.click={desk.open(desk.id.plus(1))}>"Open the next case"</button>
       </div>
     </div>
   </div>

@@ -2,19 +2,22 @@
 import ../state/desk
 import ../wording
 import ./card { Card }
+import ./case_bar { CaseBar }
 import ./closing { Closing }
+import ./toolbar { Toolbar }
 
 pub view Dossier() {
   live clerk_count = desk.office.clerk_count()
 
   <section class="dossier" aria-label="The case">
+    <CaseBar/>
     <p class="brief">
       "Between " <b>"9:00 and {wording.time(desk.office.last_boarding)}"</b>
       ", {@clerk_count} clerks stepped into the paternoster. Its cars move one place a minute and "
       "hold two at most. Whoever misses their floor stays aboard until it comes around again. "
       "Who took which car, when, and where to?"
     </p>
-    <p class="progress" role="status">"{desk.settled_count} of {@clerk_count} journeys settled"</p>
+    <Toolbar/>
     <div class="cards">
       for clerk in 0..@clerk_count { <Card clerk={clerk}/> }
     </div>

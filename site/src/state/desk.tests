@@ -1,0 +1,70 @@
+import test_tabs { css, open_tab }
+import ../player { fill_in, solve_first_case, turn_to }
+
+with test_tabs
+
+test "each level has its own building, and changing case rewinds the loop" {
+  tab = open_tab("/?case=chief-7")
+  expect (tab.count(css(".index-card")), tab.count(css(".cabin"))) == (8, 14)
+  turn_to(tab, 20)
+  tab.click("Senior")
+  expect (tab.count(css(".index-card")), tab.count(css(".cabin"))) == (6, 12)
+  expect tab.texts(css(".clock")) == ["9:00"]
+  tab.click("Previous case")
+  expect tab.address() == "/?case=senior-6" and tab.texts(css("h2")) == ["Case 6"]
+}
+
+test "an address that names no case opens the first" {
+  expect open_tab("/?case=chief-0").address() == "/?case=junior-1"
+}
+
+test "entries are kept for each case, through Back and a reload" {
+  tab = open_tab("/")
+  solve_first_case(tab)
+  tab.click("Open the next case")
+  expect tab.count(css("select.blank")) == 12 and tab.is_disabled("Undo")
+  expect open_tab("/").address() == "/?case=junior-2"
+  tab.back()
+  tab.reload()
+  expect tab.is_visible("Case closed")
+}
+
+test "erasing everything can be undone, and redone" {
+  tab = open_tab("/")
+  expect tab.is_disabled(each("Undo", "Redo", "Erase all"))
+  fill_in(tab, "Rosa", "9:02", "C", "Floor 4")
+  for (button, blanks) in [
+    ("Erase all", 12), ("Undo", 9), ("Undo", 10), ("Redo", 9), ("Redo", 12),
+  ] {
+    tab.click(button)
+    expect tab.count(css("select.blank")) == blanks
+  }
+}
+
+test "two tabs share a ledger, and neither can undo the other's work" {
+  (first, second) = (open_tab("/"), open_tab("/"))
+  first.type("Rosa's time", "9:02")
+  second.type("Rosa's car", "C")
+  expect first.is_disabled("Undo")
+  first.type("Rosa's destination", "Floor 4")
+  expect second.texts(css(".progress")) == ["1 of 4 journeys settled"]
+  second.click("Next case")
+  expect first.texts(css("h2")) == ["Case 1"]
+}
+
+test "saved entries that don't belong to the case are set aside" {
+  tab = open_tab("/")
+  tab.store(:local, "endless-elevator", `{"ledgers":{"junior-1":[{"car":9},{},{},{}]}}`)
+  expect tab.count(css("select.blank")) == 11
+  stray = each(`{"car":10}`, `{"boarded":6}`, `{"destination":{"floor":9}}`, `{"car":1},{}`, `7`)
+  tab.store(:local, "endless-elevator", `{"ledgers":{"junior-1":[` + stray + `,{},{},{}]}}`)
+  tab.reload()
+  expect tab.count(css("select.blank")) == 12
+}
+
+test "a case can be solved when the browser has no room to save it" {
+  tab = open_tab("/")
+  tab.set_storage_full(true)
+  solve_first_case(tab)
+  expect tab.is_visible("Case closed")
+}

@@ -1,0 +1,38 @@
+// How far the player has got, and the buttons that act on the whole ledger.
+import icons { Icon }
+import ../state/desk
+
+pub view Toolbar() {
+  <div class="toolbar">
+    <p class="progress" role="status">
+      "{desk.settled_count} of {desk.office.clerk_count()} journeys settled"
+    </p>
+    <button
+      class="icon ghost"
+      aria-label="Undo"
+      data-tip="Undo"
+      disabled={not desk.can_undo}
+      on.click={desk.go_back()}
+    >
+      <Icon name={icons.undo_2}/>
+    </button>
+    <button
+      class="icon ghost"
+      aria-label="Redo"
+      data-tip="Redo"
+      disabled={not desk.can_redo}
+      on.click={desk.go_forward()}
+    >
+      <Icon name={icons.redo_2}/>
+    </button>
+    <button
+      class="icon ghost"
+      aria-label="Erase all"
+      data-tip="Erase all"
+      disabled={desk.is_blank}
+      on.click={desk.erase_all()}
+    >
+      <Icon name={icons.eraser}/>
+    </button>
+  </div>
+}
