@@ -12,6 +12,7 @@
   --rule: #d9ccb0;
   --red-ink: #b02a1c;
   --green-ink: #23703f;
+  --highlight: #fdeea8;
 
   --radius: 4px;
   --font-sans: Futura, "Avenir Next", "Century Gothic", "Liberation Sans", sans-serif;

@@ -19,7 +19,7 @@ pub fn series(words: [Text], conjunction: Str) -> Text {
   "{words[..words.size - 1].join(", ")} {conjunction} {words[words.size - 1]}"
 }
 
-fn minutes(ticks: Int) -> Text { ticks.with_noun("minute", "minutes") }
+pub fn minutes(ticks: Int) -> Text { ticks.with_noun("minute", "minutes") }
 
 // The memory in its teller's own words.
 pub fn testimony(clue: Memory) -> Text {

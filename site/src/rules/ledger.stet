@@ -60,6 +60,14 @@ pub fn Entry.fill(edit self, field: Field, journey: Journey) {
   }
 }
 
+pub fn Entry.erase(edit self, field: Field) {
+  match field {
+    :time => @boarded = none
+    :car => @car = none
+    :destination => @destination = none
+  }
+}
+
 // Whether all that's been filled in is true of this journey.
 pub fn Entry.allows(self, journey: Journey) -> Bool {
   (@boarded is none or @boarded == journey.boarded)

@@ -106,7 +106,16 @@ fn Solver.has_foothold(self, clue: Memory) -> Bool {
 
 fn Solver.find_with(self, clerk: Int, clues: [Int]) -> Finding? {
   candidates = @narrowed(clerk, clues)
-  for field in Field.all {
+
+  // When both follow, a person finds the car first, unless they're told the time outright.
+  is_timed = clues.any(at => @memories[at].detail is :boarded_at(_))
+  order: List<Field> = if is_timed {
+    [:time, :car, :destination]
+  } else {
+    [:car, :time, :destination]
+  }
+
+  for field in order {
     if not @entries[clerk].has(field) and deduction.agreed(field, candidates) is some(example) {
       return Finding { step: Step { clerk, field, clues }, example }
     }

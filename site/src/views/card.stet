@@ -23,7 +23,7 @@ pub view Card(clerk: Int) {
     </header>
     <ul>
       for at, clue in desk.mystery.memories if clue.teller == clerk key at {
-        <Testimony clue={clue}/>
+        <Testimony clue={clue} position={at}/>
       }
     </ul>
     <div role="status">

@@ -3,4 +3,4 @@
 .cards { display: grid; grid-template-columns: repeat(auto-fill, minmax(max(min(18.5rem, 100%), 40%), 1fr)); gap: 0.9rem }
 
 /* Notes to the player stay in sight however far the cards are scrolled. */
-.slips { position: sticky; bottom: 0.75rem; z-index: 2 }
+.slips { position: sticky; bottom: 0.75rem; z-index: 2; outline: none }

@@ -1,9 +1,11 @@
 // The case's papers: what happened, how far the player has got, and a card for each clerk.
 import ../state/desk
+import ../state/porter
 import ../wording
 import ./card { Card }
 import ./case_bar { CaseBar }
 import ./closing { Closing }
+import ./hint_slip { HintSlip }
 import ./toolbar { Toolbar }
 
 pub view Dossier() {
@@ -21,7 +23,8 @@ pub view Dossier() {
     <div class="cards">
       for clerk in 0..@clerk_count { <Card clerk={clerk}/> }
     </div>
-    <div class="slips" aria-live="polite">
+    <div class="slips" tabindex="-1" aria-live="polite">
+      if porter.advice is some(found) { <HintSlip found={found}/> }
       if desk.is_solved { <Closing/> }
     </div>
   </section>

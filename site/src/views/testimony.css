@@ -13,3 +13,4 @@
 .clashes { background: #fbe3dc }
 .clashes .mark { color: var(--red-ink) }
 .fits :global(svg), .clashes :global(svg) { stroke-width: 3.5 }
+.cited { color: var(--ink); background: var(--highlight) }

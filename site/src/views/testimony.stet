@@ -4,12 +4,15 @@ import ../cast { Clerk }
 import ../rules/memory { Memory }
 import ../rules/verdict
 import ../state/desk
+import ../state/porter
 import ../wording
 
-pub view Testimony(clue: Memory) {
+// `position` is the memory's place in the case's list.
+pub view Testimony(clue: Memory, position: Int) {
+  live is_cited = porter.advice is some(:lead(step, _)) and step.clues.has(position)
   live mark = verdict.judge(desk.office.shaft, desk.options, clue)
 
-  <li class="memory {@mark.name}">
+  <li class="memory {@mark.name}" class.cited={@is_cited}>
     <span class="mark" role="img" aria-label={description(@mark)}>
       match @mark {
         :open => <Icon name={icons.circle_dashed}/>

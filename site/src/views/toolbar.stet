@@ -1,6 +1,7 @@
 // How far the player has got, and the buttons that act on the whole ledger.
 import icons { Icon }
 import ../state/desk
+import ../state/porter
 
 pub view Toolbar() {
   <div class="toolbar">
@@ -33,6 +34,10 @@ pub view Toolbar() {
       on.click={desk.erase_all()}
     >
       <Icon name={icons.eraser}/>
+    </button>
+    <button class="primary" disabled={desk.is_solved} on.click={porter.ask()}>
+      <Icon name={icons.concierge_bell}/>
+      "Hint"
     </button>
   </div>
 }

@@ -1,0 +1,24 @@
+import ./level { Level }
+
+test "hints finish a case, whichever right entries the player has already" (
+  level: Level,
+  number: u8,
+  known: u32,
+) {
+  mystery = Puzzle(level, number)
+  var entries = ledger.blank(mystery.office)
+  for bit in 0..3 * level.clerks {
+    if (known >> bit) & 1 == 1 {
+      entries[bit / 3].fill(Field.all[bit % 3], mystery.answer[bit / 3])
+    }
+  }
+
+  while next(mystery, entries) is some(:lead(step, trail)) {
+    truth = mystery.answer[step.clerk]
+    expect not entries[step.clerk].has(step.field) and step.clues.size <= level.max_clues
+    if trail.last() is some(left) { expect left.all(ride => step.field.is_same(ride, truth)) }
+    entries[step.clerk].fill(step.field, truth)
+  }
+
+  expect mystery.is_solved_by(entries)
+}

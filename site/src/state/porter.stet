@@ -1,0 +1,43 @@
+// The porter gives hints: first where to look, and only when asked again, the answer.
+import ../cast
+import ../rules/hint { Hint }
+import ./desk
+
+var is_asked = false
+pub var is_revealed = false
+
+pub live advice: Hint? = if @is_asked { hint.next(desk.mystery, desk.entries) } else { none }
+
+pub fn ask() {
+  @is_asked = true
+  found = @advice else return
+  Window.scroll_into_view("card-{cast.member(found.clerk()).name}")
+}
+
+pub fn explain() { @is_revealed = true }
+
+pub fn dismiss() {
+  @is_asked = false
+  @is_revealed = false
+}
+
+// Rubs out the mistake, or writes in the deduction.
+pub fn follow() {
+  found = @advice else return
+  clerk = found.clerk()
+  var entry = copy desk.entries[clerk]
+  match found {
+    :mistake(_, field) => entry.erase(field)
+    :lead(step, _) => entry.fill(step.field, desk.mystery.answer[clerk])
+  }
+
+  dismiss()
+  desk.write(clerk, entry)
+}
+
+// Otherwise one hint would be followed by the next, unasked.
+task withdraw {
+  restart on desk.id, desk.entries
+
+  dismiss()
+}

@@ -1,0 +1,14 @@
+.hint {
+  display: flex;
+  flex-wrap: wrap;
+  align-items: start;
+  justify-content: end;
+  gap: 0.4rem;
+  padding: 0.8rem 0.6rem 0.8rem 1rem;
+  border: 1px solid #dcbf5c;
+  background: var(--highlight);
+  box-shadow: 0 6px 24px #2a200c55;
+}
+
+.words { flex: 1 1 16rem; display: grid; gap: 0.2rem; font: 1.04rem/1.3 var(--font-heading) }
+h3 { font: 700 1.12rem var(--font-heading) }

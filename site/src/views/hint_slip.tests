@@ -1,0 +1,62 @@
+import test_tabs { css, open_tab }
+import ../player { fill_in }
+
+with test_tabs
+
+test "a hint first says where to look, then gives the answer, and then writes it in" {
+  tab = open_tab("/")
+  tab.click("Hint")
+  expect tab.texts(css(".hint h3")) == ["You can work out Pia's car."]
+  expect tab.texts(css(".hint p"))
+    == ["Rosa and Sami were in car C, just ahead of Pia's, as it left Pia's floor."]
+  expect tab.texts(css(".cited q"))
+    == ["I had to let car C go, as Rosa and Sami filled it. I took the next."]
+  tab.click("Tell me")
+  expect tab.texts(css(".hint strong")) == ["That leaves only car D."]
+  tab.click("Write it in")
+  expect tab.value("Pia's car") == "3" and tab.count(css(".hint")) == 0
+  tab.click("Undo")
+  expect tab.count(css("select.blank")) == 12
+}
+
+test "a hint that needs two memories shows what each one leaves" {
+  tab = open_tab("/?case=junior-2")
+  fill_in(tab, "Otto", "9:03", "D", "Floor 4, missed")
+  fill_in(tab, "Pia", "9:04", "J", "?")
+  fill_in(tab, "Rosa", "9:03", "D", "Floor 3")
+  fill_in(tab, "Sami", "9:05", "E", "Floor 3")
+  tab.click("Hint")
+  tab.click("Tell me")
+  expect tab.texts(css(".hint strong"))
+    == ["That leaves floor 1, floor 2 or floor 3.", "That leaves only floor 1."]
+}
+
+test "a hint points out a wrong entry before anything else, and rubs out only that" {
+  tab = open_tab("/")
+  fill_in(tab, "Rosa", "9:02", "C", "Floor 3")
+  tab.click("Hint")
+  expect tab.texts(css(".hint h3")) == ["Rosa's destination isn't right."]
+  tab.click("Rub it out")
+  expect tab.count(css("#card-rosa .blank")) == 1 and tab.value("Rosa's destination") == "-1"
+}
+
+test "a hint goes when it's dismissed, an entry changes or another case is opened" {
+  tab = open_tab("/")
+  tab.type("Rosa's car", "C")
+  tab.click("Hint")
+  tab.click("Tell me")
+  tab.click(each("Dismiss the hint", "Undo", "Next case", "Chief"))
+  expect tab.count(css(".hint")) == 0
+  tab.click("Hint")
+  expect tab.is_visible("Tell me")
+}
+
+test "hints alone close the hardest kind of case" {
+  tab = open_tab("/?case=chief-1")
+  for _ in 0..24 {
+    for button in ["Hint", "Tell me", "Write it in"] { tab.click(button) }
+  }
+
+  expect tab.is_visible("Case closed") and tab.is_disabled("Hint")
+  expect tab.count(css(".memory.fits")) == tab.count(css(".memory"))
+}
