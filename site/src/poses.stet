@@ -39,7 +39,7 @@ fn step(from: Point, to: Point, arrival: Int, time: F64) -> Point {
 }
 
 // A clerk takes the left of the car, unless someone who got in first is standing there.
-fn stands_on_the_left(settled: [Journey?], clerk: Int) -> Bool {
+pub fn stands_on_the_left(settled: [Journey?], clerk: Int) -> Bool {
   mine = settled[clerk] else return true
   for other, ride in settled {
     theirs = ride else continue

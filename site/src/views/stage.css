@@ -12,7 +12,15 @@
   --ring: var(--brass);
 }
 
-.picture { flex: 1; min-height: 0; padding: 0 }
+header { display: flex; align-items: end; justify-content: space-between; gap: 0.75rem }
+h1 { font: 700 clamp(1rem, 2vw, 2.2rem)/1.1 var(--font-sans); letter-spacing: 0.08em; text-transform: uppercase; color: var(--brass) }
+h1 small { display: block; font: italic 0.75em var(--font-heading); letter-spacing: 0; text-transform: none; color: var(--cream) }
+
+header :global([role=tablist]) { flex: none; --border: #ffffff30; --foreground: var(--brass) }
+header :global([role=tab]) { color: #b5c7c1 }
+header :global([role=tab][aria-selected=true]) { color: var(--brass) }
+
+.picture { flex: 1; min-height: 0; margin: 0; padding: 0 }
 .picture :global(svg) { display: block; width: 100%; height: 100% }
 
 .crank { display: flex; align-items: center; gap: 0.5rem }

@@ -1,13 +1,39 @@
 // The elevator and the controls that turn it.
 import icons { Icon }
+import widgets/tabs
 import ../state/desk
 import ../state/dial
 import ../wording
 import ./elevator { Elevator }
+import ./timetable { Timetable }
+
+table Picture | title: Str {
+  building    | "Building"
+  timetable   | "Timetable"
+}
 
 pub view Stage() {
+  var picture = Picture.building
+
   <section class="stage" aria-label="The elevator">
-    <div class="picture"><Elevator/></div>
+    <header>
+      <h1><small>"Clerks on the"</small> " Endless Elevator"</h1>
+      <tabs.Tabs
+        id="pictures"
+        aria-label="Picture"
+        items={Picture.all}
+        selected={@picture}
+        on.select={@picture = value}
+      >
+        view label(choice) { {choice.title} }
+      </tabs.Tabs>
+    </header>
+    <tabs.Panel id="pictures" class="picture">
+      match @picture {
+        :building => <Elevator/>
+        :timetable => <Timetable/>
+      }
+    </tabs.Panel>
     <Crank/>
   </section>
 }

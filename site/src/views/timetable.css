@@ -1,0 +1,21 @@
+text { font: 700 12px var(--font-sans); fill: var(--ink); text-anchor: middle }
+.caption { font-size: 10.5px; fill: var(--faded) }
+.floor { font-size: 20px }
+
+.sheet { fill: var(--paper) }
+.band { fill: #e9dcbc; opacity: 0.5 }
+.cursor { fill: var(--brass); opacity: 0.5 }
+.column { cursor: pointer; user-select: none }
+
+.track { fill: none; stroke: #cdbf9f50 }
+.track.traced { stroke: var(--ink); stroke-width: 2 }
+.ribbon { fill: none; stroke-width: 5.5; stroke-linejoin: round }
+
+.ribbon, .visit, .start { pointer-events: none }
+.visit circle { fill: white; stroke-width: 2 }
+.start text { fill: white }
+
+.stop circle { fill: transparent }
+.stop text { font-weight: 400; fill: var(--faded) }
+.stop.traced circle { fill: var(--ink) }
+.stop.traced text { fill: white }

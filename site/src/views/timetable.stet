@@ -1,0 +1,162 @@
+// The whole morning at once. Time runs across and floors run up, so each car is a zigzag.
+import ../cast
+import ../poses
+import ../rules/journey { Journey }
+import ../rules/office { Office }
+import ../rules/shaft { pit }
+import ../state/desk
+import ../state/dial
+import ../wording
+
+const width = 500.0
+const left_margin = 46.0
+const top_margin = 26.0
+const row_height = 56.0
+
+// Each floor has a lane above its middle for the rising car, and one below for the falling car.
+const lane = 11.0
+
+fn column_width(site: Office) -> F64 { (width - left_margin - 4.0) / F64(site.last_tick() + 1) }
+
+fn column_x(site: Office, time: F64) -> F64 { left_margin + column_width(site) * (time + 0.5) }
+
+fn row_y(site: Office, height: Int) -> F64 {
+  top_margin + row_height * (F64(site.shaft.loft() - height) + 0.5)
+}
+
+fn car_y(site: Office, car: Int, tick: Int) -> F64 {
+  height = site.shaft.height(car, tick)
+  if height == pit or height == site.shaft.loft() { return row_y(site, height) }
+  row_y(site, height) + if site.shaft.is_rising(car, tick) { -lane } else { lane }
+}
+
+fn track(site: Office, car: Int, from: Int, to: Int) -> Text {
+  ticks = List.filled_by(to - from + 1, step => from + step)
+  ticks
+    .map(tick => "{column_x(site, F64(tick)).to_fixed(0)},{car_y(site, car, tick).to_fixed(0)}")
+    .join(" ")
+}
+
+// The car under the pointer is traced through the whole morning.
+var traced: Int? = none
+
+live bottom = row_y(desk.office, pit) + row_height / 2.0
+
+pub view Timetable() {
+  <svg
+    class="timetable"
+    viewBox="0 0 {width} {@bottom}"
+    role="img"
+    aria-label="Where each car is at each minute"
+  >
+    <rect class="sheet" width={width} height={@bottom} rx="4"/>
+    for height in pit..=desk.office.shaft.loft() { <Row height={height}/> }
+    <Cursor/>
+    for car in 0..desk.office.shaft.car_count() {
+      <polyline
+        class="track"
+        class.traced={@traced == car}
+        points={track(desk.office, car, 0, desk.office.last_tick())}
+      />
+    }
+    for tick in 0..=desk.office.last_tick() { <Column tick={tick}/> }
+    for clerk, settled in desk.settled key clerk {
+      if settled is some(ride) { <Ribbon clerk={clerk} ride={ride}/> }
+    }
+    for clerk, settled in desk.settled key clerk {
+      if settled is some(ride) { <Badge clerk={clerk} ride={ride}/> }
+    }
+  </svg>
+}
+
+view Row(height: Int) {
+  <g transform="translate(0 {row_y(desk.office, height)})">
+    if height % 2 == 1 {
+      <rect class="band" y={-row_height / 2.0} width={width} height={row_height}/>
+    }
+    if height == pit or height == desk.office.shaft.loft() {
+      <text class="caption" x="23" y="4">
+        if height == pit { "Pit" } else { "Loft" }
+      </text>
+    } else {
+      <text class="floor" x="17" y="7">"{height}"</text>
+      <text class="caption" x="36" y={4.0 - lane}>"▲"</text>
+      <text class="caption" x="36" y={4.0 + lane}>"▼"</text>
+    }
+  </g>
+}
+
+view Cursor() {
+  span = column_width(desk.office)
+
+  <rect
+    class="cursor"
+    x={column_x(desk.office, dial.time) - span / 2.0}
+    width={span}
+    height={@bottom}
+  />
+}
+
+// Two clerks in one car are drawn side by side.
+fn side(clerk: Int) -> F64 {
+  if poses.stands_on_the_left(desk.settled, clerk) { -1.0 } else { 1.0 }
+}
+
+view Ribbon(clerk: Int, ride: Journey) {
+  who = cast.member(clerk)
+
+  <polyline
+    class="ribbon"
+    id="ribbon-{who.name}"
+    stroke={who.coat}
+    transform="translate({3.0 * side(clerk)} 0)"
+    points={track(desk.office, ride.car, ride.boarded, ride.left)}
+  />
+  for tick in ride.boarded + 1..=ride.left {
+    <g
+      class="visit"
+      transform="translate({column_x(desk.office, F64(tick))} {car_y(desk.office, ride.car, tick)})"
+    >
+      <circle r="8" stroke={who.coat}/>
+      <text y="4.2">{wording.letter(ride.car)}</text>
+    </g>
+  }
+}
+
+// The clerk's initial marks where they step in.
+view Badge(clerk: Int, ride: Journey) {
+  x = column_x(desk.office, F64(ride.boarded)) + 6.0 * side(clerk)
+
+  <g class="start" transform="translate({x} {car_y(desk.office, ride.car, ride.boarded)})">
+    <circle r="9.5" fill={cast.member(clerk).coat}/>
+    <text y="4.2">{cast.initial(clerk)}</text>
+  </g>
+}
+
+view Column(tick: Int) {
+  span = column_width(desk.office)
+
+  <g
+    class="column"
+    id="minute-{tick}"
+    transform="translate({column_x(desk.office, F64(tick))} 0)"
+    on.click={dial.turn_to(tick)}
+  >
+    <rect x={-span / 2.0} width={span} height={@bottom} fill="transparent"/>
+    <text class="caption" y="18">":{tick.zero_pad(2)}"</text>
+    for car in 0..desk.office.shaft.car_count() { <Stop car={car} tick={tick}/> }
+  </g>
+}
+
+view Stop(car: Int, tick: Int) {
+  <g
+    class="stop"
+    class.traced={@traced == car}
+    transform="translate(0 {car_y(desk.office, car, tick).to_fixed(0)})"
+    on.pointerenter={@traced = car}
+    on.pointerleave={@traced = none}
+  >
+    <circle r="8.5"/>
+    <text y="4.2">{wording.letter(car)}</text>
+  </g>
+}

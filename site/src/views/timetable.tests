@@ -1,0 +1,24 @@
+import test_tabs { css, open_tab }
+import ../player { fill_in }
+
+with test_tabs
+
+// In the first case the loft's row is at y = 54, and floors 4 to 1 are at 110, 166, 222 and 278.
+test "the timetable puts each car in its lane, and draws settled journeys along them" {
+  tab = open_tab("/")
+  fill_in(tab, "Sami", "9:03", "C", "Floor 4, missed")
+  tab.click("Timetable")
+  expect tab.attribute(css("#minute-3 .stop", text: "C"), "transform") == "translate(0 211)"
+  expect tab.attribute(css("#minute-3 .stop", text: "G"), "transform") == "translate(0 233)"
+  expect tab.count(css(".ribbon")) == 1
+  expect tab.attribute(css("#ribbon-sami"), "points") == "167,211 202,155 236,99 271,54 306,121"
+}
+
+test "pointing at a car traces it, and a click turns the loop to that minute" {
+  tab = open_tab("/")
+  tab.click("Timetable")
+  tab.hover(css("#minute-8 .stop", text: "C"))
+  expect tab.texts(css(".stop.traced")) == List.filled(13, "C")
+  tab.click(css("#minute-8 .stop", text: "C"))
+  expect tab.texts(css(".clock")) == ["9:08"]
+}
