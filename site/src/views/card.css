@@ -4,6 +4,7 @@
   padding: 0.7rem 0.85rem 0.8rem;
   border-top: 4px solid var(--coat);
   border-radius: 3px;
+  scroll-margin: 4rem 0 10rem;
   background: var(--paper);
   box-shadow: 0 1px 2px #4a3a1a40, 0 4px 12px #4a3a1a14;
 }
@@ -13,3 +14,4 @@ h3 { font: 700 1.3rem/1.1 var(--font-heading); color: var(--coat) }
 .route { font-size: 0.8rem; line-height: 1.3; color: var(--faded) }
 ul { flex: 1; margin: 0.3rem 0 0.5rem; padding: 0; list-style: none }
 .problem { margin-bottom: 0.5rem; font-size: 0.85rem; line-height: 1.3; color: var(--red-ink) }
+.picked { outline: 2px solid var(--coat) }

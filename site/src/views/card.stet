@@ -2,6 +2,7 @@
 import ../cast
 import ../rules/ledger
 import ../state/desk
+import ../state/escort
 import ../wording
 import ./fields { Fields }
 import ./figure { Portrait }
@@ -13,7 +14,15 @@ pub view Card(clerk: Int) {
 
   who = cast.member(clerk)
 
-  <article class="index-card" id="card-{who.name}" style.--coat={who.coat} aria-label={who.title}>
+  <article
+    class="index-card"
+    id="card-{who.name}"
+    style.--coat={who.coat}
+    aria-label={who.title}
+    class.picked={escort.picked == clerk}
+    on.click={escort.pick(clerk)}
+    on.focusin={escort.pick(clerk)}
+  >
     <header>
       <Portrait clerk={clerk} is_alarmed={@ride is some(it) and it.destination.is_missed}/>
       <div>

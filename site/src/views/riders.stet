@@ -5,6 +5,7 @@ import ../rules/office
 import ../scene
 import ../state/desk
 import ../state/dial
+import ../state/escort
 import ./figure { Figure }
 
 pub view Riders() {
@@ -21,8 +22,10 @@ view Rider(clerk: Int) {
     id="rider-{cast.member(clerk).name}"
     class={if desk.settled[clerk] is none { "unsettled" } else { "settled" }}
     transform="translate({pose.at.x.to_fixed(1)} {pose.at.y.to_fixed(1)})"
+    on.click={escort.pick(clerk)}
   >
     <g transform="translate(0 -2.5)"><Figure clerk={clerk} is_alarmed={pose.is_alarmed}/></g>
+    if escort.picked == clerk { <path class="pointer" d="M-5 -52h10l-5 7z"/> }
   </g>
 }
 

@@ -4,6 +4,7 @@ import widgets/tabs
 import ../state/desk
 import ../state/dial
 import ../wording
+import ./doorway { Doorway }
 import ./elevator { Elevator }
 import ./timetable { Timetable }
 
@@ -34,6 +35,7 @@ pub view Stage() {
         :timetable => <Timetable/>
       }
     </tabs.Panel>
+    <Doorway/>
     <Crank/>
   </section>
 }

@@ -1,0 +1,43 @@
+import test_tabs { css, open_tab }
+import ../player { turn_to }
+
+with test_tabs
+
+test "walking a clerk through a ride fills in their card" {
+  tab = open_tab("/")
+  tab.click(css("#rider-sami"))
+  turn_to(tab, 3)
+  expect tab.texts(css(".doorway button")) == ["Into C ▲", "Into G ▼", "Step out"]
+  tab.click("Into C ▲")
+  turn_to(tab, 5)
+  tab.click("Step out")
+  expect tab.texts(css(".picked .route")) == ["Floor 2 to 4, out at 9:05"]
+  turn_to(tab, 7)
+  tab.click("Step out")
+  expect tab.texts(css(".picked .route")) == ["Floor 2 over the top to 4, out at 9:07"]
+}
+
+test "nobody steps out before setting off, in the loft, or back at their own floor" {
+  tab = open_tab("/")
+  tab.type("Sami's time", "9:03")
+  tab.click("Into C ▲")
+  turn_to(tab, each(2, 3, 6, 9))
+  expect tab.is_disabled("Step out")
+}
+
+test "no car is offered that's bound only for the loft, or that comes too late" {
+  tab = open_tab("/")
+  tab.click(css("#card-otto h3"))
+  turn_to(tab, 5)
+  expect tab.texts(css(".doorway button")) == ["Into A ▼", "Step out"]
+  turn_to(tab, 6)
+  expect tab.texts(css(".doorway button")) == ["Step out"]
+}
+
+test "nobody stays picked when a smaller case is opened" {
+  tab = open_tab("/?case=chief-1")
+  tab.click(css(each("#card-wim h3", "#card-otto h3")))
+  expect tab.count(css(".picked")) == 1
+  tab.click("Junior")
+  expect tab.count(css(".picked")) == 0 and tab.count(css(".doorway button")) == 0
+}
