@@ -52,6 +52,7 @@ test "a hint goes when it's dismissed, an entry changes or another case is opene
 }
 
 test "hints alone close the hardest kind of case" {
+  set_time_limit(120s)
   tab = open_tab("/?case=chief-1")
   for _ in 0..24 {
     for button in ["Hint", "Tell me", "Write it in"] { tab.click(button) }

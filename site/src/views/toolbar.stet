@@ -1,5 +1,6 @@
 // How far the player has got, and the buttons that act on the whole ledger.
 import icons { Icon }
+import ../state/commands
 import ../state/desk
 import ../state/porter
 
@@ -35,6 +36,7 @@ pub view Toolbar() {
     >
       <Icon name={icons.eraser}/>
     </button>
+    <button class="ghost" on.click={commands.run(:help)}>"Rules"</button>
     <button class="primary" disabled={desk.is_solved} on.click={porter.ask()}>
       <Icon name={icons.concierge_bell}/>
       "Hint"

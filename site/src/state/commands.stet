@@ -1,0 +1,33 @@
+// The keyboard's shortcuts, and the help that lists them.
+import widgets/shortcuts { Command }
+import ./desk
+import ./dial
+import ./porter
+
+pub type Action = earlier | later | play | hint | undo | redo | help
+
+// None is a letter from A to N, since typing one of those in a card's field chooses that car.
+pub const all: List<Command<Action>> = [
+  Command { id: Action.earlier, label: "Turn back a minute", keys: "," },
+  Command { id: Action.later, label: "Turn on a minute", keys: "." },
+  Command { id: Action.play, label: "Play or pause", keys: "p" },
+  Command { id: Action.hint, label: "Ask for a hint", keys: "!" },
+  Command { id: Action.undo, label: "Undo", keys: "mod+z" },
+  Command { id: Action.redo, label: "Redo", keys: "mod+shift+z" },
+]
+
+pub var is_help_open = false
+
+pub fn close_help() { @is_help_open = false }
+
+pub fn run(command: Action) {
+  match command {
+    :earlier => dial.turn_to(dial.tick - 1)
+    :later => dial.turn_to(dial.tick + 1)
+    :play => dial.play_or_pause()
+    :hint => porter.ask()
+    :undo => desk.go_back()
+    :redo => desk.go_forward()
+    :help => @is_help_open = true
+  }
+}

@@ -1,0 +1,26 @@
+import test_tabs { css, open_tab }
+
+with test_tabs
+
+test "the rules open, and close again" {
+  tab = open_tab("/")
+  tab.click("Rules")
+  expect tab.is_visible("What the clerks mean")
+  if each(true, false) { tab.press("escape") } else { tab.click("Close") }
+  expect not tab.is_visible("What the clerks mean")
+}
+
+test "the keys work while the focus is still on a card's field" {
+  tab = open_tab("/")
+  tab.type("Rosa's time", "9:02")
+  for key in [".", ".", ","] { tab.press(key) }
+  expect tab.texts(css(".clock")) == ["9:03"]
+  tab.press("ctrl+z")
+  expect tab.count(css("select.blank")) == 12
+  tab.press("ctrl+shift+z")
+  expect tab.count(css("select.blank")) == 11
+  tab.press("p")
+  expect tab.is_visible("Pause")
+  tab.press("!")
+  expect tab.is_visible("Tell me")
+}
