@@ -23,3 +23,10 @@
 .game { display: grid; grid-template-columns: minmax(0, 9fr) minmax(0, 11fr); align-items: start; padding: 0; color: var(--ink); background: var(--cream) }
 
 :where(.game) :where(h1, h2, h3, p) { margin: 0 }
+
+@media (max-width: 56rem) and (orientation: portrait) {
+  .game { display: block }
+
+  /* The picture is pinned over the top of the window. */
+  :root { scroll-padding-top: 50svh }
+}

@@ -83,3 +83,17 @@ test "three clerks can't be put in one car" {
   expect tab.count(css(".problem", text: "That puts more than two clerks in one car.")) == 3
   expect tab.texts(css(".progress")) == ["1 of 4 journeys settled"]
 }
+
+test "the page fits a phone, and the slider stays in sight beside the last card" {
+  set_time_limit(120s)
+  tab = open_tab("/?case=senior-1")
+  tab.resize(360, 740)
+  tab.type("Ugo's car", "A")
+  expect not tab.overflows_horizontally(css("html"))
+  expect 0.0 < tab.bounding_box("Turn the loop").y < 740.0
+}
+
+test "the page stands up to being used at random" {
+  set_time_limit(120s)
+  open_tab("/").run_random_steps(80)
+}

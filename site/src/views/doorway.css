@@ -7,3 +7,7 @@ button { color: var(--cream); background: none; border: 1px solid var(--brass) }
 button:hover:enabled { color: var(--night); background: var(--brass) }
 button:disabled { opacity: 0.35 }
 .end { margin-left: auto }
+
+@media (max-width: 56rem) {
+  p { font-size: 0.88rem }
+}

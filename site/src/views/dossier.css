@@ -4,3 +4,8 @@
 
 /* Notes to the player stay in sight however far the cards are scrolled. */
 .slips { position: sticky; bottom: 0.75rem; z-index: 2; outline: none }
+
+@media (max-width: 56rem) {
+  .dossier { padding: 0.75rem }
+  .brief { font-size: 1rem }
+}

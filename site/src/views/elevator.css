@@ -6,3 +6,8 @@
 .lamplight { fill: #fbe3a4 }
 .trim { fill: #6d3a1c }
 .cabin text { font: 700 13px var(--font-sans); fill: #ffeab5; text-anchor: middle }
+
+/* The picture is small on a phone, so the letters outgrow their plates. */
+@media (max-width: 34rem), (max-height: 30rem) {
+  .cabin text { font-size: 21px; translate: 0 5px; stroke: #6d3a1c; stroke-width: 6; stroke-linejoin: round; paint-order: stroke }
+}

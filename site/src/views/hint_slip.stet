@@ -19,18 +19,20 @@ pub view HintSlip(found: Hint) {
         :lead(step, trail) => <Lead step={step} trail={trail}/>
       }
     </div>
-    <button on.click={if @is_teaser { porter.explain() } else { porter.follow() }}>
-      if @is_teaser {
-        "Tell me"
-      } else if found is :lead(_, _) {
-        "Write it in"
-      } else {
-        "Rub it out"
-      }
-    </button>
-    <button class="icon ghost" aria-label="Dismiss the hint" on.click={porter.dismiss()}>
-      <Icon name={icons.x}/>
-    </button>
+    <div class="row">
+      <button on.click={if @is_teaser { porter.explain() } else { porter.follow() }}>
+        if @is_teaser {
+          "Tell me"
+        } else if found is :lead(_, _) {
+          "Write it in"
+        } else {
+          "Rub it out"
+        }
+      </button>
+      <button class="icon ghost" aria-label="Dismiss the hint" on.click={porter.dismiss()}>
+        <Icon name={icons.x}/>
+      </button>
+    </div>
   </div>
 }
 

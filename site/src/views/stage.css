@@ -37,3 +37,14 @@ header :global([role=tab][aria-selected=true]) { color: var(--brass) }
   color: #ffdf8e;
   background: #0d1c1b;
 }
+
+@media (max-width: 56rem) {
+  .stage { gap: 0.3rem; padding: 0.4rem 0.75rem 0.5rem }
+  h1 { font-size: 0.95rem }
+  .crank { gap: 0.25rem }
+  .clock { font-size: 1.15rem }
+}
+
+@media (max-width: 56rem) and (orientation: portrait) {
+  .stage { height: 50svh; box-shadow: 0 2px 10px #0006 }
+}

@@ -19,3 +19,8 @@ text { font: 700 12px var(--font-sans); fill: var(--ink); text-anchor: middle }
 .stop text { font-weight: 400; fill: var(--faded) }
 .stop.traced circle { fill: var(--ink) }
 .stop.traced text { fill: white }
+
+@media (max-width: 34rem), (max-height: 30rem) {
+  .stop text { font-size: 16px; fill: var(--ink) }
+  .caption { font-size: 13px }
+}
