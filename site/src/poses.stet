@@ -15,9 +15,14 @@ pub data Pose { at: Point, is_alarmed: Bool = false }
 // The part of a floor that's beside the rising cars, or the falling ones.
 data Landing { floor: Int, is_rising: Bool }
 
-// A clerk whose journey isn't settled stays where they start.
+// Drawing an unsettled clerk on just one side would look like a clue, so there may be two spots.
+pub fn waiting_spots(office: Office, settled: [Journey?], clerk: Int) -> List<Point> {
+  first_landings(office, clerk, settled[clerk])
+    .map(landing => spot(office, settled, clerk, landing))
+}
+
 pub fn pose(office: Office, settled: [Journey?], clerk: Int, time: F64) -> Pose {
-  start = spot(office, settled, clerk, first_landing(office, clerk, settled[clerk]))
+  start = waiting_spots(office, settled, clerk)[0]
   ride = settled[clerk] else return Pose { at: start }
   end = spot(office, settled, clerk, last_landing(office, ride))
   car = scene.car_point(office.shaft, ride.car, time)
@@ -51,11 +56,17 @@ pub fn stands_on_the_left(settled: [Journey?], clerk: Int) -> Bool {
   true
 }
 
-// Until a clerk's journey is settled, they wait beside whichever cars go to more floors.
-fn first_landing(office: Office, clerk: Int, settled: Journey?) -> Landing {
+// Until a clerk's journey is settled, they could be waiting on either side that leads anywhere.
+fn first_landings(office: Office, clerk: Int, settled: Journey?) -> List<Landing> {
   floor = office.homes[clerk]
-  is_low = 2 * floor <= office.shaft.floors
-  Landing { floor, is_rising: settled?.starts_upward(office.shaft) else is_low }
+  (up, down) = (Landing { floor, is_rising: true }, Landing { floor, is_rising: false })
+  if settled is some(ride) {
+    return [if ride.starts_upward(office.shaft) { up } else { down }]
+  }
+
+  if floor == 1 { return [up] }
+  if floor == office.shaft.floors { return [down] }
+  [up, down]
 }
 
 fn last_landing(office: Office, ride: Journey) -> Landing {
@@ -67,7 +78,7 @@ fn spot(office: Office, settled: [Journey?], clerk: Int, landing: Landing) -> Po
   var users = List<Int>()
   for other, ride in settled {
     ends_here = ride is some(it) and last_landing(office, it) == landing
-    if ends_here or first_landing(office, other, ride) == landing { users.push(other) }
+    if ends_here or first_landings(office, other, ride).has(landing) { users.push(other) }
   }
 
   gap = min(25.0, queue_length / F64(users.size))

@@ -20,7 +20,7 @@ pub view Card(clerk: Int) {
     style.--coat={who.coat}
     aria-label={who.title}
     class.picked={escort.picked == clerk}
-    on.click={escort.pick(clerk)}
+    tabindex="-1"
     on.focusin={escort.pick(clerk)}
   >
     <header>

@@ -5,7 +5,9 @@ with test_tabs
 
 test "walking a clerk through a ride fills in their card" {
   tab = open_tab("/")
-  tab.click(css("#rider-sami"))
+  tab.click(css(".rider-rosa"))
+  expect tab.texts(css(".picked h3")) == ["Rosa"]
+  tab.click(css("#card-sami h3"))
   turn_to(tab, 3)
   expect tab.texts(css(".doorway button")) == ["Into C ▲", "Into G ▼", "Step out"]
   tab.click("Into C ▲")

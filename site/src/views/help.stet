@@ -63,7 +63,8 @@ view Marks() {
   <ul>
     <li>
       "A journey is " <b>"settled"</b> " once it's filled in and the elevator could have made it. "
-      "That clerk then rides in the picture, whether or not you're right."
+      "That clerk then rides in the picture, whether or not you're right. Until then they're "
+      "drawn faintly, on each side where they might be waiting."
     </li>
     <li>"A memory gets a tick if your entries bear it out, and a cross if they contradict it."</li>
   </ul>

@@ -1,7 +1,7 @@
-.settled, .unsettled { cursor: pointer; transition: opacity 0.4s }
+.rider { cursor: pointer; transition: opacity 0.4s }
 .unsettled { opacity: 0.45 }
 .unsettled:hover { opacity: 0.8 }
 
 .ticket rect { stroke: white; stroke-width: 1 }
 .ticket text { font: 700 11px var(--font-sans); fill: white; text-anchor: middle }
-.pointer { fill: var(--red-ink); stroke: white; stroke-width: 1; stroke-linejoin: round }
+.spotlight { fill: white; stroke: var(--ink); stroke-width: 1 }

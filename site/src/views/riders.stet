@@ -1,6 +1,6 @@
 // The clerks in the picture of the building.
 import ../cast
-import ../poses
+import ../poses { Pose }
 import ../rules/office
 import ../scene
 import ../state/desk
@@ -9,23 +9,31 @@ import ../state/escort
 import ./figure { Figure }
 
 pub view Riders() {
-  for clerk in 0..desk.office.clerk_count() {
-    <Rider clerk={clerk}/>
-    if desk.settled[clerk] is none { <Ticket clerk={clerk}/> }
+  for clerk, settled in desk.settled key clerk {
+    if settled is none {
+      for side, at in poses.waiting_spots(desk.office, desk.settled, clerk) key side {
+        <Rider clerk={clerk} pose={Pose { at }}/>
+      }
+    } else {
+      <Rider clerk={clerk} pose={poses.pose(desk.office, desk.settled, clerk, dial.time)}/>
+    }
   }
+  for clerk in 0..desk.office.clerk_count() { <Ticket clerk={clerk}/> }
 }
 
-view Rider(clerk: Int) {
-  pose = poses.pose(desk.office, desk.settled, clerk, dial.time)
-
+// The keyboard picks a clerk by their card, so this needn't be a control too.
+view Rider(clerk: Int, pose: Pose) {
   <g
-    id="rider-{cast.member(clerk).name}"
-    class={if desk.settled[clerk] is none { "unsettled" } else { "settled" }}
+    class="rider rider-{cast.member(clerk).name}"
+    class.unsettled={desk.settled[clerk] is none}
+    role="presentation"
     transform="translate({pose.at.x.to_fixed(1)} {pose.at.y.to_fixed(1)})"
     on.click={escort.pick(clerk)}
   >
+    if escort.picked == clerk {
+      <rect class="spotlight" x="-13" y="-46" width="26" height="46" rx="7"/>
+    }
     <g transform="translate(0 -2.5)"><Figure clerk={clerk} is_alarmed={pose.is_alarmed}/></g>
-    if escort.picked == clerk { <path class="pointer" d="M-5 -52h10l-5 7z"/> }
   </g>
 }
 

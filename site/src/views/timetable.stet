@@ -138,6 +138,7 @@ view Column(tick: Int) {
 
   <g
     class="column"
+    role="presentation"
     id="minute-{tick}"
     transform="translate({column_x(desk.office, F64(tick))} 0)"
     on.click={dial.turn_to(tick)}
