@@ -52,7 +52,7 @@ test "filling in a card settles a journey, and blanking a field unsettles it" {
   fill_in(tab, "Sami", "9:03", "C", "Floor 4, missed")
   fill_in(tab, "Otto", "9:01", "G", "Floor 2, missed")
   fill_in(tab, "Rosa", "9:00", "A", "Floor 3")
-  expect tab.texts(css(".progress")) == ["3 of 4 journeys settled"]
+  expect tab.texts(css(".tally")) == ["3 of 4 journeys settled"]
   expect tab.texts(css(".route")) == [
     "Floor 4 through the pit to 2, out at 9:07",
     "Steps in at floor 3",
@@ -60,7 +60,7 @@ test "filling in a card settles a journey, and blanking a field unsettles it" {
     "Floor 2 over the top to 4, out at 9:07",
   ]
   tab.type(each("Sami's time", "Sami's car", "Sami's destination"), "?")
-  expect tab.texts(css(".progress")) == ["2 of 4 journeys settled"]
+  expect tab.texts(css(".tally")) == ["2 of 4 journeys settled"]
 }
 
 test "a journey that the elevator couldn't make is explained, and isn't settled" {
@@ -69,7 +69,7 @@ test "a journey that the elevator couldn't make is explained, and isn't settled"
   expect tab.texts(css(".problem")) == ["At 9:03 the cars at floor 2 are C and G, not A."]
   tab.type("Sami's car", "G")
   expect tab.has_text(css(".problem"), "going the wrong way")
-  expect tab.texts(css(".progress")) == ["0 of 4 journeys settled"]
+  expect tab.texts(css(".tally")) == ["0 of 4 journeys settled"]
   tab.type("Sami's car", "C")
   tab.type("Rosa's car", "H")
   expect tab.texts(css(".problem"))
@@ -81,7 +81,7 @@ test "three clerks can't be put in one car" {
   solve_first_case(tab)
   fill_in(tab, "Pia", "9:04", "C", "Floor 4")
   expect tab.count(css(".problem", text: "That puts more than two clerks in one car.")) == 3
-  expect tab.texts(css(".progress")) == ["1 of 4 journeys settled"]
+  expect tab.texts(css(".tally")) == ["1 of 4 journeys settled"]
 }
 
 test "the page fits a phone, and the slider stays in sight beside the last card" {

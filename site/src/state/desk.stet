@@ -8,6 +8,7 @@ import ../case_id { CaseId }
 import ../rules/ledger { Entry }
 import ../rules/puzzle { Puzzle }
 import ../rules/solver
+import ../rules/verdict
 
 // Cases are known here by their slugs.
 data Drawer { last_case: Text = "", ledgers: Map<Text, List<Entry>> = Map() }
@@ -22,6 +23,7 @@ pub live office = @mystery.office
 
 pub live entries = ledger.restore(@office, @drawer.value.ledgers.get(@id.slug()) else [])
 pub live options = solver.options_for(@office, @entries)
+pub live verdicts = @mystery.memories.map(clue => verdict.judge(@office.shaft, @options, clue))
 pub live settled = ledger.settled_journeys(@office, @entries)
 pub live settled_count = @settled.count(ride => ride is not none)
 pub live is_blank = @entries == ledger.blank(@office)

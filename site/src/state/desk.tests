@@ -47,7 +47,7 @@ test "two tabs share a ledger, and neither can undo the other's work" {
   second.type("Rosa's car", "C")
   expect first.is_disabled("Undo")
   first.type("Rosa's destination", "Floor 4")
-  expect second.texts(css(".progress")) == ["1 of 4 journeys settled"]
+  expect second.texts(css(".tally")) == ["1 of 4 journeys settled"]
   second.click("Next case")
   expect first.texts(css("h2")) == ["Case 1"]
 }

@@ -11,6 +11,7 @@ test "the right answer closes the case, and a wrong one opens it again" {
   tab.type("Rosa's destination", "Floor 3")
   expect tab.count(css(".closing")) == 0
   expect tab.count(css(".clashes")) == 2
+  expect tab.texts(css(".progress strong")) == ["2 memories disagree"]
 }
 
 test "a closed case can be watched from the start, even while it's playing" {

@@ -10,7 +10,7 @@ import ../wording
 // `position` is the memory's place in the case's list.
 pub view Testimony(clue: Memory, position: Int) {
   live is_cited = porter.advice is some(:lead(step, _)) and step.clues.has(position)
-  live mark = verdict.judge(desk.office.shaft, desk.options, clue)
+  live mark = desk.verdicts[position]
 
   <li class="memory {@mark.name}" class.cited={@is_cited}>
     <span class="mark" role="img" aria-label={description(@mark)}>

@@ -5,9 +5,16 @@ import ../state/desk
 import ../state/porter
 
 pub view Toolbar() {
+  live clashes = desk.verdicts.count(mark => mark == :clashes)
+
   <div class="toolbar">
     <p class="progress" role="status">
-      "{desk.settled_count} of {desk.office.clerk_count()} journeys settled"
+      <span class="tally">
+        "{desk.settled_count} of {desk.office.clerk_count()} journeys settled"
+      </span>
+      if @clashes > 0 {
+        " " <strong>"{@clashes.with_noun("memory disagrees", "memories disagree")}"</strong>
+      }
     </p>
     <button
       class="icon ghost"
