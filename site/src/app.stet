@@ -1,3 +1,4 @@
+// A logic puzzle about a paternoster, with the elevator on one side and the case on the other.
 import widgets/shortcuts
 import widgets/tooltips
 import ./state/commands

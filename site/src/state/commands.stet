@@ -4,7 +4,7 @@ import ./desk
 import ./dial
 import ./porter
 
-pub type Action = earlier | later | play | hint | undo | redo | help
+pub type Action = earlier | later | play | hint | undo | redo
 
 // None is a letter from A to N, since typing one of those in a card's field chooses that car.
 pub const all: List<Command<Action>> = [
@@ -18,6 +18,8 @@ pub const all: List<Command<Action>> = [
 
 pub var is_help_open = false
 
+pub fn open_help() { @is_help_open = true }
+
 pub fn close_help() { @is_help_open = false }
 
 pub fn run(command: Action) {
@@ -28,6 +30,5 @@ pub fn run(command: Action) {
     :hint => porter.ask()
     :undo => desk.go_back()
     :redo => desk.go_forward()
-    :help => @is_help_open = true
   }
 }

@@ -1,3 +1,4 @@
+// The rules, as the player needs them.
 import icons { Icon }
 import widgets/dialog
 import widgets/shortcuts

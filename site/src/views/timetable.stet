@@ -16,24 +16,24 @@ const row_height = 56.0
 // Each floor has a lane above its middle for the rising car, and one below for the falling car.
 const lane = 11.0
 
-fn column_width(site: Office) -> F64 { (width - left_margin - 4.0) / F64(site.last_tick() + 1) }
+fn column_width(office: Office) -> F64 { (width - left_margin - 4.0) / F64(office.last_tick() + 1) }
 
-fn column_x(site: Office, time: F64) -> F64 { left_margin + column_width(site) * (time + 0.5) }
+fn column_x(office: Office, time: F64) -> F64 { left_margin + column_width(office) * (time + 0.5) }
 
-fn row_y(site: Office, height: Int) -> F64 {
-  top_margin + row_height * (F64(site.shaft.loft() - height) + 0.5)
+fn row_y(office: Office, height: Int) -> F64 {
+  top_margin + row_height * (F64(office.shaft.loft() - height) + 0.5)
 }
 
-fn car_y(site: Office, car: Int, tick: Int) -> F64 {
-  height = site.shaft.height(car, tick)
-  if height == pit or height == site.shaft.loft() { return row_y(site, height) }
-  row_y(site, height) + if site.shaft.is_rising(car, tick) { -lane } else { lane }
+fn car_y(office: Office, car: Int, tick: Int) -> F64 {
+  height = office.shaft.height(car, tick)
+  if height == pit or height == office.shaft.loft() { return row_y(office, height) }
+  row_y(office, height) + if office.shaft.is_rising(car, tick) { -lane } else { lane }
 }
 
-fn track(site: Office, car: Int, from: Int, to: Int) -> Text {
+fn track(office: Office, car: Int, from: Int, to: Int) -> Text {
   ticks = List.filled_by(to - from + 1, step => from + step)
   ticks
-    .map(tick => "{column_x(site, F64(tick)).to_fixed(0)},{car_y(site, car, tick).to_fixed(0)}")
+    .map(tick => "{column_x(office, F64(tick)).to_fixed(0)},{car_y(office, car, tick).to_fixed(0)}")
     .join(" ")
 }
 

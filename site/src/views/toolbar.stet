@@ -43,7 +43,7 @@ pub view Toolbar() {
     >
       <Icon name={icons.eraser}/>
     </button>
-    <button class="ghost" on.click={commands.run(:help)}>"Rules"</button>
+    <button class="ghost" on.click={commands.open_help()}>"Rules"</button>
     <button class="primary" disabled={desk.is_solved} on.click={porter.ask()}>
       <Icon name={icons.concierge_bell}/>
       "Hint"
