@@ -27,10 +27,6 @@ pub fn Office.journeys(self, clerk: Int) -> List<Journey> {
 
   var found = List<Journey>()
   for tick in 0..=@last_boarding {
-    invariant every ride: Journey {
-      if @permits(clerk, ride) and ride.boarded < tick { found.has(ride) }
-    }
-
     for car in 0..@shaft.car_count() {
       invariant every ride: Journey {
         if @permits(clerk, ride) and (ride.boarded, ride.car) < (tick, car) { found.has(ride) }
