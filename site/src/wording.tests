@@ -1,3 +1,5 @@
+import ./rules/sample
+
 expect time(7) == "9:07" and time(12) == "9:12"
 expect letter(0) == "A" and letter(13) == "N"
 expect series(["A"], "or") == "A" and series(["A", "B", "C"], "or") == "A, B or C"
@@ -19,4 +21,27 @@ test "a memory names its clerks, floors, cars and minutes" {
   expect said(:rode_together(3, 1)) == "Sami and I shared a car for exactly 1 minute."
   expect said(:let_go(1, 2, 3))
     == "I had to let car D go, as Pia and Rosa filled it. I took the next."
+}
+
+test "the remaining memories say what they mean" {
+  expect said(:took_car(2)) == "I took car C. My umbrella is still in it."
+  expect said(:bound_for(3)) == "I had a file to deliver to floor 3."
+  expect said(:rode_for(4)) == "My whole ride took 4 minutes."
+  expect said(:kept_awake) == "I have never missed my floor in my life."
+  expect said(:rode_alone) == "I had the car to myself the whole way."
+  expect said(:rode_with(4)) == "I shared a car with Tilda."
+  expect said(:replaced(5)) == "Ugo stepped out of my car just as I stepped in."
+  expect said(:left_with(6)) == "Vera and I stepped out of one car together."
+  expect said(:let_go(1, 7, none))
+    == "I had to let a car go, as Pia and Wim filled it. I took the next."
+}
+
+test "the closing report tells the loft from the pit" {
+  small = sample.small_office
+  var morning = copy sample.small_morning
+  morning[0].destination.is_missed = true
+  morning[3].destination.is_missed = true
+  expect findings(small, morning)
+    == "Otto and Pia went over the top, and came down the right way up. "
+      + "Sami would rather not discuss the pit."
 }
