@@ -48,6 +48,22 @@ pub fn Memory.involves(self, clerk: Int) -> Bool {
 
 pub fn Memory.concerns(self, clerk: Int) -> Bool { clerk == @teller or @involves(clerk) }
 
+// Whether the teller and each clerk whom they name are different people, who all exist.
+pub fn Memory.has_real_cast(self, clerk_count: Int) -> Bool {
+  0 <= @teller < clerk_count and match @detail {
+    :rode_with(other) | :replaced(other) | :left_with(other) => @is_colleague(other, clerk_count)
+    :rode_together(other, _) | :outstayed(other, _) | :passed(other, _) =>
+      @is_colleague(other, clerk_count)
+    :let_go(first, second, _) =>
+      first != second and @is_colleague(first, clerk_count) and @is_colleague(second, clerk_count)
+    else => true
+  }
+}
+
+fn Memory.is_colleague(self, clerk: Int, clerk_count: Int) -> Bool {
+  0 <= clerk < clerk_count and clerk != @teller
+}
+
 // The part of the memory that's about the teller's journey alone.
 pub fn Memory.suits(self, shaft: Shaft, mine: Journey) -> Bool {
   match @detail {
@@ -85,7 +101,7 @@ pub fn Memory.links(self, shaft: Shaft, mine: Journey, theirs: Journey) -> Bool 
 
 // `morning` has each clerk's journey.
 pub spec fn Memory.holds(self, shaft: Shaft, morning: [Journey]) -> Bool {
-  0 <= @teller < morning.size
+  @has_real_cast(morning.size)
     and @suits(shaft, morning[@teller])
     and every clerk in 0..morning.size {
       if @involves(clerk) { @links(shaft, morning[@teller], morning[clerk]) }
@@ -95,7 +111,9 @@ pub spec fn Memory.holds(self, shaft: Shaft, morning: [Journey]) -> Bool {
 pub fn Memory.is_true(self, shaft: Shaft, morning: [Journey]) -> Bool {
   claim result == @holds(shaft, morning)
 
-  mine = morning.get(@teller) else return false
+  if not @has_real_cast(morning.size) { return false }
+
+  mine = morning[@teller]
   for clerk, theirs in morning {
     if @involves(clerk) and not @links(shaft, mine, theirs) { return false }
   }

@@ -44,3 +44,18 @@ test "a clerk remembers the full car just ahead of their own" {
   expect recalls(2, :let_go(0, 1, none)) and recalls(2, :let_go(0, 1, 0))
   expect not recalls(2, :let_go(0, 1, 1)) and not recalls(2, :let_go(0, 3, none))
 }
+
+test "a memory is false if it names a clerk who doesn't exist" {
+  stranger = each(-1, 4, 9)
+  expect not recalls(stranger, :kept_awake)
+  expect not recalls(0, :rode_with(stranger)) and not recalls(0, :rode_together(stranger, 2))
+  expect not recalls(0, :replaced(stranger)) and not recalls(0, :left_with(stranger))
+  expect not recalls(1, :outstayed(stranger, 4)) and not recalls(3, :passed(stranger, 3))
+  expect not recalls(2, :let_go(0, stranger, none)) and not recalls(2, :let_go(stranger, 1, none))
+}
+
+test "a clerk isn't their own company, and can't fill a car by being named twice" {
+  expect not recalls(0, :rode_with(0)) and not recalls(0, :rode_together(0, 3))
+  expect not recalls(0, :left_with(0))
+  expect not recalls(2, :let_go(0, 0, none)) and not recalls(2, :let_go(1, 1, 0))
+}

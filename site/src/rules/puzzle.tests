@@ -15,6 +15,15 @@ test "a case is refused if it needs a guess, is too hard, or has a false memory"
   expect Puzzle.checked(small_office, small_memories + [lie], small_morning, 2) is none
 }
 
+test "a case is refused if a memory names a stranger, its own teller, or one clerk twice" {
+  nonsense = each(
+    Memory { teller: 0, detail: :rode_with(9) },
+    Memory { teller: 0, detail: :rode_with(0) },
+    Memory { teller: 2, detail: :let_go(0, 0, none) },
+  )
+  expect Puzzle.checked(small_office, small_memories + [nonsense], small_morning, 2) is none
+}
+
 test "every clerk speaks, and every case has every kind of memory" (level: Level, number: u16) {
   memories = Puzzle(level, number).memories
   expect Set.of(memories.map(clue => clue.teller)).size == level.clerks

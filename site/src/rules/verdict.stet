@@ -9,14 +9,14 @@ pub type Verdict = open | fits | clashes
 
 // `options` are the journeys that each clerk's entry allows.
 pub fn judge(shaft: Shaft, options: Options, clue: Memory) -> Verdict {
-  require 0 <= clue.teller < options.size
-
   // However the blanks are filled in, a memory that fits will be true, and one that clashes won't.
   claim every morning: List<Journey> {
     if deduction.covers(options, morning) and result != :open {
       clue.holds(shaft, morning) == (result == :fits)
     }
   }
+
+  if not clue.has_real_cast(options.size) { return :clashes }
 
   // An entry that allows no journey at all is reported on its own card.
   for clerk, rides in options {
