@@ -1,3 +1,8 @@
+import random
+import ./level { Level }
+import ./model
+import ./office
+import ./rush
 import ./sample { small_morning, small_office }
 
 fn recalls(teller: Int, detail: Detail) -> Bool {
@@ -58,4 +63,83 @@ test "a clerk isn't their own company, and can't fill a car by being named twice
   expect not recalls(0, :rode_with(0)) and not recalls(0, :rode_together(0, 3))
   expect not recalls(0, :left_with(0))
   expect not recalls(2, :let_go(0, 0, none)) and not recalls(2, :let_go(1, 1, 0))
+}
+
+// Anything that a clerk might say, true or not, with each number running past both of its ends.
+fn sayings(building: Shaft, clerks: Int) -> List<Detail> {
+  var details: List<Detail> = [
+    :set_off(true), :set_off(false), :kept_awake, :went_round(true), :went_round(false),
+    :rode_alone,
+  ]
+  for n in -1..=2 * building.car_count() {
+    details.extend([:boarded_at(n), :left_at(n), :took_car(n), :bound_for(n), :rode_for(n)])
+  }
+
+  for other in -1..=clerks {
+    details.extend([:rode_with(other), :replaced(other), :left_with(other)])
+    for ticks in -1..=building.car_count() { details.push(:rode_together(other, ticks)) }
+    for floor in 0..=building.loft() {
+      details.extend([:outstayed(other, floor), :passed(other, floor)])
+    }
+
+    for second in -1..=clerks { details.push(:let_go(other, second, none)) }
+    for car in -1..=building.car_count() { details.push(:let_go(other, other + 1, car)) }
+  }
+
+  details
+}
+
+// The memories that the rules call true and the model false, or the other way about.
+fn disputed(building: Shaft, morning: [Journey], details: [Detail]) -> List<Memory> {
+  film = model.act_out(building.floors, morning)
+  var found = List<Memory>()
+  for teller in 0..morning.size {
+    for detail in details {
+      clue = Memory { teller, detail }
+      if clue.is_true(building, morning) != film.shows(clue) { found.push(clue) }
+    }
+  }
+
+  found
+}
+
+fn rides_until(building: Shaft, last_boarding: Int) -> List<Journey> {
+  var rides = List<Journey>()
+  for tick in 0..=last_boarding {
+    for car in 0..building.car_count() { rides.append(office.rides_from(building, tick, car)) }
+  }
+
+  rides
+}
+
+test "every memory means what it does in the model, for every way that two rides can meet" {
+  set_time_limit(5m)
+  building = Shaft { floors: each(2, 3, 4) }
+  (details, later) = (sayings(building, 2), rides_until(building, building.car_count()))
+  for first in rides_until(building, 0) {
+    for second in later { expect disputed(building, [first, second], details) == [] }
+  }
+}
+
+test "a memory of a full car means what it does in the model, whoever comes along" {
+  set_time_limit(5m)
+  building = Shaft { floors: 3 }
+  details = sayings(building, 3).filter(detail => detail is :let_go(_, _, _) | :rode_alone)
+  later = rides_until(building, 6)
+  for first in rides_until(building, 0) {
+    for second in later.filter(ride => ride.car == first.car) {
+      for third in later {
+        expect disputed(building, [first, second, third], details) == []
+      }
+    }
+  }
+}
+
+test "every memory means what it does in the model, in a whole morning's rush" (
+  difficulty: Level,
+  seed: u16,
+) {
+  var rng = random.new(seed)
+  (building, morning) = (Shaft { floors: difficulty.floors }, rush.invent(difficulty, edit rng))
+  expect disputed(building, morning, sayings(building, difficulty.clerks)) == []
 }

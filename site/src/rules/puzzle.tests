@@ -1,3 +1,4 @@
+import ./model
 import ./sample { small_memories, small_morning, small_office }
 
 test "the sample morning makes a case, which only its answer solves" {
@@ -30,36 +31,9 @@ test "every clerk speaks, and every case has every kind of memory" (level: Level
   expect memory.Topic.all.all(topic => memories.any(clue => clue.topic() == topic))
 }
 
-// This turns a real ring of cars, and uses none of the rules' arithmetic.
-test "a case's answer can be acted out in a model elevator" (level: Level, number: u16) {
-  made = Puzzle(level, number)
-  floors = List.filled_by(level.floors, at => at + 1)
-  heights = floors + [level.floors + 1] + floors.reversed() + [0]
-  var cars = [0] + List.filled_by(heights.size - 1, at => at + 1).reversed()
-  var riders = List.filled(cars.size, List<Int>())
-  var is_dozing = made.answer.map(ride => ride.destination.is_missed)
-  var left = List.filled(level.clerks, -1)
-
-  for tick in 0..=made.office.last_tick() {
-    for place, car in cars {
-      for clerk in copy riders[car] {
-        if made.answer[clerk].destination.floor != heights[place] { continue }
-        if replace(edit is_dozing[clerk], false) { continue }
-        riders[car].retain(other => other != clerk)
-        left[clerk] = tick
-      }
-
-      for clerk, ride in made.answer {
-        if ride.boarded != tick or ride.car != car { continue }
-        expect made.office.homes[clerk] == heights[place]
-        riders[car].push(clerk)
-      }
-
-      expect riders[car].size <= 2
-    }
-
-    cars = [cars[cars.size - 1]] + cars[..cars.size - 1]
-  }
-
-  expect left == made.answer.map(ride => Int(ride.left))
+test "a case's answer and its memories can be acted out in a model elevator" (
+  level: Level,
+  number: u16,
+) {
+  model.expect_to_act_out(Puzzle(level, number))
 }
