@@ -8,6 +8,28 @@ pub Destination is Json
 
 pub data Journey { boarded: Tick, car: Car, destination: Destination, left: Tick }
 
+// The elevator's rules for one ride, told by where the car is and not by how long the ride takes.
+pub spec fn Journey.is_lawful(self, shaft: Shaft) -> Bool {
+  (home, goal) = (shaft.height(@car, @boarded), @destination.floor)
+  is_toward_goal = if shaft.is_rising(@car, @boarded) { goal > home } else { goal < home }
+  1 <= home <= shaft.floors
+    and 1 <= goal <= shaft.floors
+    and is_toward_goal
+    and @boarded < @left
+    and shaft.height(@car, @left) == goal
+    and @destination.is_missed == (any tick in @boarded..@left { @is_at_goal(shaft, tick) })
+    // Nobody misses their floor twice.
+    and every tick in @boarded..@left {
+      every earlier in @boarded..tick {
+        not (@is_at_goal(shaft, earlier) and @is_at_goal(shaft, tick))
+      }
+    }
+}
+
+spec fn Journey.is_at_goal(self, shaft: Shaft, tick: Int) -> Bool {
+  shaft.height(@car, tick) == @destination.floor
+}
+
 // Works out when a clerk steps out. It's none if the car isn't heading for their floor, since
 // nobody sets off the wrong way, or if the ride would outlast the hour.
 pub fn Journey.plan(shaft: Shaft, boarded: Tick, car: Car, destination: Destination) -> Journey? {
@@ -21,6 +43,30 @@ pub fn Journey.plan(shaft: Shaft, boarded: Tick, car: Car, destination: Destinat
   to_the_turn = if is_rising { shaft.loft() - to } else { to }
   detour = if destination.is_missed { 2 * to_the_turn } else { 0 }
   Journey { boarded, car, destination, left: try Tick.of(boarded + distance + detour) }
+}
+
+// No ride that the rules allow is refused, and no other is planned.
+pub proof fn plans_just_the_lawful_rides(shaft: Shaft, ride: Journey) {
+  claim ride.is_lawful(shaft)
+    == (Journey.plan(shaft, ride.boarded, ride.car, ride.destination) == ride)
+
+  // These are the first two ticks at which the car is at the clerk's floor.
+  spec goal = ride.destination.floor
+  spec first = ride.boarded + (goal - shaft.height(ride.car, ride.boarded)).abs()
+  spec second = first + 2 * if ride.starts_upward(shaft) { shaft.loft() - goal } else { goal }
+  prove if ride.is_lawful(shaft) { ride.is_at_goal(shaft, first) }
+  prove if ride.is_lawful(shaft) { ride.is_at_goal(shaft, second) }
+  prove if ride.is_lawful(shaft) { ride.left <= second }
+  prove if ride.is_lawful(shaft) { ride.left == first or ride.left == second }
+
+  stays_until_the_floor_comes_round(shaft, ride.boarded, ride.car, ride.destination)
+  spec is_planned = Journey.plan(shaft, ride.boarded, ride.car, ride.destination) == ride
+  prove if is_planned { ride.is_at_goal(shaft, first) }
+  prove if is_planned {
+    every tick in ride.boarded..ride.left { ride.is_at_goal(shaft, tick) == (tick == first) }
+  }
+
+  prove if is_planned { ride.is_lawful(shaft) }
 }
 
 // A clerk steps out the first time that their car is at their floor, or the second if they miss it.

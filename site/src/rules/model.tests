@@ -29,10 +29,12 @@ fn ring(floors: Int) -> List<Stop> {
   places.push((0, :pit))
 
   cars = [0] + List.filled_by(places.size - 1, at => at + 1).reversed()
-  List.filled_by(
-    places.size,
-    at => Stop { tick: 0, car: cars[at], height: places[at].0, side: places[at].1 },
-  )
+  List.filled_by(places.size, at => Stop {
+    tick: 0,
+    car: cars[at],
+    height: places[at].0,
+    side: places[at].1,
+  })
 }
 
 // Runs until everyone has had their ride. It doesn't look at when the rules say that they leave.
@@ -100,12 +102,13 @@ pub fn Film.shows(self, clue: Memory) -> Bool {
     :outstayed(other, floor) =>
       trail[1..trail.size - 1].any(stop => stop.height == floor and stop.stepped_out.has(other))
     :passed(other, floor) => are_opposite(trail, @trails.get(other) else return false, floor)
-    :let_go(one, other, car) => one != other and @stops.any(
-      stop => (stop.tick + 1, stop.height, stop.side) == (first.tick, first.height, first.side)
-        and stop.riders.has(one)
-        and stop.riders.has(other)
-        and (car is none or car == stop.car)
-    )
+    :let_go(one, other, car) => one != other
+      and @stops.any(
+        stop => (stop.tick + 1, stop.height, stop.side) == (first.tick, first.height, first.side)
+          and stop.riders.has(one)
+          and stop.riders.has(other)
+          and (car is none or car == stop.car)
+      )
   }
 }
 
@@ -115,9 +118,12 @@ fn Film.minutes_together(self, me: Int, other: Int) -> Int {
 
 // Whether two trails are at this floor in the same minute, one rising and one falling.
 fn are_opposite(mine: [Stop], theirs: [Stop], floor: Int) -> Bool {
-  mine.any(here => here.height == floor and theirs.any(
-    there => there.tick == here.tick and there.height == floor and there.side != here.side
-  ))
+  mine.any(
+    here => here.height == floor
+      and theirs.any(
+        there => there.tick == here.tick and there.height == floor and there.side != here.side
+      )
+  )
 }
 
 pub fn expect_to_act_out(made: Puzzle) {

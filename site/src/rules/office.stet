@@ -19,11 +19,31 @@ pub fn Office.permits(self, clerk: Int, journey: Journey) -> Bool {
     and Journey.plan(@shaft, journey.boarded, journey.car, journey.destination) == journey
 }
 
+// All that's proved of a case goes by `permits`, so it has to allow just what the player is told.
+pub proof fn permits_just_what_the_rules_allow(office: Office, clerk: Int, ride: Journey) {
+  require 0 <= clerk < office.homes.size
+  claim office.permits(clerk, ride)
+    == (ride.is_lawful(office.shaft)
+      and ride.boarded <= office.last_boarding
+      and ride.car < office.shaft.car_count()
+      and office.shaft.height(ride.car, ride.boarded) == office.homes[clerk])
+
+  journey.plans_just_the_lawful_rides(office.shaft, ride)
+}
+
+// The slider goes far enough to see everyone out.
+pub proof fn every_ride_ends_by_the_last_tick(office: Office, clerk: Int, ride: Journey) {
+  require 0 <= clerk < office.homes.size
+  claim if office.permits(clerk, ride) { ride.left <= office.last_tick() }
+}
+
 pub fn Office.journeys(self, clerk: Int) -> List<Journey> {
   require 0 <= clerk < @clerk_count()
   claim every journey: Journey {
     if @permits(clerk, journey) { result.has(journey) }
   }
+
+  claim every ride in result { @permits(clerk, ride) }
 
   var found = List<Journey>()
   for tick in 0..=@last_boarding {
@@ -31,6 +51,8 @@ pub fn Office.journeys(self, clerk: Int) -> List<Journey> {
       invariant every ride: Journey {
         if @permits(clerk, ride) and (ride.boarded, ride.car) < (tick, car) { found.has(ride) }
       }
+
+      invariant every ride in found { @permits(clerk, ride) }
 
       if @shaft.height(car, tick) == @homes[clerk] { found.append(rides_from(@shaft, tick, car)) }
     }
@@ -41,6 +63,10 @@ pub fn Office.journeys(self, clerk: Int) -> List<Journey> {
 
 // The floors that a clerk might go straight to, and then the same floors, missed.
 pub fn Office.destinations(self, clerk: Int) -> List<Destination> {
+  claim every ride: Journey {
+    if @permits(clerk, ride) { result.has(ride.destination) }
+  }
+
   floors = List.filled_by(@shaft.floors, at => at + 1).filter(floor => floor != @homes[clerk])
   [false, true].flat_map(is_missed => floors.map(floor => Destination { floor, is_missed }))
 }
@@ -50,6 +76,8 @@ pub fn rides_from(shaft: Shaft, tick: Tick, car: Car) -> List<Journey> {
   claim every destination: Destination {
     if Journey.plan(shaft, tick, car, destination) is some(ride) { result.has(ride) }
   }
+
+  claim every ride in result { Journey.plan(shaft, tick, car, ride.destination) == ride }
 
   var found = List<Journey>()
   for floor in 1..=shaft.floors {

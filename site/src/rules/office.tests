@@ -1,13 +1,26 @@
-const small = Office { shaft: Shaft { floors: 4 }, homes: [1, 2, 3, 4], last_boarding: 5 }
+import ./model
+
+// It has a clerk on each floor. With four floors or more, it keeps the hours of a level.
+fn staffed(floors: shaft.FloorCount) -> Office {
+  homes = List.filled_by(floors, at => at + 1)
+  Office { shaft: Shaft { floors }, homes, last_boarding: 2 * floors - 3 }
+}
 
 test "at each tick a clerk can set off for any other floor, and miss it or not" {
-  clerk = each(0..4)
-  journeys = small.journeys(clerk)
-  expect journeys.size == 6 * 3 * 2
-  expect journeys.all(ride => small.permits(clerk, ride))
+  floors = each(2..=6)
+  (building, clerk) = (staffed(floors), each(0..floors))
+  journeys = building.journeys(clerk)
+  expect journeys.size == (building.last_boarding + 1) * (floors - 1) * 2
+  expect Set.of(journeys.map(ride => (ride.boarded, ride.destination))).size == journeys.size
+  expect journeys.all(ride => building.permits(clerk, ride))
+  for ride in journeys {
+    trail = model.act_out(floors, [ride]).trails[0]
+    expect (trail[0].height, trail[trail.size - 1].tick) == (clerk + 1, Int(ride.left))
+  }
 }
 
 test "the clock runs just long enough for the longest ride" {
-  latest = [0, 1, 2, 3].flat_map(clerk => small.journeys(clerk)).map(ride => ride.left).max()
-  expect latest == small.last_tick()
+  building = staffed(each(2..=6))
+  rides = building.homes.flat_map(floor => building.journeys(floor - 1))
+  expect rides.map(ride => ride.left).max() == building.last_tick()
 }
