@@ -22,19 +22,38 @@ pub spec fn is_within_capacity(journeys: [Journey?]) -> Bool {
   }
 }
 
+// Whether there's a tick at which this clerk and two others are all in one car.
+pub spec fn is_one_of_three(journeys: [Journey?], clerk: Int) -> Bool {
+  any b in 0..journeys.size {
+    any c in 0..b {
+      b != clerk and c != clerk and are_aboard_together(journeys[clerk], journeys[b], journeys[c])
+    }
+  }
+}
+
+spec fn are_aboard_together(first: Journey?, second: Journey?, third: Journey?) -> Bool {
+  first is some(ride) and any tick in ride.boarded..ride.left {
+    is_aboard(second, ride.car, tick) and is_aboard(third, ride.car, tick)
+  }
+}
+
 // Three spans of time that overlap in pairs have a moment in common.
 fn are_a_crowd(first: Journey?, second: Journey?, third: Journey?) -> Bool {
+  claim result == are_aboard_together(first, second, third)
+
   (some(a), some(b), some(c)) = (first, second, third) else return false
+  spec last_in = max(a.boarded, max(b.boarded, c.boarded))
+  prove if a.shares_car_with(b) and b.shares_car_with(c) and a.shares_car_with(c) {
+    is_aboard(second, a.car, last_in) and is_aboard(third, a.car, last_in)
+  }
+
   a.shares_car_with(b) and b.shares_car_with(c) and a.shares_car_with(c)
 }
 
 // Whether this clerk is ever in a car with two others.
 pub fn is_crowded(journeys: [Journey?], clerk: Int) -> Bool {
-  claim result == any b in 0..journeys.size {
-    any c in 0..b {
-      b != clerk and c != clerk and are_a_crowd(journeys[clerk], journeys[b], journeys[c])
-    }
-  }
+  require 0 <= clerk < journeys.size
+  claim result == is_one_of_three(journeys, clerk)
 
   for b in 0..journeys.size {
     for c in 0..b {
@@ -51,7 +70,7 @@ pub fn is_crowded(journeys: [Journey?], clerk: Int) -> Bool {
 pub fn without_crowds(journeys: [Journey?]) -> List<Journey?> {
   claim result.size == journeys.size
   claim every clerk in 0..journeys.size {
-    result[clerk] == if is_crowded(journeys, clerk) { none } else { journeys[clerk] }
+    result[clerk] == if is_one_of_three(journeys, clerk) { none } else { journeys[clerk] }
   }
 
   claim is_within_capacity(result)

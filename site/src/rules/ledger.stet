@@ -77,26 +77,55 @@ pub fn Entry.allows(self, journey: Journey) -> Bool {
 
 // The journey that the entry describes, if it's complete and the clerk could have made it.
 fn Entry.to_journey(self, office: Office, clerk: Int) -> Journey? {
+  require 0 <= clerk < office.clerk_count()
   claim if result is some(ride) {
     office.permits(clerk, ride) and self == Entry.describing(ride)
+  }
+
+  claim every ride: Journey {
+    if office.permits(clerk, ride) and self == Entry.describing(ride) { result == ride }
   }
 
   ride = try Journey.plan(office.shaft, try @boarded, try @car, try @destination)
   if office.permits(clerk, ride) { ride } else { none }
 }
 
+// Whether `written` has just those journeys that are filled in, and that their clerks could make.
+pub spec fn spells_out(office: Office, entries: [Entry], written: [Journey?]) -> Bool {
+  written.size == entries.size and every clerk in 0..entries.size {
+    every ride: Journey {
+      (written[clerk] == ride)
+        == (office.permits(clerk, ride) and entries[clerk] == Entry.describing(ride))
+    }
+  }
+}
+
 fn written_journeys(office: Office, entries: [Entry]) -> List<Journey?> {
+  require entries.size == office.clerk_count()
+  claim spells_out(office, entries, result)
+
   List.filled_by(entries.size, clerk => entries[clerk].to_journey(office, clerk))
 }
 
 // A journey is settled once it's written out in full and keeps the elevator's rules. It needn't be
 // the right one, or the picture would give the answer away to anyone who guessed.
 pub fn settled_journeys(office: Office, entries: [Entry]) -> List<Journey?> {
+  require entries.size == office.clerk_count()
   claim result.size == entries.size
   claim capacity.is_within_capacity(result)
   claim every clerk in 0..entries.size {
     if result[clerk] is some(ride) {
       office.permits(clerk, ride) and entries[clerk] == Entry.describing(ride)
+    }
+  }
+
+  // Only a crowded car keeps a possible journey from being settled.
+  claim every written: List<Journey?> {
+    if spells_out(office, entries, written) {
+      every clerk in 0..entries.size {
+        result[clerk]
+          == if capacity.is_one_of_three(written, clerk) { none } else { written[clerk] }
+      }
     }
   }
 
@@ -111,6 +140,19 @@ pub type Problem =
   | crowded
 
 pub fn problem(office: Office, entries: [Entry], clerk: Int) -> Problem? {
+  require 0 <= clerk < entries.size and entries.size == office.clerk_count()
+
+  // A full card is either settled or objected to, and never both.
+  claim if settled_journeys(office, entries) returns settled {
+    if entries[clerk].is_complete() { (result is none) == (settled[clerk] is not none) }
+  }
+
+  // While there are blanks, the objection comes as soon as no way of filling them would do.
+  claim if not entries[clerk].is_complete() {
+    (result is none)
+      == any ride: Journey { office.permits(clerk, ride) and entries[clerk].allows(ride) }
+  }
+
   (entry, journeys) = (entries[clerk], office.journeys(clerk))
   if entry.car is some(car) {
     if entry.boarded is some(tick) and office.shaft.height(car, tick) != office.homes[clerk] {
