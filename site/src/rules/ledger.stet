@@ -21,10 +21,28 @@ pub Entry is Json
 
 pub fn blank(office: Office) -> List<Entry> { List.filled(office.clerk_count(), Entry {}) }
 
+// Whether the player could have chosen all of this on the clerk's card.
+pub spec fn is_on_the_card(office: Office, clerk: Int, entry: Entry) -> Bool {
+  (if entry.boarded is some(tick) { tick <= office.last_boarding })
+    and (if entry.car is some(car) { car < office.shaft.car_count() })
+    and if entry.destination is some(goal) {
+      1 <= goal.floor <= office.shaft.floors and goal.floor != office.homes[clerk]
+    }
+}
+
 // Saved entries may have been written by hand, or for another version's case. They're only used if
 // the player could have chosen them all on this case's cards.
 pub fn restore(office: Office, saved: [Entry]) -> List<Entry> {
   claim result.size == office.clerk_count()
+
+  // Every entry passes through here as it's written, so this is also what keeps the player's work.
+  spec belongs = saved.size == office.homes.size
+    and every clerk in 0..saved.size { is_on_the_card(office, clerk, saved[clerk]) }
+  claim if belongs {
+    result == saved
+  } else {
+    every entry in result { entry == Entry {} }
+  }
 
   if saved.size != office.clerk_count() { return blank(office) }
   for clerk, entry in saved {
@@ -35,6 +53,14 @@ pub fn restore(office: Office, saved: [Entry]) -> List<Entry> {
   }
 
   saved
+}
+
+// Whatever is true of a possible journey can be written down, and isn't set aside.
+pub proof fn cards_offer_every_journey(office: Office, clerk: Int, entry: Entry, ride: Journey) {
+  require 0 <= clerk < office.homes.size
+  claim if office.permits(clerk, ride) and entry.allows(ride) {
+    is_on_the_card(office, clerk, entry)
+  }
 }
 
 pub fn Entry.describing(journey: Journey) -> Entry {

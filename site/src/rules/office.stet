@@ -63,8 +63,9 @@ pub fn Office.journeys(self, clerk: Int) -> List<Journey> {
 
 // The floors that a clerk might go straight to, and then the same floors, missed.
 pub fn Office.destinations(self, clerk: Int) -> List<Destination> {
-  claim every ride: Journey {
-    if @permits(clerk, ride) { result.has(ride.destination) }
+  require 0 <= clerk < @clerk_count()
+  claim every goal: Destination {
+    result.has(goal) == (1 <= goal.floor <= @shaft.floors and goal.floor != @homes[clerk])
   }
 
   floors = List.filled_by(@shaft.floors, at => at + 1).filter(floor => floor != @homes[clerk])

@@ -68,5 +68,30 @@ fn is_explanation(office: Office, memories: [Memory], morning: [Journey]) -> Boo
 }
 
 pub fn Puzzle.is_solved_by(self, entries: [Entry]) -> Bool {
+  claim result
+    == (entries.size == @answer.size and every clerk, ride in @answer {
+      entries[clerk].boarded == ride.boarded
+        and entries[clerk].car == ride.car
+        and entries[clerk].destination == ride.destination
+    })
+
   entries == @answer.map(Entry.describing)
+}
+
+// The player can only go by the rules and the memories, so the case closes on just those mornings
+// that fit them all.
+pub proof fn closes_on_any_explanation(mystery: Puzzle, morning: [Journey]) {
+  require morning.size == mystery.answer.size
+  claim if every clerk, ride in morning { mystery.office.permits(clerk, ride) } {
+    mystery.is_solved_by(morning.map(Entry.describing))
+      == deduction.explains(mystery.office, mystery.memories, morning)
+  }
+}
+
+// A closed case shows the whole answer in the picture.
+pub proof fn a_closed_case_is_all_settled(mystery: Puzzle, entries: [Entry]) {
+  require entries.size == mystery.answer.size
+  claim if ledger.settled_journeys(mystery.office, entries) returns settled {
+    mystery.is_solved_by(entries) == (settled == mystery.answer.map(ride => some(ride)))
+  }
 }
