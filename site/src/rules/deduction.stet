@@ -3,7 +3,7 @@
 // A step fills in one field for one clerk, from a few memories and the fields that are known so
 // far. Nothing else is carried from step to step, and nothing is ever supposed and then taken back.
 import ./journey { Journey }
-import ./ledger { Field }
+import ./ledger { Entry, Field }
 import ./memory { Memory }
 import ./office { Office }
 import ./shaft { Shaft }
@@ -24,6 +24,21 @@ pub spec fn explains(office: Office, memories: [Memory], morning: [Journey]) -> 
 pub spec fn covers(options: Options, morning: [Journey]) -> Bool {
   morning.size == options.size
     and every clerk in 0..morning.size { options[clerk].has(morning[clerk]) }
+}
+
+pub fn options_for(office: Office, entries: [Entry]) -> Options {
+  require entries.size == office.clerk_count()
+  claim result.size == entries.size
+  claim every clerk in 0..entries.size {
+    every ride: Journey {
+      result[clerk].has(ride) == (office.permits(clerk, ride) and entries[clerk].allows(ride))
+    }
+  }
+
+  List.filled_by(
+    entries.size,
+    clerk => office.journeys(clerk).filter(ride => entries[clerk].allows(ride)),
+  )
 }
 
 // Whether the memory could be true if its teller made this journey.

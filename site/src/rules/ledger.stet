@@ -94,8 +94,19 @@ pub fn Entry.erase(edit self, field: Field) {
   }
 }
 
+// Whether this field is filled in, with something other than the journey's value.
+pub spec fn Entry.is_wrong(self, field: Field, journey: Journey) -> Bool {
+  match field {
+    :time => @boarded is some(tick) and tick != journey.boarded
+    :car => @car is some(car) and car != journey.car
+    :destination => @destination is some(goal) and goal != journey.destination
+  }
+}
+
 // Whether all that's been filled in is true of this journey.
 pub fn Entry.allows(self, journey: Journey) -> Bool {
+  claim result == every field: Field { not @is_wrong(field, journey) }
+
   (@boarded is none or @boarded == journey.boarded)
     and (@car is none or @car == journey.car)
     and (@destination is none or @destination == journey.destination)

@@ -11,6 +11,7 @@ import ./rush
 import ./selection
 import ./shaft { Shaft }
 import ./solver { Solver }
+import ./verdict
 
 pub type Puzzle {
   pub readonly office: Office,
@@ -93,5 +94,16 @@ pub proof fn a_closed_case_is_all_settled(mystery: Puzzle, entries: [Entry]) {
   require entries.size == mystery.answer.size
   claim if ledger.settled_journeys(mystery.office, entries) returns settled {
     mystery.is_solved_by(entries) == (settled == mystery.answer.map(ride => some(ride)))
+  }
+}
+
+// A player who has written nothing wrong never sees a cross, and a closed case is all ticks.
+pub proof fn right_entries_are_never_crossed(mystery: Puzzle, entries: [Entry]) {
+  require entries.size == mystery.answer.size
+  require every clerk, entry in entries { entry.allows(mystery.answer[clerk]) }
+  claim if verdict.marks(mystery.office, mystery.memories, entries) returns marks {
+    every mark in marks {
+      mark != :clashes and if mystery.is_solved_by(entries) { mark == :fits }
+    }
   }
 }

@@ -19,19 +19,12 @@ pub type Solver {
 // `example` is a journey that has the value which the step arrives at.
 type Finding { step: Step, example: Journey }
 
-pub fn options_for(office: Office, entries: [Entry]) -> Options {
-  List.filled_by(
-    entries.size,
-    clerk => office.journeys(clerk).filter(ride => entries[clerk].allows(ride)),
-  )
-}
-
 pub fn Solver.new(office: Office, memories: [Memory], entries: [Entry], max_clues: Int) -> Solver {
   Solver {
     shaft: office.shaft,
     memories,
     max_clues,
-    options: options_for(office, entries),
+    options: deduction.options_for(office, entries),
     entries,
   }
 }

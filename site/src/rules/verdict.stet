@@ -2,17 +2,73 @@
 // it.
 import ./deduction { Options }
 import ./journey { Journey }
+import ./ledger { Entry }
 import ./memory { Memory }
+import ./office { Office }
 import ./shaft { Shaft }
 
 pub type Verdict = open | fits | clashes
 
+// Whether the morning is a way to fill in the blanks of the clerks whom this memory is about. It
+// asks nothing of the others, so an impossible entry on another card doesn't void a claim.
+spec fn fills_in(office: Office, entries: [Entry], clue: Memory, morning: [Journey]) -> Bool {
+  morning.size == entries.size and every clerk, ride in morning {
+    if clue.concerns(clerk) { office.permits(clerk, ride) and entries[clerk].allows(ride) }
+  }
+}
+
+// The mark beside each memory.
+pub fn marks(office: Office, memories: [Memory], entries: [Entry]) -> List<Verdict> {
+  require entries.size == office.clerk_count()
+  claim result.size == memories.size
+
+  // However the blanks are filled in, a ticked memory will be true, and a crossed one won't.
+  claim every at, clue in memories {
+    every morning: List<Journey> {
+      if fills_in(office, entries, clue, morning) and result[at] != :open {
+        clue.holds(office.shaft, morning) == (result[at] == :fits)
+      }
+    }
+  }
+
+  // A memory has its mark by the time that its clerks' cards are full and possible.
+  claim every at, clue in memories {
+    every morning: List<Journey> {
+      if fills_in(office, entries, clue, morning)
+          and (every clerk, entry in entries {
+            if clue.concerns(clerk) { entry.is_complete() }
+          }) {
+        result[at] != :open
+      }
+    }
+  }
+
+  options = deduction.options_for(office, entries)
+  memories.map(clue => judge(office.shaft, options, clue))
+}
+
+spec fn is_among(options: Options, clue: Memory, morning: [Journey]) -> Bool {
+  morning.size == options.size and every clerk, ride in morning {
+    if clue.concerns(clerk) { options[clerk].has(ride) }
+  }
+}
+
 // `options` are the journeys that each clerk's entry allows.
-pub fn judge(shaft: Shaft, options: Options, clue: Memory) -> Verdict {
-  // However the blanks are filled in, a memory that fits will be true, and one that clashes won't.
+fn judge(shaft: Shaft, options: Options, clue: Memory) -> Verdict {
   claim every morning: List<Journey> {
-    if deduction.covers(options, morning) and result != :open {
+    if is_among(options, clue, morning) and result != :open {
       clue.holds(shaft, morning) == (result == :fits)
+    }
+  }
+
+  claim every morning: List<Journey> {
+    if is_among(options, clue, morning)
+        and (every clerk, rides in options {
+          if clue.concerns(clerk) {
+            every ride in rides { ride == morning[clerk] }
+          }
+        }) {
+      result != :open
     }
   }
 

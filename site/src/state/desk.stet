@@ -5,9 +5,9 @@ import router
 import storage
 import extra/undo { History }
 import ../case_id { CaseId }
+import ../rules/deduction
 import ../rules/ledger { Entry }
 import ../rules/puzzle { Puzzle }
-import ../rules/solver
 import ../rules/verdict
 
 // Cases are known here by their slugs.
@@ -22,8 +22,8 @@ pub live mystery = Puzzle(@id.level, @id.number)
 pub live office = @mystery.office
 
 pub live entries = ledger.restore(@office, @drawer.value.ledgers.get(@id.slug()) else [])
-pub live options = solver.options_for(@office, @entries)
-pub live verdicts = @mystery.memories.map(clue => verdict.judge(@office.shaft, @options, clue))
+pub live options = deduction.options_for(@office, @entries)
+pub live verdicts = verdict.marks(@office, @mystery.memories, @entries)
 pub live settled = ledger.settled_journeys(@office, @entries)
 pub live settled_count = @settled.count(ride => ride is not none)
 pub live is_blank = @entries == ledger.blank(@office)
