@@ -15,8 +15,26 @@ pub fn Hint.clerk(self) -> Int {
   }
 }
 
+spec fn has_mistake(mystery: Puzzle, entries: [Entry]) -> Bool {
+  any clerk, entry in entries {
+    any field: Field { entry.is_wrong(field, mystery.answer[clerk]) }
+  }
+}
+
 // A wrong entry comes first, since anything that's deduced from it would be wrong too.
 pub fn next(mystery: Puzzle, entries: [Entry]) -> Hint? {
+  require entries.size == mystery.answer.size
+  claim (result is some(:mistake(_, _))) == has_mistake(mystery, entries)
+  claim if result is some(:mistake(clerk, field)) {
+    0 <= clerk < entries.size and entries[clerk].is_wrong(field, mystery.answer[clerk])
+  }
+
+  claim if result is some(:lead(step, _)) {
+    0 <= step.clerk < entries.size
+      and not entries[step.clerk].has(step.field)
+      and step.clues.size <= mystery.max_clues
+  }
+
   if first_mistake(mystery, entries) is some(found) { return found }
 
   search = Solver(mystery.office, mystery.memories, entries, mystery.max_clues)
@@ -26,6 +44,14 @@ pub fn next(mystery: Puzzle, entries: [Entry]) -> Hint? {
 }
 
 fn first_mistake(mystery: Puzzle, entries: [Entry]) -> Hint? {
+  require entries.size == mystery.answer.size
+  claim (result is none) == not has_mistake(mystery, entries)
+  claim if result is some(found) {
+    found is :mistake(clerk, field)
+      and 0 <= clerk < entries.size
+      and entries[clerk].is_wrong(field, mystery.answer[clerk])
+  }
+
   for clerk, entry in entries {
     for field in Field.all {
       var corrected = copy entry
@@ -35,4 +61,33 @@ fn first_mistake(mystery: Puzzle, entries: [Entry]) -> Hint? {
   }
 
   none
+}
+
+// Rubs out the mistake, or writes in the deduction, on the card of the clerk whom the hint is
+// about.
+pub fn Hint.followed(self, mystery: Puzzle, entries: [Entry]) -> Entry {
+  var entry = entries[@clerk()]
+  match self {
+    :mistake(_, field) => entry.erase(field)
+    :lead(step, _) => entry.fill(step.field, mystery.answer[step.clerk])
+  }
+
+  entry
+}
+
+// Following a hint never writes in a wrong entry or loses a right one, and always gets somewhere.
+pub proof fn hints_do_no_harm(mystery: Puzzle, entries: [Entry]) {
+  require entries.size == mystery.answer.size
+  claim if next(mystery, entries) returns some(found) {
+    (before, after) = (entries[found.clerk()], found.followed(mystery, entries))
+    truth = mystery.answer[found.clerk()]
+    after != before and every field: Field {
+      (if after.is_wrong(field, truth) { before.is_wrong(field, truth) })
+        and (if is_right(before, field, truth) { is_right(after, field, truth) })
+    }
+  }
+}
+
+spec fn is_right(entry: Entry, field: Field, truth: Journey) -> Bool {
+  entry.has(field) and not entry.is_wrong(field, truth)
 }

@@ -22,3 +22,15 @@ test "hints finish a case, whichever right entries the player has already" (
 
   expect mystery.is_solved_by(entries)
 }
+
+test "a hint rubs out a wrong field of any kind, and nothing else" {
+  mystery = Puzzle(:junior, 1)
+  (clerk, field) = (each(0..4), each(Field.time, Field.car, Field.destination))
+  (truth, rides) = (mystery.answer[clerk], mystery.office.journeys(clerk))
+  var entries = mystery.answer.map(Entry.describing)
+  entries[clerk].fill(field, rides.filter(ride => not field.is_same(ride, truth))[0])
+  found = next(mystery, entries) else panic("no hint")
+  expect found == Hint.mistake(clerk, field)
+  after = found.followed(mystery, entries)
+  expect Field.all.filter(it => not after.has(it)) == [field] and after.allows(truth)
+}

@@ -47,8 +47,17 @@ pub fn Solver.run(edit self) -> List<Step> {
   }
 }
 
+// Whether the step is about a blank field, and keeps to the limit on memories.
+pub spec fn Solver.can_take(self, step: Step) -> Bool {
+  0 <= step.clerk < @entries.size
+    and not @entries[step.clerk].has(step.field)
+    and step.clues.size <= @max_clues
+}
+
 // Of the steps that could be taken now, the one that needs the fewest memories.
 pub fn Solver.easiest_step(self) -> Step? {
+  claim if result is some(step) { @can_take(step) }
+
   findings = List.filled_by(@entries.size, clerk => @find(clerk))
   findings.filter_map(finding => finding?.step).min_by(step => step.clues.size)
 }
@@ -70,6 +79,8 @@ fn Solver.write_down(edit self, finding: Finding) {
 }
 
 fn Solver.find(self, clerk: Int) -> Finding? {
+  claim if result is some(finding) { @can_take(finding.step) }
+
   if @entries[clerk].is_complete() { return none }
   relevant = List
     .filled_by(@memories.size, at => at)
@@ -119,6 +130,8 @@ fn Solver.find_with(self, clerk: Int, clues: [Int]) -> Finding? {
 
 // Every way to choose `count` of the items, keeping their order.
 fn combinations(items: [Int], count: Int) -> List<List<Int>> {
+  claim every chosen in result { chosen.size == count }
+
   if count == 0 { return [[]] }
 
   var found = List<List<Int>>()

@@ -21,16 +21,9 @@ pub fn dismiss() {
   @is_revealed = false
 }
 
-// Rubs out the mistake, or writes in the deduction.
 pub fn follow() {
   found = @advice else return
-  clerk = found.clerk()
-  var entry = copy desk.entries[clerk]
-  match found {
-    :mistake(_, field) => entry.erase(field)
-    :lead(step, _) => entry.fill(step.field, desk.mystery.answer[clerk])
-  }
-
+  (clerk, entry) = (found.clerk(), found.followed(desk.mystery, desk.entries))
   dismiss()
   desk.write(clerk, entry)
 }
