@@ -26,6 +26,13 @@ pub spec fn covers(options: Options, morning: [Journey]) -> Bool {
     and every clerk in 0..morning.size { options[clerk].has(morning[clerk]) }
 }
 
+// Whether the memories at these positions are true of the morning. The others needn't be.
+pub spec fn bears_out(shaft: Shaft, memories: [Memory], clues: [Int], morning: [Journey]) -> Bool {
+  every position, clue in memories {
+    if clues.has(position) { clue.holds(shaft, morning) }
+  }
+}
+
 pub fn options_for(office: Office, entries: [Entry]) -> Options {
   require entries.size == office.clerk_count()
   claim result.size == entries.size
@@ -99,7 +106,7 @@ pub fn agreed(field: Field, candidates: [Journey]) -> Journey? {
 fn conclusion(shaft: Shaft, options: Options, memories: [Memory], step: Step) -> Journey? {
   require 0 <= step.clerk < options.size
   claim every morning: List<Journey> {
-    if covers(options, morning) and (every clue in memories { clue.holds(shaft, morning) }) {
+    if covers(options, morning) and bears_out(shaft, memories, step.clues, morning) {
       if result is some(found) { step.field.is_same(morning[step.clerk], found) }
     }
   }
@@ -107,7 +114,7 @@ fn conclusion(shaft: Shaft, options: Options, memories: [Memory], step: Step) ->
   var candidates = options[step.clerk]
   for position in step.clues {
     invariant every morning: List<Journey> {
-      if covers(options, morning) and (every clue in memories { clue.holds(shaft, morning) }) {
+      if covers(options, morning) and bears_out(shaft, memories, step.clues, morning) {
         candidates.has(morning[step.clerk])
       }
     }

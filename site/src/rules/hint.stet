@@ -21,6 +21,14 @@ spec fn has_mistake(mystery: Puzzle, entries: [Entry]) -> Bool {
   }
 }
 
+spec fn agrees_with(mystery: Puzzle, entries: [Entry], clues: [Int], morning: [Journey]) -> Bool {
+  morning.size == entries.size
+    and deduction.bears_out(mystery.office.shaft, mystery.memories, clues, morning)
+    and every clerk, ride in morning {
+      mystery.office.permits(clerk, ride) and entries[clerk].allows(ride)
+    }
+}
+
 // A wrong entry comes first, since anything that's deduced from it would be wrong too.
 pub fn next(mystery: Puzzle, entries: [Entry]) -> Hint? {
   require entries.size == mystery.answer.size
@@ -35,11 +43,38 @@ pub fn next(mystery: Puzzle, entries: [Entry]) -> Hint? {
       and step.clues.size <= mystery.max_clues
   }
 
+  // The entries and the memories that it cites are enough, with no need for the rest or a guess.
+  claim if result is some(:lead(step, _)) {
+    every morning: List<Journey> {
+      if agrees_with(mystery, entries, step.clues, morning) {
+        step.field.is_same(morning[step.clerk], mystery.answer[step.clerk])
+      }
+    }
+  }
+
+  // The hint's reasoning never rules out what really happened.
+  claim if result is some(:lead(step, trail)) {
+    trail.size == step.clues.size and every rides in trail { rides.has(mystery.answer[step.clerk]) }
+  }
+
+  // And it ends with just the right value.
+  claim if result is some(:lead(step, trail)) and trail.last() is some(rides) {
+    every ride in rides { step.field.is_same(ride, mystery.answer[step.clerk]) }
+  }
+
   if first_mistake(mystery, entries) is some(found) { return found }
 
   search = Solver(mystery.office, mystery.memories, entries, mystery.max_clues)
   step = try search.easiest_step()
+  prove search.leaves_open(step.clues, mystery.answer)
+  prove every morning: List<Journey> {
+    if agrees_with(mystery, entries, step.clues, morning) {
+      search.leaves_open(step.clues, morning)
+    }
+  }
+
   trail = List.filled_by(step.clues.size, at => search.narrowed(step.clerk, step.clues[..at + 1]))
+  prove step.clues[..step.clues.size] == step.clues
   :lead(step, trail)
 }
 

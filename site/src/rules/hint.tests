@@ -1,3 +1,4 @@
+import ../case_id
 import ./level { Level }
 
 test "hints finish a case, whichever right entries the player has already" (
@@ -21,6 +22,21 @@ test "hints finish a case, whichever right entries the player has already" (
   }
 
   expect mystery.is_solved_by(entries)
+}
+
+test "hints alone finish every case that can be opened" {
+  set_time_limit(10m)
+  difficulty = each(Level.junior, Level.senior, Level.chief)
+  for number in 1..=case_id.cases_per_level {
+    mystery = Puzzle(difficulty, number)
+    var entries = ledger.blank(mystery.office)
+    while next(mystery, entries) is some(found) {
+      expect found is :lead(step, _) and step.clues.size <= difficulty.max_clues
+      entries[found.clerk()] = found.followed(mystery, entries)
+    }
+
+    expect mystery.is_solved_by(entries)
+  }
 }
 
 test "a hint rubs out a wrong field of any kind, and nothing else" {

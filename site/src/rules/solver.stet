@@ -1,5 +1,5 @@
-// Looks for deductions, both to set cases and to give hints. The search isn't proved, so a case's
-// steps are checked afterward by deduction.stet.
+// Looks for deductions, both to set cases and to give hints. A single step is proved sound, but a
+// whole run isn't, so a case's steps are checked afterward by deduction.stet.
 import ./deduction { Options, Step }
 import ./journey { Journey }
 import ./ledger { Entry, Field }
@@ -47,11 +47,30 @@ pub fn Solver.run(edit self) -> List<Step> {
   }
 }
 
-// Whether the step is about a blank field, and keeps to the limit on memories.
+// Whether this morning fits the fields so far, and the memories at these positions.
+pub spec fn Solver.leaves_open(self, clues: [Int], morning: [Journey]) -> Bool {
+  deduction.covers(@options, morning) and deduction.bears_out(@shaft, @memories, clues, morning)
+}
+
+// Whether the step is about a blank field, keeps to the limit on memories, and leaves no choice.
 pub spec fn Solver.can_take(self, step: Step) -> Bool {
   0 <= step.clerk < @entries.size
     and not @entries[step.clerk].has(step.field)
     and step.clues.size <= @max_clues
+    and @leaves_no_choice(step)
+}
+
+// That's so among the mornings that could have happened, and among the journeys that a hint lists.
+pub spec fn Solver.leaves_no_choice(self, step: Step) -> Bool {
+  Step { clerk, field, clues } = step
+  (every a: List<Journey> {
+    every b: List<Journey> {
+      if @leaves_open(clues, a) and @leaves_open(clues, b) { field.is_same(a[clerk], b[clerk]) }
+    }
+  })
+    and if @narrowed(clerk, clues) returns rides {
+      every ride in rides { field.is_same(ride, rides[0]) }
+    }
 }
 
 // Of the steps that could be taken now, the one that needs the fewest memories.
@@ -64,6 +83,11 @@ pub fn Solver.easiest_step(self) -> Step? {
 
 // The clerk's journeys that are left once these memories have been taken into account.
 pub fn Solver.narrowed(self, clerk: Int, clues: [Int]) -> List<Journey> {
+  require 0 <= clerk < @options.size
+  claim every morning: List<Journey> {
+    if @leaves_open(clues, morning) { result.has(morning[clerk]) }
+  }
+
   var candidates = @options[clerk]
   for position in clues {
     candidates = deduction.narrow(@shaft, @options, @memories[position], clerk, candidates)
@@ -79,6 +103,7 @@ fn Solver.write_down(edit self, finding: Finding) {
 }
 
 fn Solver.find(self, clerk: Int) -> Finding? {
+  require 0 <= clerk < @options.size
   claim if result is some(finding) { @can_take(finding.step) }
 
   if @entries[clerk].is_complete() { return none }
