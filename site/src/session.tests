@@ -1,0 +1,148 @@
+// No claim reaches the page's state or its views, so this plays at random and reads the dossier
+// back after each move.
+import random { Rng }
+import test_tabs { BrowserTab, css, open_tab }
+import ./cast
+import ./player
+import ./rules/hint
+import ./rules/journey { Journey }
+import ./rules/ledger { Entry, Field }
+import ./rules/puzzle { Puzzle }
+import ./rules/verdict { Verdict }
+import ./wording
+
+type Move =
+  | guess(clerk: Int, field: Field, ride: Journey)
+  | blank(clerk: Int, field: Field)
+  | take_hint
+  | undo
+  | redo
+  | erase_all
+  | reload
+  | visit_next_case
+
+// Hints come often, so that a session gets back to a closed case now and then.
+fn any_move(mystery: Puzzle, edit rng: Rng) -> Move {
+  (clerk, field) = (rng.below(4), Field.all[rng.below(3)])
+  rides = mystery.office.journeys(clerk)
+  match rng.below(30) {
+    0..=5 => :guess(clerk, field, rides[rng.below(rides.size)])
+    6..=7 => :blank(clerk, field)
+    8..=12 => :undo
+    13..=15 => :redo
+    16 => :erase_all
+    17 => :reload
+    18 => :visit_next_case
+    else => :take_hint
+  }
+}
+
+// What the player should have in front of them.
+data Notebook { entries: List<Entry>, past: List<List<Entry>> = [], future: List<List<Entry>> = [] }
+
+fn Notebook.write(edit self, entries: [Entry]) {
+  if entries == @entries { return }
+  @past.push(replace(edit @entries, entries))
+  @future.clear()
+}
+
+fn choice(entry: Entry, field: Field) -> Text {
+  shown = match field {
+    :time => entry.boarded.map(tick => wording.time(tick))
+    :car => entry.car.map(car => wording.letter(car))
+    :destination => entry.destination.map(wording.destination)
+  }
+
+  shown else "?"
+}
+
+fn play(tab: BrowserTab, mystery: Puzzle, edit book: Notebook, move: Move) {
+  var entries = copy book.entries
+  match move {
+    :guess(clerk, field, ride) => entries[clerk].fill(field, ride)
+    :blank(clerk, field) => entries[clerk].erase(field)
+    :take_hint => {
+      found = hint.next(mystery, entries) else return
+      tab.click("Hint")
+      if found is :lead(_, _) { tab.click("Tell me") }
+      tab.click(if found is :lead(_, _) { "Write it in" } else { "Rub it out" })
+      entries[found.clerk()] = found.followed(mystery, entries)
+    }
+    :erase_all => {
+      entries.fill(Entry {})
+      if entries != book.entries { tab.click("Erase all") }
+    }
+    :undo => {
+      book.future.push(replace(edit book.entries, book.past.pop() else return))
+      return tab.click("Undo")
+    }
+    :redo => {
+      book.past.push(replace(edit book.entries, book.future.pop() else return))
+      return tab.click("Redo")
+    }
+    :reload => {
+      book = Notebook { entries }
+      return tab.reload()
+    }
+    :visit_next_case => {
+      book = Notebook { entries }
+      tab.click("Next case")
+      expect tab.count(css("select.blank")) == 12
+      return tab.click("Previous case")
+    }
+  }
+
+  if move is :guess(clerk, field, _) | :blank(clerk, field) {
+    tab.type("{cast.name(clerk)}'s {field.name}", choice(entries[clerk], field))
+  }
+
+  book.write(entries)
+}
+
+fn expect_to_show(tab: BrowserTab, mystery: Puzzle, book: Notebook) {
+  (office, entries) = (mystery.office, book.entries)
+  settled = ledger.settled_journeys(office, entries)
+  marks = verdict.marks(office, mystery.memories, entries)
+  clerks = [0, 1, 2, 3]
+  expect tab.texts(css(".route"))
+    == clerks.map(clerk => wording.route(office, clerk, settled[clerk]))
+  expect tab.texts(css(".problem")) == clerks.filter_map(
+    clerk => wording.objection(office, clerk, try ledger.problem(office, entries, clerk))
+  )
+
+  for clerk, entry in entries {
+    goal = office.destinations(clerk).find_where(it => entry.destination == it)
+    expect Field.all.map(field => tab.value("{cast.name(clerk)}'s {field.name}"))
+      == ["{entry.boarded else -1}", "{entry.car else -1}", "{goal else -1}"]
+  }
+
+  for mark in Verdict.all {
+    var marked = List<Text>()
+    for at, clue in mystery.memories {
+      if marks[at] == mark { marked.push(wording.testimony(clue)) }
+    }
+
+    expect tab.texts(css(".memory.{mark.name} q")) == marked
+  }
+
+  riders = settled.count(ride => ride is not none)
+  expect tab.texts(css(".tally")) == ["{riders} of 4 journeys settled"]
+  expect tab.count(css(".rider:not(.unsettled)")) == riders
+  expect tab.is_visible("Case closed") == (entries == mystery.answer.map(Entry.describing))
+  expect tab.is_disabled("Undo") == book.past.is_empty()
+  expect tab.is_disabled("Redo") == book.future.is_empty()
+}
+
+// Opening a tab is slow, so there are a few long sessions in place of many generated short ones.
+test "the page keeps step with a plain notebook" with test_tabs {
+  set_time_limit(120s)
+  var rng = random.new(each(1..=8))
+  (tab, mystery) = (open_tab("/"), Puzzle(:junior, 1))
+  player.solve_first_case(tab)
+  tab.reload()
+  var book = Notebook { entries: mystery.answer.map(Entry.describing) }
+  for _ in 0..40 {
+    play(tab, mystery, edit book, any_move(mystery, edit rng))
+    expect_to_show(tab, mystery, book)
+  }
+}
