@@ -31,6 +31,16 @@ test "a hint that needs two memories shows what each one leaves" {
     == ["That leaves floor 1, floor 2 or floor 3.", "That leaves only floor 1."]
 }
 
+test "a hint that needs no memory shows what the card leaves" {
+  tab = open_tab("/")
+  fill_in(tab, "Rosa", "9:02", "?", "?")
+  tab.click("Hint")
+  tab.click("Tell me")
+  expect tab.texts(css(".hint h3")) == ["You can work out Rosa's car."]
+  expect tab.texts(css(".hint strong")) == ["That leaves only car C."]
+  expect tab.count(css(".cited")) == 0
+}
+
 test "a hint points out a wrong entry before anything else, and rubs out only that" {
   tab = open_tab("/")
   fill_in(tab, "Rosa", "9:02", "C", "Floor 3")
