@@ -120,3 +120,47 @@ pub fn Memory.is_true(self, shaft: Shaft, morning: [Journey]) -> Bool {
 
   @suits(shaft, mine)
 }
+
+// The brief's three kinds of memory are true just when the clerks were where they say. These claims
+// go by where the cars are at each tick, and not by the helpers that `links` calls.
+pub proof fn meetings_really_happened(shaft: Shaft, morning: [Journey], teller: Int, other: Int) {
+  require 0 <= teller < morning.size and 0 <= other < morning.size
+  require every ride in morning { ride.car < shaft.car_count() }
+
+  spec (mine, theirs) = (morning[teller], morning[other])
+
+  claim Memory { teller, detail: :rode_with(other) }.holds(shaft, morning)
+    == (teller != other and any tick in mine.boarded..mine.left {
+      rides_on_from(shaft, theirs, tick, shaft.place(mine.car, tick))
+    })
+
+  claim every floor in 1..=shaft.floors {
+    Memory { teller, detail: :passed(other, floor) }.holds(shaft, morning)
+      == any tick in mine.boarded..=mine.left { are_opposite(shaft, mine, theirs, floor, tick) }
+  }
+
+  spec door = shaft.place(mine.car, mine.boarded)
+  claim every third in 0..morning.size {
+    Memory { teller, detail: :let_go(other, third, none) }.holds(shaft, morning)
+      == (other != third
+        and rides_on_from(shaft, theirs, mine.boarded - 1, door)
+        and rides_on_from(shaft, morning[third], mine.boarded - 1, door))
+  }
+
+  // Two clerks who share a car are both in it once the later one has stepped in.
+  spec both_in = max(mine.boarded, theirs.boarded)
+  prove if mine.shares_car_with(theirs) {
+    rides_on_from(shaft, theirs, both_in, shaft.place(mine.car, both_in))
+  }
+}
+
+spec fn rides_on_from(shaft: Shaft, ride: Journey, tick: Int, place: Int) -> Bool {
+  ride.boarded <= tick < ride.left and shaft.place(ride.car, tick) == place
+}
+
+spec fn are_opposite(shaft: Shaft, mine: Journey, theirs: Journey, floor: Int, tick: Int) -> Bool {
+  theirs.boarded <= tick <= theirs.left
+    and shaft.height(mine.car, tick) == floor
+    and shaft.height(theirs.car, tick) == floor
+    and shaft.is_rising(mine.car, tick) != shaft.is_rising(theirs.car, tick)
+}
