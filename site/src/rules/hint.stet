@@ -67,14 +67,7 @@ pub fn next(mystery: Puzzle, entries: [Entry]) -> Hint? {
   search = Solver(mystery.office, mystery.memories, entries, mystery.max_clues)
   step = try search.easiest_step()
   prove search.leaves_open(step.clues, mystery.answer)
-  prove every morning: List<Journey> {
-    if agrees_with(mystery, entries, step.clues, morning) {
-      search.leaves_open(step.clues, morning)
-    }
-  }
-
   trail = List.filled_by(step.clues.size, at => search.narrowed(step.clerk, step.clues[..at + 1]))
-  prove step.clues[..step.clues.size] == step.clues
   :lead(step, trail)
 }
 

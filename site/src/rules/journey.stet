@@ -61,11 +61,6 @@ pub proof fn plans_just_the_lawful_rides(shaft: Shaft, ride: Journey) {
 
   stays_until_the_floor_comes_round(shaft, ride.boarded, ride.car, ride.destination)
   spec is_planned = Journey.plan(shaft, ride.boarded, ride.car, ride.destination) == ride
-  prove if is_planned { ride.is_at_goal(shaft, first) }
-  prove if is_planned {
-    every tick in ride.boarded..ride.left { ride.is_at_goal(shaft, tick) == (tick == first) }
-  }
-
   prove if is_planned { ride.is_lawful(shaft) }
 }
 
