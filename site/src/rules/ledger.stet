@@ -8,6 +8,8 @@ import ./shaft { Car, Tick }
 pub type Field = time | car | destination
 
 pub fn Field.is_same(self, a: Journey, b: Journey) -> Bool {
+  claim result == not Entry.describing(a).is_wrong(self, b)
+
   match self {
     :time => a.boarded == b.boarded
     :car => a.car == b.car
@@ -75,7 +77,11 @@ pub fn Entry.has(self, field: Field) -> Bool {
   }
 }
 
-pub fn Entry.is_complete(self) -> Bool { Field.all.all(field => @has(field)) }
+pub fn Entry.is_complete(self) -> Bool {
+  claim result == (@boarded is not none and @car is not none and @destination is not none)
+
+  Field.all.all(field => @has(field))
+}
 
 // Copies one field from a journey.
 pub fn Entry.fill(edit self, field: Field, journey: Journey) {
