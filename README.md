@@ -36,28 +36,56 @@ share, such as `?case=senior-12`, and the browser keeps your entries.
 
 ## The rules that it keeps
 
-**Proved**
+**Proved of the elevator**
 
 - Every car advances one place each tick, and no two are ever in the same place.
 - A clerk steps out the first time that their car is at their floor, or the second time if they
   missed it. Nobody steps in or out in the loft or the pit, or rides a whole lap.
+- The journeys that count as possible are exactly those that the elevator's rules allow, in a
+  building of any size from two floors to six.
 - No car ever holds three clerks, in a case's answer or among the player's settled journeys.
-- A settled journey is the one that the player wrote, and one that the clerk could have made.
-- A ticked memory is true, and a crossed one false, for every choice among the journeys that are
-  still open. Finding those journeys from the entries is only tested.
+- "I shared a car with", "passed me at floor" and "I had to let a car go" are true exactly when the
+  clerks were in those places at those ticks. The other kinds of memory, and the letter of the car
+  that was let go, are only tested.
+
+**Proved of the player's entries**
+
+- The case closes exactly when every field is the answer's.
+- A journey is settled exactly when it's filled in, the clerk could have made it, and it doesn't put
+  three in a car. It's then the one that the player wrote.
+- A full card gets an objection exactly when it isn't settled, and one with blanks exactly when no
+  way of filling them is possible. Which objection it gets is only tested.
+- A ticked memory is true, and a crossed one false, however the blanks are filled in. A memory has
+  its mark by the time that the cards it's about are full and possible. While every entry is right,
+  nothing is crossed, and a closed case is all ticks.
+- A hint points out a mistake exactly when there is one, and the field that it blames is wrong.
+- Any other hint is about a blank field, which follows from the entries and the memories that it
+  cites. It cites no more than the case allows, and its reasoning never rules out the answer.
+- Following a hint never writes in a wrong entry, or loses a right one.
+- A case's saved entries are kept whole if its cards could hold them, and they can hold any possible
+  journey. Otherwise all of that case's entries are set aside.
 
 **Checked each time a case is made.** A search chooses the memories, and a separate check replays
 the deductions. The page won't show a case that fails. It's proved that in a case which passes,
 every memory is true of the answer, and no other answer fits them all.
 
+**Where the proofs stop.** They're about the functions in rules/, and about calls that return. They
+don't show that a case can be made or a hint found, and they don't reach the page's state, its views
+or its English. Those about answers, marks and hints take each memory's meaning as given.
+
 **Only tested**
 
-- All 1,500 cases pass that check. Each has a memory of company in a car, of a passing and of a full
-  car.
-- What each kind of memory means, and that its English says the same. The proofs take that as given.
-- A possible journey does get settled, an impossible one is explained, and memories do get marked.
-- Hints finish a case from whatever right entries the player has.
-- The drawings, the controls, saving, undo and the layout on a phone.
+- All 1,500 cases are as they were published, and pass that check. Each has a memory of company in a
+  car, of a passing and of a full car, and can be acted out in a model elevator.
+- Every kind of memory means what it does in that model, which shares no code with the rules. That's
+  tried for every way that two rides can meet on up to four floors, for full cars on three floors,
+  and on whole mornings at each level.
+- A memory is false if it names a clerk who doesn't exist, its own teller, or one clerk twice.
+- The English of each memory, and of the porter's comment on it, is compared with fixed sentences.
+- A memory is marked as soon as the blanks can make no difference to it.
+- Hints finish all 1,500 cases from blank cards, and a sample of them from other right entries.
+- The page shows what the rules work out, through random entries, hints, undo and reloads.
+- The drawings, the controls, addresses, saving and the layout on a phone.
 
 ## The code
 
@@ -68,8 +96,13 @@ every memory is true of the answer, and no other answer fits them all.
 | views/ | The markup and the SVG, each with its style sheet |
 | The rest | The cast, the English, the picture's geometry and the cases' names |
 
-A case is made from its level and number alone. So a change to how cases are made gives old
-addresses new puzzles, under whatever entries were saved for the old ones.
+A case is made from its level and number alone, and shared addresses and saved entries rely on it
+staying the same. So catalog.tests has fingerprints of all 1,500, and fails if a change to the code
+or to Stet's random numbers alters one. Mend the change, and not the fingerprints. After an upgrade
+of Stet, also run `stet test --js site/src/catalog.tests`, since the usual tests try only nine of
+those cases as JavaScript.
+
+The model elevator is rules/model.tests. Keep it apart from the rules, or one slip would change both.
 
 The page uses Stet's look, icons, tabs, dialog, tooltips, shortcuts and undo. It leaves out
 extra/data_table, since the entries are on cards beside the memories, and the timetable is a drawing
