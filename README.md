@@ -63,7 +63,8 @@ share, such as `?case=senior-12`, and the browser keeps your entries.
   cites. It cites no more than the case allows, and its reasoning never rules out the answer.
 - Following a hint never writes in a wrong entry, or loses a right one.
 - A case's saved entries are kept whole if its cards could hold them, and they can hold any possible
-  journey. Otherwise all of that case's entries are set aside.
+  journey. Otherwise all of that case's entries are set aside. Reading them from the browser is only
+  tested.
 
 **Checked each time a case is made.** A search chooses the memories, and a separate check replays
 the deductions. The page won't show a case that fails. It's proved that in a case which passes,
@@ -102,7 +103,8 @@ or to Stet's random numbers alters one. Mend the change, and not the fingerprint
 of Stet, also run `stet test --js site/src/catalog.tests`, since the usual tests try only nine of
 those cases as JavaScript.
 
-The model elevator is rules/model.tests. Keep it apart from the rules, or one slip would change both.
+The model elevator is rules/model.tests. Keep it apart from the rules, or one slip would change
+both.
 
 The page uses Stet's look, icons, tabs, dialog, tooltips, shortcuts and undo. It leaves out
 extra/data_table, since the entries are on cards beside the memories, and the timetable is a drawing
