@@ -62,6 +62,14 @@ test "saved entries that don't belong to the case are set aside" {
   expect tab.count(css("select.blank")) == 12
 }
 
+test "a value that can't be read in one case doesn't blank another" {
+  tab = open_tab("/")
+  saved = `{"ledgers":{"junior-1":[{"car":9},{},{},{}],"junior-2":[{"car":99},{},{},{}]}}`
+  tab.store(:local, "endless-elevator", saved)
+  tab.reload()
+  expect tab.value("Otto's car") == "9"
+}
+
 test "a case can be solved when the browser has no room to save it" {
   tab = open_tab("/")
   tab.set_storage_full(true)
