@@ -70,6 +70,28 @@ test "a value that can't be read in one case doesn't blank another" {
   expect tab.value("Otto's car") == "9"
 }
 
+test "whatever is stored beside a case's entries, they outlast saves and reloads" {
+  set_time_limit(120s)
+  layout = each(
+    `{"last_case":ODD,"ledgers":{MINE}}`,
+    `{"ledgers":{MINE},"unknown":ODD}`,
+    `{"ledgers":{"director-1":ODD,MINE}}`,
+    `{"ledgers":{MINE,"junior-2":[ODD,{},{},{}]}}`,
+    `{"ledgers":{"junior-2":[{"boarded":ODD},{},{},{}],MINE}}`,
+    `{"ledgers":{MINE,"junior-2":[{"car":ODD},{},{},{}]}}`,
+    `{"ledgers":{"junior-2":[{"destination":ODD},{},{},{}],MINE}}`,
+  )
+  odd = each("null", "99", `"x"`, "[1.5]", `{"floor":true}`)
+  saved = layout.replace("ODD", odd).replace("MINE", `"junior-1":[{"car":9},{},{},{}]`)
+  tab = open_tab("/?case=junior-2")
+  tab.store(:local, "endless-elevator", saved)
+  tab.type("Rosa's car", "D")
+  tab.reload()
+  expect tab.value("Rosa's car") == "3"
+  tab.click("Previous case")
+  expect tab.value("Otto's car") == "9"
+}
+
 test "a case can be solved when the browser has no room to save it" {
   tab = open_tab("/")
   tab.set_storage_full(true)
