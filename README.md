@@ -64,7 +64,8 @@ share, such as `?case=senior-12`, and the browser keeps your entries.
 - Following a hint never writes in a wrong entry, or loses a right one.
 - A case's saved entries are kept whole if its cards could hold them, and they can hold any possible
   journey. Otherwise all of that case's entries are set aside. Reading them from the browser is only
-  tested, and if what's stored can't be read at all, every case starts blank.
+  tested. A value that can't be read blanks just its own case, but if what's stored isn't valid
+  JSON, every case starts blank.
 
 **Checked each time a case is made.** A search chooses the memories, and a separate check replays
 the deductions. The page won't show a case that fails. It's proved that in a case which passes,

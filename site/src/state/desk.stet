@@ -14,8 +14,28 @@ import ../rules/verdict
 data Drawer { last_case: Text = "", ledgers: Map<Text, List<Entry>> = Map() }
 Drawer is Json
 
+fn read_drawer(text: Str) -> Drawer? {
+  if json.try_decode<Drawer>(text) is some(whole) { return whole }
+
+  // One value that can't be read mustn't cost the player their other cases.
+  saved = json.parse(text) catch _ { return none }
+  var found = Drawer { last_case: saved.at("last_case").as_text() else "" }
+  members = saved.at("ledgers").as_object() else return none
+  for member in members {
+    found.ledgers[member.name] = member.value.decode<List<Entry>>() catch _ { continue }
+  }
+
+  found
+}
+
 var history = History<List<Entry>>.new()
-live drawer = storage.slot("endless-elevator", Drawer {}, on.outside_change: @history.clear())
+
+live drawer = storage.slot(
+  "endless-elevator",
+  Drawer {},
+  from_text: read_drawer,
+  on.outside_change: @history.clear(),
+)
 
 pub live id = CaseId.parse(router.query("case") else @drawer.value.last_case) else CaseId {}
 pub live mystery = Puzzle(@id.level, @id.number)
