@@ -52,6 +52,15 @@ test "two tabs share a ledger, and neither can undo the other's work" {
   expect first.texts(css("h2")) == ["Case 1"]
 }
 
+test "Erase all can still be undone after a link to another case is opened in a new tab" {
+  tab = open_tab("/")
+  fill_in(tab, "Rosa", "9:02", "C", "Floor 4")
+  tab.click("Erase all")
+  _ = open_tab("/?case=senior-3")
+  tab.press("ctrl+z")
+  expect tab.texts(css(".tally")) == ["1 of 4 journeys settled"]
+}
+
 test "saved entries that don't belong to the case are set aside" {
   tab = open_tab("/")
   tab.store(:local, "endless-elevator", `{"ledgers":{"junior-1":[{"car":9},{},{},{}]}}`)
