@@ -61,6 +61,22 @@ test "Erase all can still be undone after a link to another case is opened in a 
   expect tab.texts(css(".tally")) == ["1 of 4 journeys settled"]
 }
 
+test "another tab clears Undo and Redo just when it changes this case's entries" {
+  set_time_limit(120s)
+  mine = open_tab("/")
+  fill_in(mine, "Rosa", "9:02", "C", "Floor 4")
+  mine.click("Undo")
+  slug = each("junior-1", "junior-2", "senior-1")
+  other = open_tab("/?case={slug}")
+  (writes, erases, moves_on) = (each(false, true), each(false, true), each(false, true))
+  if writes { other.type("Otto's car", "G") }
+  if erases and not other.is_disabled("Erase all") { other.click("Erase all") }
+  if moves_on { other.click("Next case") }
+
+  is_changed = slug == "junior-1" and (writes or erases)
+  expect (mine.is_disabled("Undo"), mine.is_disabled("Redo")) == (is_changed, is_changed)
+}
+
 test "saved entries that don't belong to the case are set aside" {
   tab = open_tab("/")
   tab.store(:local, "endless-elevator", `{"ledgers":{"junior-1":[{"car":9},{},{},{}]}}`)
