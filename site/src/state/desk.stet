@@ -30,11 +30,14 @@ fn read_drawer(text: Str) -> Drawer? {
 
 var history = History<List<Entry>>.new()
 
+// The entries as this tab last left them, which is where its history leads back from.
+var last_written = List<Entry>()
+
 live drawer = storage.slot(
   "endless-elevator",
   Drawer {},
   from_text: read_drawer,
-  on.outside_change: @history.clear(),
+  on.outside_change: clear_stale_history(),
 )
 
 pub live id = CaseId.parse(router.query("case") else @drawer.value.last_case) else CaseId {}
@@ -86,7 +89,13 @@ pub fn go_forward() {
   if @history.redo(edit changed) { save(changed) }
 }
 
+// Undo would erase another tab's work on this case. Its work on other cases is in no danger.
+fn clear_stale_history() {
+  if @entries != @last_written { @history.clear() }
+}
+
 fn save(changed: List<Entry>) {
+  @last_written = changed
   slug = @id.slug()
   @drawer.change(it => it.ledgers[slug] = changed)
 }
