@@ -37,3 +37,7 @@ test "a third rider unsettles all three" {
   expect problem(small_office, entries, each(0..3)) == Problem.crowded
   expect problem(small_office, entries, 3) is none
 }
+
+test "stepping into a full car is objected to before there's a destination" {
+  expect problem(small_office, with_entry(2, Entry { boarded: 2, car: 0 }), 2) == Problem.crowded
+}
