@@ -24,9 +24,14 @@ pub spec fn is_within_capacity(journeys: [Journey?]) -> Bool {
 
 // Whether there's a tick at which this clerk and two others are all in one car.
 pub spec fn is_one_of_three(journeys: [Journey?], clerk: Int) -> Bool {
+  would_make_three(journeys, clerk, journeys[clerk])
+}
+
+// The same, if the clerk were to make this ride instead.
+pub spec fn would_make_three(journeys: [Journey?], clerk: Int, ride: Journey?) -> Bool {
   any b in 0..journeys.size {
     any c in 0..b {
-      b != clerk and c != clerk and are_aboard_together(journeys[clerk], journeys[b], journeys[c])
+      b != clerk and c != clerk and are_aboard_together(ride, journeys[b], journeys[c])
     }
   }
 }

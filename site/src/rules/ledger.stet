@@ -191,9 +191,12 @@ pub fn problem(office: Office, entries: [Entry], clerk: Int) -> Problem? {
   }
 
   // While there are blanks, the objection comes as soon as no way of filling them would do.
-  claim if not entries[clerk].is_complete() {
-    (result is none)
-      == any ride: Journey { office.permits(clerk, ride) and entries[clerk].allows(ride) }
+  claim if not entries[clerk].is_complete() and written_journeys(office, entries) returns others {
+    (result is none) == any ride: Journey {
+      office.permits(clerk, ride)
+        and entries[clerk].allows(ride)
+        and not capacity.would_make_three(others, clerk, ride)
+    }
   }
 
   (entry, journeys) = (entries[clerk], office.journeys(clerk))
