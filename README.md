@@ -54,7 +54,8 @@ share, such as `?case=senior-12`, and the browser keeps your entries.
 - A journey is settled exactly when it's filled in, the clerk could have made it, and it doesn't put
   three in a car. It's then the one that the player wrote.
 - A full card gets an objection exactly when it isn't settled, and one with blanks exactly when no
-  way of filling them is possible. Which objection it gets is only tested.
+  way of filling them is possible without putting three in a car with clerks whose cards are full.
+  Which objection it gets is only tested.
 - A ticked memory is true, and a crossed one false, however the blanks are filled in. A memory has
   its mark by the time that the cards it's about are full and possible. While every entry is right,
   nothing is crossed, and a closed case is all ticks.

@@ -60,9 +60,15 @@ pub fn is_crowded(journeys: [Journey?], clerk: Int) -> Bool {
   require 0 <= clerk < journeys.size
   claim result == is_one_of_three(journeys, clerk)
 
+  would_be_crowded(journeys, clerk, journeys[clerk])
+}
+
+pub fn would_be_crowded(journeys: [Journey?], clerk: Int, ride: Journey?) -> Bool {
+  claim result == would_make_three(journeys, clerk, ride)
+
   for b in 0..journeys.size {
     for c in 0..b {
-      if b != clerk and c != clerk and are_a_crowd(journeys[clerk], journeys[b], journeys[c]) {
+      if b != clerk and c != clerk and are_a_crowd(ride, journeys[b], journeys[c]) {
         return true
       }
     }

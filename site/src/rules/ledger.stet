@@ -208,7 +208,10 @@ pub fn problem(office: Office, entries: [Entry], clerk: Int) -> Problem? {
     if not journeys.any(ride => ride.car == car) { return :car_never_comes(car) }
   }
 
-  if not journeys.any(ride => entry.allows(ride)) { return :wrong_way }
-  if capacity.is_crowded(written_journeys(office, entries), clerk) { return :crowded }
+  rides = journeys.filter(ride => entry.allows(ride))
+  if rides.is_empty() { return :wrong_way }
+
+  written = written_journeys(office, entries)
+  if rides.all(ride => capacity.would_be_crowded(written, clerk, ride)) { return :crowded }
   none
 }
