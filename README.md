@@ -58,7 +58,7 @@ share, such as `?case=senior-12`, and the browser keeps your entries.
   Which objection it gets is only tested.
 - A ticked memory is true, and a crossed one false, however the blanks are filled in. A memory has
   its mark by the time that the cards it's about are full and possible. While every entry is right,
-  nothing is crossed, and a closed case is all ticks.
+  nothing is crossed or objected to, and a closed case is all ticks.
 - A hint points out a mistake exactly when there is one, and the field that it blames is wrong.
 - Any other hint is about a blank field, which follows from the entries and the memories that it
   cites. It cites no more than the case allows, and its reasoning never rules out the answer.

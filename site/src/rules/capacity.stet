@@ -68,9 +68,7 @@ pub fn would_be_crowded(journeys: [Journey?], clerk: Int, ride: Journey?) -> Boo
 
   for b in 0..journeys.size {
     for c in 0..b {
-      if b != clerk and c != clerk and are_a_crowd(ride, journeys[b], journeys[c]) {
-        return true
-      }
+      if b != clerk and c != clerk and are_a_crowd(ride, journeys[b], journeys[c]) { return true }
     }
   }
 

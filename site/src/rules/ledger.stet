@@ -215,3 +215,31 @@ pub fn problem(office: Office, entries: [Entry], clerk: Int) -> Problem? {
   if rides.all(ride => capacity.would_be_crowded(written, clerk, ride)) { return :crowded }
   none
 }
+
+// Nothing is objected to while the entries are part of a morning that could have happened.
+pub proof fn possible_mornings_are_never_objected_to(
+  office: Office,
+  entries: [Entry],
+  morning: [Journey],
+  clerk: Int,
+) {
+  require 0 <= clerk < entries.size and entries.size == office.homes.size
+  require morning.size == entries.size
+  require every at, ride in morning { office.permits(at, ride) and entries[at].allows(ride) }
+  require capacity.is_within_capacity(morning.map(ride => some(ride)))
+  claim if problem(office, entries, clerk) returns found { found is none }
+
+  spec riders = morning.map(ride => some(ride))
+  prove not capacity.is_one_of_three(riders, clerk)
+  prove if written_journeys(office, entries) returns written {
+    every at in 0..written.size { written[at] is none or written[at] == riders[at] }
+  }
+
+  prove if written_journeys(office, entries) returns written {
+    not capacity.would_make_three(written, clerk, morning[clerk])
+  }
+
+  prove if settled_journeys(office, entries) returns settled {
+    if entries[clerk].is_complete() { settled[clerk] == morning[clerk] }
+  }
+}

@@ -107,3 +107,12 @@ pub proof fn right_entries_are_never_crossed(mystery: Puzzle, entries: [Entry]) 
     }
   }
 }
+
+// Nor do they see an objection, however many blanks are left.
+pub proof fn right_entries_are_never_objected_to(mystery: Puzzle, entries: [Entry], clerk: Int) {
+  require 0 <= clerk < entries.size and entries.size == mystery.answer.size
+  require every at, entry in entries { entry.allows(mystery.answer[at]) }
+  claim if ledger.problem(mystery.office, entries, clerk) returns found { found is none }
+
+  ledger.possible_mornings_are_never_objected_to(mystery.office, entries, mystery.answer, clerk)
+}
