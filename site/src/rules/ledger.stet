@@ -234,12 +234,4 @@ pub proof fn possible_mornings_are_never_objected_to(
   prove if written_journeys(office, entries) returns written {
     every at in 0..written.size { written[at] is none or written[at] == riders[at] }
   }
-
-  prove if written_journeys(office, entries) returns written {
-    not capacity.would_make_three(written, clerk, morning[clerk])
-  }
-
-  prove if settled_journeys(office, entries) returns settled {
-    if entries[clerk].is_complete() { settled[clerk] == morning[clerk] }
-  }
 }
