@@ -24,3 +24,10 @@ test "the keys work while the focus is still on a card's field" {
   tab.press("!")
   expect tab.is_visible("Tell me")
 }
+
+test "the comma in “Floor 4, missed” is left to the field that it's typed in" {
+  tab = open_tab("/")
+  tab.type("Sami's time", "9:03")
+  tab.press_in("Sami's destination", ",")
+  expect tab.texts(css(".clock")) == ["9:03"]
+}
