@@ -1,4 +1,6 @@
 import test_tabs { css, open_tab }
+import ../rules/puzzle { Puzzle }
+import ../wording
 
 with test_tabs
 
@@ -30,4 +32,13 @@ test "the comma in “Floor 4, missed” is left to the field that it's typed in
   tab.type("Sami's time", "9:03")
   tab.press_in("Sami's destination", ",")
   expect tab.texts(css(".clock")) == ["9:03"]
+}
+
+test "no shortcut is a key that's needed to type a choice" {
+  office = Puzzle(:chief, 1).office
+  times = List.filled_by(office.last_boarding + 1, tick => wording.time(tick))
+  cars = List.filled_by(office.shaft.car_count(), car => wording.letter(car))
+  choices = (times + cars + office.destinations(0).map(wording.destination)).join(" ").lower_ascii()
+  expect choices.contains("9:09") and choices.contains("floor 6, missed")
+  expect all.map(command => command.keys).filter(keys => choices.contains(keys)) == []
 }
