@@ -6,10 +6,10 @@ import ./porter
 
 pub type Action = earlier | later | play | hint | undo | redo
 
-// None is a letter from A to N, since typing one of those in a card's field chooses that car.
+// These work in a card's fields too, so none is a key that's needed to type one of their choices.
 pub const all: List<Command<Action>> = [
-  Command { id: Action.earlier, label: "Turn back a minute", keys: "," },
-  Command { id: Action.later, label: "Turn on a minute", keys: "." },
+  Command { id: Action.earlier, label: "Turn back a minute", keys: "<" },
+  Command { id: Action.later, label: "Turn on a minute", keys: ">" },
   Command { id: Action.play, label: "Play or pause", keys: "p" },
   Command { id: Action.hint, label: "Ask for a hint", keys: "!" },
   Command { id: Action.undo, label: "Undo", keys: "mod+z" },

@@ -15,7 +15,7 @@ test "the rules open, and close again" {
 test "the keys work while the focus is still on a card's field" {
   tab = open_tab("/")
   tab.type("Rosa's time", "9:02")
-  for key in [".", ".", ","] { tab.press(key) }
+  for key in [">", ">", "<"] { tab.press(key) }
   expect tab.texts(css(".clock")) == ["9:03"]
   tab.press("ctrl+z")
   expect tab.count(css("select.blank")) == 12
