@@ -22,3 +22,12 @@ test "pointing at a car traces it, and a click turns the loop to that minute" {
   tab.click(css("#minute-8 .stop", text: "C"))
   expect tab.texts(css(".clock")) == ["9:08"]
 }
+
+test "a car isn't still traced after the keyboard has left the timetable" {
+  tab = open_tab("/")
+  tab.click("Timetable")
+  tab.hover(css("#minute-8 .stop", text: "C"))
+  tab.press("left")
+  tab.click("Timetable")
+  expect tab.count(css(".traced")) == 0
+}
