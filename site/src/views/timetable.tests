@@ -31,3 +31,24 @@ test "a car isn't still traced after the keyboard has left the timetable" {
   tab.click("Timetable")
   expect tab.count(css(".traced")) == 0
 }
+
+test "a trace ends however the pointer and the car are parted" {
+  tab = open_tab("/")
+  tab.click("Chief")
+  tab.click("Timetable")
+  tab.hover(css("#minute-19 .stop", text: "C"))
+  expect tab.count(css(".stop.traced", text: "C")) == 21
+  match each("pointer", "picture", "case") {
+    "pointer" => tab.hover("Hint")
+    "picture" => {
+      tab.press("left")
+      tab.click("Timetable")
+    }
+    else => {
+      tab.back()
+      tab.hover("Hint")
+    }
+  }
+
+  expect tab.count(css(".traced")) == 0
+}
