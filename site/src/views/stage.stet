@@ -32,7 +32,7 @@ pub view Stage() {
     <tabs.Panel id="pictures" class="picture">
       match @picture {
         :building => <Elevator/>
-        :timetable => <Timetable/>
+        :timetable => <Timetable key={desk.id.slug()}/>
       }
     </tabs.Panel>
     <Doorway/>

@@ -37,12 +37,12 @@ fn track(office: Office, car: Int, from: Int, to: Int) -> Text {
     .join(" ")
 }
 
-// The car under the pointer is traced through the whole morning.
-var traced: Int? = none
-
 live bottom = row_y(desk.office, pit) + row_height / 2.0
 
 pub view Timetable() {
+  // The car under the pointer is traced through the whole morning.
+  var traced: Int? = none
+
   <svg
     class="timetable"
     viewBox="0 0 {width} {@bottom}"
@@ -59,7 +59,7 @@ pub view Timetable() {
         points={track(desk.office, car, 0, desk.office.last_tick())}
       />
     }
-    for tick in 0..=desk.office.last_tick() { <Column tick={tick}/> }
+    for tick in 0..=desk.office.last_tick() { <Column tick={tick} traced={edit @traced}/> }
     for clerk, settled in desk.settled key clerk {
       if settled is some(ride) { <Ribbon clerk={clerk} ride={ride}/> }
     }
@@ -133,7 +133,7 @@ view Badge(clerk: Int, ride: Journey) {
   </g>
 }
 
-view Column(tick: Int) {
+view Column(tick: Int, edit traced: Int?) {
   span = column_width(desk.office)
 
   <g
@@ -145,11 +145,13 @@ view Column(tick: Int) {
   >
     <rect x={-span / 2.0} width={span} height={@bottom} fill="transparent"/>
     <text class="caption" y="18">":{tick.zero_pad(2)}"</text>
-    for car in 0..desk.office.shaft.car_count() { <Stop car={car} tick={tick}/> }
+    for car in 0..desk.office.shaft.car_count() {
+      <Stop car={car} tick={tick} traced={edit @traced}/>
+    }
   </g>
 }
 
-view Stop(car: Int, tick: Int) {
+view Stop(car: Int, tick: Int, edit traced: Int?) {
   <g
     class="stop"
     class.traced={@traced == car}
