@@ -101,9 +101,8 @@ or its English. Those about answers, marks and hints take each memory's meaning 
 
 A case is made from its level and number alone, and shared addresses and saved entries rely on it
 staying the same. So catalog.tests has fingerprints of all 1,500, and fails if a change to the code
-or to Stet's random numbers alters one. Mend the change, and not the fingerprints. After an upgrade
-of Stet, also run `stet test --js site/src/catalog.tests`, since the usual tests try only nine of
-those cases as JavaScript.
+or to Stet's random numbers alters one. Mend the change, and not the fingerprints. The script in
+test/ compares them as JavaScript too, and `stet test --scripts` runs it.
 
 The model elevator is rules/model.tests. Keep it apart from the rules, or one slip would change
 both.
