@@ -34,6 +34,17 @@ share, such as `?case=senior-12`, and the browser keeps your entries.
 - A tick is shown as a minute. The player is told each clerk's starting floor, and the span of time
   in which they all stepped in. A clerk rides once, and sets off toward their destination.
 
+## Questions for the owner
+
+- Is it enough that a hint always being found is tested? Code that never found one would still
+  satisfy the claims. A proof would have to show that the solver's search misses no step.
+- Should Erase all ask first? It can be undone, but only until a reload or a change of case.
+- If one of a case's saved entries is damaged, should the rest of that case be kept? They're set
+  aside now, since they may have been written for another version's case.
+- Should the keyboard be able to step any clerk in and out, and trace a car in the timetable? Tabbing
+  back to those buttons picks each card on the way. The fields make the same entries, and the
+  timetable's letters show the same path.
+
 ## The rules that it keeps
 
 **Proved of the elevator**
@@ -56,9 +67,9 @@ share, such as `?case=senior-12`, and the browser keeps your entries.
 - A full card gets an objection exactly when it isn't settled, and one with blanks exactly when no
   way of filling them is possible without putting three in a car with clerks whose cards are full.
   Which objection it gets is only tested.
-- A ticked memory is true, and a crossed one false, however the blanks are filled in. A memory has
-  its mark by the time that the cards it's about are full and possible. While every entry is right,
-  nothing is crossed or objected to, and a closed case is all ticks.
+- A ticked memory is true, and a crossed one false, whichever possible journeys fill in the blanks.
+  A memory has its mark by the time that the cards it's about are full and possible. While every
+  entry is right, nothing is crossed or objected to, and a closed case is all ticks.
 - A hint points out a mistake exactly when there is one, and the field that it blames is wrong.
 - Any other hint is about a blank field, which follows from the entries and the memories that it
   cites. It cites no more than the case allows, and its reasoning never rules out the answer.
@@ -74,7 +85,8 @@ every memory is true of the answer, and no other answer fits them all.
 
 **Where the proofs stop.** They're about the functions in rules/, and about calls that return. They
 don't show that a case can be made or a hint found, and they don't reach the page's state, its views
-or its English. Those about answers, marks and hints take each memory's meaning as given.
+or its English. Those about answers, marks and hints take each memory's meaning, and whom it's
+about, as given.
 
 **Only tested**
 
@@ -85,9 +97,11 @@ or its English. Those about answers, marks and hints take each memory's meaning 
   and on whole mornings at each level.
 - A memory is false if it names a clerk who doesn't exist, its own teller, or one clerk twice.
 - The English of each memory, and of the porter's comment on it, is compared with fixed sentences.
-- A memory is marked as soon as the blanks can make no difference to it.
+- A memory is marked as soon as the blanks can make no difference to it. Marks take no account of
+  the room in a car.
 - Hints finish all 1,500 cases from blank cards, and a sample of them from other right entries.
 - The page shows what the rules work out, through random entries, hints, undo and reloads.
+- Another tab clears Undo only when it changes the open case.
 - The drawings, the controls, addresses, saving and the layout on a phone.
 
 ## The code

@@ -21,7 +21,7 @@ pub view Riders() {
   for clerk in 0..desk.office.clerk_count() { <Ticket clerk={clerk}/> }
 }
 
-// The keyboard picks a clerk by their card, so this needn't be a control too.
+// The keyboard makes the same entries on the clerk's card, so this needn't be a control too.
 view Rider(clerk: Int, pose: Pose) {
   <g
     class="rider rider-{cast.member(clerk).name}"
