@@ -20,9 +20,30 @@ crossed when they contradict it. Hint points to a mistake if there is one, and o
 thing that can be worked out.
 
 There are 500 cases at each of three levels, with four, six or eight clerks. Each has an address to
-share, such as `?case=senior-12`, and the browser keeps your entries.
+share, such as `?case=senior-12`, and the browser keeps your entries and notes.
 
-## Where the brief was open
+## Pencil notes
+
+A card's Notes button opens every time, car and destination that its fields offer. Press one to
+strike it off, and again to lift the strike.
+
+- **A choice is never both written and struck.** Writing it, in a field or by stepping in or out,
+  lifts its strike, and striking what's written empties that field. Strikes never fill in a field,
+  settle a journey or close a case.
+- **A clerk's remaining journeys** are those that the elevator allows, that agree with the card's
+  entries and that use nothing struck. Memories, other cards and the answer play no part. An
+  unstruck choice that none of them has is dimmed, but can still be struck or written.
+- **With its notes shut,** a card that has strikes shows what remains for each blank field: the
+  choices if there are one to three, and otherwise how many.
+- **Ticks, crosses and objections** go by the remaining journeys. The objection blames the notes
+  only if the card's entries alone would leave a journey.
+- **Striking a true choice is a mistake.** Hint points to wrong entries on any card first, and then
+  to wrong strikes, naming the clerk and the field but not the choice. With no mistakes, it reasons
+  from the strikes as from the entries.
+- **Strikes are kept as entries are.** Each press is one step of Undo, Erase all clears them, and a
+  damaged one sets aside its own case and no other.
+
+## How the brief is read
 
 - **"Until it comes around again"** is taken to mean the next time that the car is at that floor,
   which is on the other side of the loop, and not a whole lap later. A clerk who misses a floor on
@@ -33,17 +54,6 @@ share, such as `?case=senior-12`, and the browser keeps your entries.
   fields so far and at most two memories, or three in a Chief case.
 - A tick is shown as a minute. The player is told each clerk's starting floor, and the span of time
   in which they all stepped in. A clerk rides once, and sets off toward their destination.
-
-## Questions for the owner
-
-- Is it enough that a hint always being found is tested? Code that never found one would still
-  satisfy the claims. A proof would have to show that the solver's search misses no step.
-- Should Erase all ask first? It can be undone, but only until a reload or a change of case.
-- If one of a case's saved entries is damaged, should the rest of that case be kept? They're set
-  aside now, since they may have been written for another version's case.
-- Should the keyboard be able to step any clerk in and out, and trace a car in the timetable? Tabbing
-  back to those buttons picks each card on the way. The fields make the same entries, and the
-  timetable's letters show the same path.
 
 ## The rules that it keeps
 
