@@ -1,0 +1,65 @@
+// A player who strikes nothing gets the marks, objections and hints that the page gave before it
+// had notes. If this fails, mend the code and not the fingerprints.
+import codec
+import random { Rng }
+import sha256
+import ./advice
+import ./rules/hint
+import ./rules/ledger { Entry, Field }
+import ./rules/level { Level }
+import ./rules/puzzle { Puzzle }
+import ./rules/verdict
+import ./wording
+
+// Each field is blank, right, or one time in `odds`, taken from any of the clerk's journeys.
+fn scribbles(mystery: Puzzle, odds: Int, edit rng: Rng) -> List<Entry> {
+  var entries = ledger.blank(mystery.office)
+  for clerk, truth in mystery.answer {
+    rides = mystery.office.journeys(clerk)
+    for field in Field.all {
+      ride = if rng.below(odds) == 0 { rides[rng.below(rides.size)] } else { truth }
+      if rng.below(3) > 0 { entries[clerk].fill(field, ride) }
+    }
+  }
+
+  entries
+}
+
+fn responses(mystery: Puzzle, entries: [Entry]) -> List<Text> {
+  office = mystery.office
+  var lines: List<Text> = verdict.marks(office, mystery.memories, entries).map(it => "{it.name}")
+  for clerk in 0..entries.size {
+    if ledger.problem(office, entries, clerk) is some(problem) {
+      lines.push("{clerk}: {wording.objection(office, clerk, problem)}")
+    }
+  }
+
+  found = hint.next(mystery, entries)
+  if found is some(:mistake(clerk, field)) { lines.push("{clerk}'s {field.name} is wrong") }
+  if found is some(:lead(step, trail)) {
+    lines.push("{step.clerk}'s {step.field.name} follows")
+    for at, clue in step.clues {
+      lines.push("{clue}: {advice.remaining(step.field, trail[at])}")
+    }
+  }
+
+  lines
+}
+
+fn fingerprint(difficulty: Level) -> Text {
+  var hash = sha256.Sha256(), rng = random.new(1)
+  for number in 1..=50 {
+    mystery = Puzzle(difficulty, number)
+    for odds in [1, 2, 4, 8, 16, 1000, 1000, 1000] {
+      hash.add(responses(mystery, scribbles(mystery, odds, edit rng)).join("\n") + "\n\n")
+    }
+  }
+
+  codec.hex(hash.digest()[..8])
+}
+
+test "with nothing struck, the marks, objections and hints are as they were published" {
+  set_time_limit(120s)
+  expect Level.all.map(fingerprint).join(" ")
+    == "1dc94010be2b4de1 6a1a6a59aed07d4d 7eb6f717ed20cc8f"
+}
