@@ -1,7 +1,7 @@
 // Puts the rules' values into English.
 import ./cast { name }
 import ./rules/journey { Destination, Journey }
-import ./rules/ledger { Problem }
+import ./rules/ledger { Choice, Problem }
 import ./rules/memory { Memory }
 import ./rules/office { Office }
 
@@ -11,6 +11,15 @@ pub fn letter(car: Int) -> Text { "{Char(u8(Int('A') + car))}" }
 
 pub fn destination(goal: Destination) -> Text {
   if goal.is_missed { "Floor {goal.floor}, missed" } else { "Floor {goal.floor}" }
+}
+
+// A choice as its field shows it.
+pub fn choice(chosen: Choice) -> Text {
+  match chosen {
+    :time(tick) => time(tick)
+    :car(car) => letter(car)
+    :destination(goal) => destination(goal)
+  }
 }
 
 // Joins words as in "A, B or C".

@@ -17,6 +17,49 @@ pub fn Field.is_same(self, a: Journey, b: Journey) -> Bool {
   }
 }
 
+// One of the things that a field can hold.
+pub type Choice = time(Tick) | car(Car) | destination(Destination)
+
+pub fn Choice.field(self) -> Field {
+  match self {
+    :time(_) => :time
+    :car(_) => :car
+    :destination(_) => :destination
+  }
+}
+
+// What belongs in this field, for a clerk who made this journey.
+pub fn Field.of(self, journey: Journey) -> Choice {
+  match self {
+    :time => :time(journey.boarded)
+    :car => :car(journey.car)
+    :destination => :destination(journey.destination)
+  }
+}
+
+pub spec fn is_offered(office: Office, clerk: Int, choice: Choice) -> Bool {
+  match choice {
+    :time(tick) => tick <= office.last_boarding
+    :car(car) => car < office.shaft.car_count()
+    :destination(goal) =>
+      1 <= goal.floor <= office.shaft.floors and goal.floor != office.homes[clerk]
+  }
+}
+
+// All that a field on the clerk's card offers, in order.
+pub fn choices(office: Office, clerk: Int, field: Field) -> List<Choice> {
+  require 0 <= clerk < office.clerk_count()
+  claim every choice: Choice {
+    result.has(choice) == (choice.field() == field and is_offered(office, clerk, choice))
+  }
+
+  match field {
+    :time => List.filled_by(office.last_boarding + 1, tick => Choice.time(tick))
+    :car => List.filled_by(office.shaft.car_count(), car => Choice.car(car))
+    :destination => office.destinations(clerk).map(goal => Choice.destination(goal))
+  }
+}
+
 // A ledger is a list with an entry for each clerk.
 pub data Entry { boarded: Tick? = none, car: Car? = none, destination: Destination? = none }
 pub Entry is Json
@@ -77,20 +120,30 @@ pub fn Entry.has(self, field: Field) -> Bool {
   }
 }
 
+pub fn Entry.is_written(self, choice: Choice) -> Bool {
+  match choice {
+    :time(tick) => @boarded == tick
+    :car(car) => @car == car
+    :destination(goal) => @destination == goal
+  }
+}
+
 pub fn Entry.is_complete(self) -> Bool {
   claim result == (@boarded is not none and @car is not none and @destination is not none)
 
   Field.all.all(field => @has(field))
 }
 
-// Copies one field from a journey.
-pub fn Entry.fill(edit self, field: Field, journey: Journey) {
-  match field {
-    :time => @boarded = journey.boarded
-    :car => @car = journey.car
-    :destination => @destination = journey.destination
+pub fn Entry.write(edit self, choice: Choice) {
+  match choice {
+    :time(tick) => @boarded = tick
+    :car(car) => @car = car
+    :destination(goal) => @destination = goal
   }
 }
+
+// Copies one field from a journey.
+pub fn Entry.fill(edit self, field: Field, journey: Journey) { @write(field.of(journey)) }
 
 pub fn Entry.erase(edit self, field: Field) {
   match field {

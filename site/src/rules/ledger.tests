@@ -41,3 +41,13 @@ test "a third rider unsettles all three" {
 test "stepping into a full car is objected to before there's a destination" {
   expect problem(small_office, with_entry(2, Entry { boarded: 2, car: 0 }), 2) == Problem.crowded
 }
+
+test "a card offers every time and car, and each other floor both plain and missed" {
+  expect choices(small_office, 1, :time) == [0, 1, 2, 3, 4, 5].map(tick => Choice.time(tick))
+  expect choices(small_office, 1, :car) == List.filled_by(10, car => Choice.car(car))
+  expect choices(small_office, 1, :destination)
+    == [false, true].flat_map(is_missed => [1, 3, 4].map(floor => Choice.destination(Destination {
+      floor,
+      is_missed,
+    })))
+}

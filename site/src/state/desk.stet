@@ -6,7 +6,7 @@ import storage
 import extra/undo { History }
 import ../case_id { CaseId }
 import ../rules/deduction
-import ../rules/ledger { Entry }
+import ../rules/ledger { Choice, Entry, Field }
 import ../rules/puzzle { Puzzle }
 import ../rules/verdict
 
@@ -68,10 +68,23 @@ task follow_case {
   if router.query("case") != slug { router.replace("?case={slug}") }
 }
 
-pub fn write(clerk: Int, entry: Entry) {
+// Changes a clerk's card, as one step of Undo.
+pub fn replace_entry(clerk: Int, entry: Entry) {
   var changed = copy @entries
   @history.change(edit changed, it => it[clerk] = entry)
   save(changed)
+}
+
+pub fn write(clerk: Int, choices: [Choice]) {
+  var entry = copy @entries[clerk]
+  for choice in choices { entry.write(choice) }
+  replace_entry(clerk, entry)
+}
+
+pub fn erase(clerk: Int, field: Field) {
+  var entry = copy @entries[clerk]
+  entry.erase(field)
+  replace_entry(clerk, entry)
 }
 
 pub fn erase_all() {

@@ -1,6 +1,5 @@
 // Lets the player pick a clerk and walk them through a ride, which fills in their card.
 import ../rules/journey { Journey }
-import ../rules/ledger { Entry }
 import ../rules/shaft { Car }
 import ./desk
 import ./dial
@@ -37,10 +36,8 @@ pub fn ride_ending_now(clerk: Int) -> Journey? {
   )
 }
 
-pub fn step_in(clerk: Int, car: Car) {
-  desk.write(clerk, Entry { ..desk.entries[clerk], boarded: dial.tick, car })
-}
+pub fn step_in(clerk: Int, car: Car) { desk.write(clerk, [:time(dial.tick), :car(car)]) }
 
 pub fn step_out(clerk: Int) {
-  if ride_ending_now(clerk) is some(ride) { desk.write(clerk, Entry.describing(ride)) }
+  if ride_ending_now(clerk) is some(ride) { desk.write(clerk, [:destination(ride.destination)]) }
 }

@@ -25,7 +25,7 @@ pub fn follow() {
   found = @advice else return
   (clerk, entry) = (found.clerk(), found.followed(desk.mystery, desk.entries))
   dismiss()
-  desk.write(clerk, entry)
+  desk.replace_entry(clerk, entry)
 }
 
 // Otherwise one hint would be followed by the next, unasked.
