@@ -69,7 +69,7 @@ fn play(tab: BrowserTab, mystery: Puzzle, edit book: Notebook, move: Move) {
       entries[found.clerk()] = found.followed(mystery, entries)
     }
     :erase_all => {
-      entries.fill(Entry {})
+      entries = ledger.blank(mystery.office)
       if entries != book.entries { tab.click("Erase all") }
     }
     :undo => {

@@ -19,6 +19,7 @@ pub fn Field.is_same(self, a: Journey, b: Journey) -> Bool {
 
 // One of the things that a field can hold.
 pub type Choice = time(Tick) | car(Car) | destination(Destination)
+pub Choice is Json
 
 pub fn Choice.field(self) -> Field {
   match self {
@@ -60,19 +61,29 @@ pub fn choices(office: Office, clerk: Int, field: Field) -> List<Choice> {
   }
 }
 
-// A ledger is a list with an entry for each clerk.
-pub data Entry { boarded: Tick? = none, car: Car? = none, destination: Destination? = none }
+// A ledger is a list with an entry for each clerk. `struck` is what the player has struck off in
+// the card's notes.
+pub type Entry {
+  pub readonly boarded: Tick? = none,
+  pub readonly car: Car? = none,
+  pub readonly destination: Destination? = none,
+  pub readonly struck: List<Choice> = [],
+}
+  // A choice is never both written and struck. A saved entry that breaks this can't be read.
+  claim if @boarded is some(tick) { not @struck.has(:time(tick)) }
+  claim if @car is some(car) { not @struck.has(:car(car)) }
+  claim if @destination is some(goal) { not @struck.has(:destination(goal)) }
+
 pub Entry is Json
 
 pub fn blank(office: Office) -> List<Entry> { List.filled(office.clerk_count(), Entry {}) }
 
 // Whether the player could have chosen all of this on the clerk's card.
 pub spec fn is_on_the_card(office: Office, clerk: Int, entry: Entry) -> Bool {
-  (if entry.boarded is some(tick) { tick <= office.last_boarding })
-    and (if entry.car is some(car) { car < office.shaft.car_count() })
-    and if entry.destination is some(goal) {
-      1 <= goal.floor <= office.shaft.floors and goal.floor != office.homes[clerk]
-    }
+  (if entry.boarded is some(tick) { is_offered(office, clerk, :time(tick)) })
+    and (if entry.car is some(car) { is_offered(office, clerk, :car(car)) })
+    and (if entry.destination is some(goal) { is_offered(office, clerk, :destination(goal)) })
+    and every choice in entry.struck { is_offered(office, clerk, choice) }
 }
 
 // Saved entries may have been written by hand, or for another version's case. They're only used if
@@ -91,10 +102,11 @@ pub fn restore(office: Office, saved: [Entry]) -> List<Entry> {
 
   if saved.size != office.clerk_count() { return blank(office) }
   for clerk, entry in saved {
-    is_offered = (entry.boarded else 0) <= office.last_boarding
+    could_be_chosen = (entry.boarded else 0) <= office.last_boarding
       and (entry.car else 0) < office.shaft.car_count()
       and (entry.destination.map(it => office.destinations(clerk).has(it)) else true)
-    if not is_offered { return blank(office) }
+      and entry.struck.all(choice => choices(office, clerk, choice.field()).has(choice))
+    if not could_be_chosen { return blank(office) }
   }
 
   saved
@@ -105,11 +117,17 @@ pub proof fn cards_offer_every_journey(office: Office, clerk: Int, entry: Entry,
   require 0 <= clerk < office.homes.size
   claim if office.permits(clerk, ride) and entry.allows(ride) {
     is_on_the_card(office, clerk, entry)
+      == every choice in entry.struck { is_offered(office, clerk, choice) }
   }
 }
 
 pub fn Entry.describing(journey: Journey) -> Entry {
   Entry { boarded: journey.boarded, car: journey.car, destination: journey.destination }
+}
+
+// Whether all three fields are filled in with this journey, whatever is struck.
+pub fn Entry.describes(self, journey: Journey) -> Bool {
+  @boarded == journey.boarded and @car == journey.car and @destination == journey.destination
 }
 
 pub fn Entry.has(self, field: Field) -> Bool {
@@ -134,7 +152,18 @@ pub fn Entry.is_complete(self) -> Bool {
   Field.all.all(field => @has(field))
 }
 
+// Fills in the choice's field, and lifts that choice's strike and no other.
 pub fn Entry.write(edit self, choice: Choice) {
+  claim every other: Choice {
+    @is_written(other)
+      == if other.field() == choice.field() { other == choice } else { old @is_written(other) }
+  }
+
+  claim every other: Choice {
+    @struck.has(other) == (other != choice and old @struck.has(other))
+  }
+
+  @lift(choice)
   match choice {
     :time(tick) => @boarded = tick
     :car(car) => @car = car
@@ -151,6 +180,24 @@ pub fn Entry.erase(edit self, field: Field) {
     :car => @car = none
     :destination => @destination = none
   }
+}
+
+pub fn Entry.lift(edit self, choice: Choice) { @struck.retain(other => other != choice) }
+
+// Strikes off a choice, or lifts its strike. That fills in no field, and only empties one that has
+// this choice in it.
+pub fn Entry.toggle_strike(edit self, choice: Choice) {
+  claim every other: Choice {
+    @struck.has(other) == (old @struck.has(other) != (other == choice))
+  }
+
+  claim every other: Choice {
+    @is_written(other) == (other != choice and old @is_written(other))
+  }
+
+  if @struck.has(choice) { return @lift(choice) }
+  if @is_written(choice) { @erase(choice.field()) }
+  @struck.push(choice)
 }
 
 // Whether this field is filled in, with something other than the journey's value.
@@ -174,12 +221,10 @@ pub fn Entry.allows(self, journey: Journey) -> Bool {
 // The journey that the entry describes, if it's complete and the clerk could have made it.
 fn Entry.to_journey(self, office: Office, clerk: Int) -> Journey? {
   require 0 <= clerk < office.clerk_count()
-  claim if result is some(ride) {
-    office.permits(clerk, ride) and self == Entry.describing(ride)
-  }
+  claim if result is some(ride) { office.permits(clerk, ride) and @describes(ride) }
 
   claim every ride: Journey {
-    if office.permits(clerk, ride) and self == Entry.describing(ride) { result == ride }
+    if office.permits(clerk, ride) and @describes(ride) { result == ride }
   }
 
   ride = try Journey.plan(office.shaft, try @boarded, try @car, try @destination)
@@ -190,8 +235,7 @@ fn Entry.to_journey(self, office: Office, clerk: Int) -> Journey? {
 pub spec fn spells_out(office: Office, entries: [Entry], written: [Journey?]) -> Bool {
   written.size == entries.size and every clerk in 0..entries.size {
     every ride: Journey {
-      (written[clerk] == ride)
-        == (office.permits(clerk, ride) and entries[clerk] == Entry.describing(ride))
+      (written[clerk] == ride) == (office.permits(clerk, ride) and entries[clerk].describes(ride))
     }
   }
 }
@@ -211,7 +255,7 @@ pub fn settled_journeys(office: Office, entries: [Entry]) -> List<Journey?> {
   claim capacity.is_within_capacity(result)
   claim every clerk in 0..entries.size {
     if result[clerk] is some(ride) {
-      office.permits(clerk, ride) and entries[clerk] == Entry.describing(ride)
+      office.permits(clerk, ride) and entries[clerk].describes(ride)
     }
   }
 

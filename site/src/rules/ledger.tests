@@ -51,3 +51,32 @@ test "a card offers every time and car, and each other floor both plain and miss
       is_missed,
     })))
 }
+
+test "striking what's written empties that field, and writing it again lifts just that strike" {
+  (field, truth) = (each(Field.time, Field.car, Field.destination), small_morning[1])
+  var entry = Entry { ..Entry.describing(truth), struck: [:time(0), :car(1)] }
+  entry.toggle_strike(field.of(truth))
+  expect Field.all.filter(it => not entry.has(it)) == [field]
+  expect entry.struck == [:time(0), :car(1), field.of(truth)]
+  entry.write(field.of(truth))
+  expect entry.describes(truth) and entry.struck == [:time(0), :car(1)]
+}
+
+test "a second press lifts a strike, and doesn't write back what it emptied" {
+  var entry = Entry { boarded: 1, car: 0 }
+  for _ in 0..2 { entry.toggle_strike(:car(0)) }
+  expect entry == Entry { boarded: 1 }
+}
+
+test "a full card is settled whatever else is struck" {
+  entries = with_entry(1, Entry { ..solved()[1], struck: [:time(0), :car(1)] })
+  expect settled_clerks(entries) == [true, true, true, true]
+}
+
+test "saved strikes are kept only if the card offers them" {
+  kept =
+    with_entry(1, Entry { struck: [:time(5), :car(9), :destination(Destination { floor: 4 })] })
+  expect restore(small_office, kept) == kept
+  stray = each(Choice.time(6), :car(10), :destination(Destination { floor: each(0, 2, 5) }))
+  expect restore(small_office, with_entry(1, Entry { struck: [stray] })) == blank(small_office)
+}

@@ -76,7 +76,12 @@ pub fn Puzzle.is_solved_by(self, entries: [Entry]) -> Bool {
         and entries[clerk].destination == ride.destination
     })
 
-  entries == @answer.map(Entry.describing)
+  if entries.size != @answer.size { return false }
+  for clerk, ride in @answer {
+    if not entries[clerk].describes(ride) { return false }
+  }
+
+  true
 }
 
 // The player can only go by the rules and the memories, so the case closes on just those mornings

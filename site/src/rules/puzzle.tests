@@ -5,7 +5,9 @@ test "the sample morning makes a case, which only its answer solves" {
   sample_case = Puzzle.checked(small_office, small_memories, small_morning, 2) else panic("refused")
   var entries = small_morning.map(Entry.describing)
   expect sample_case.is_solved_by(entries)
-  entries[1].destination = journey.Destination { floor: 3 }
+  entries[1].toggle_strike(:car(5))
+  expect sample_case.is_solved_by(entries)
+  entries[1].write(:destination(journey.Destination { floor: 3 }))
   expect not sample_case.is_solved_by(entries)
 }
 

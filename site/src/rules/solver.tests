@@ -16,14 +16,16 @@ test "the solver works out the sample morning, by steps that pass the check" {
 test "the solver stops short sooner than guess" {
   var solver = fresh(small_memories[..7])
   _ = solver.run()
-  expect solver.entries[3] == Entry { boarded: 1, car: 6 }
+  expect solver.entries[3]
+    is Entry { boarded: some(1), car: some(6), destination: none, struck: [] }
   expect not solver.is_done()
 }
 
 test "the solver combines no more memories than it's allowed" {
   var solver = fresh(small_memories, max_clues: 1)
   expect solver.run().all(step => step.clues.size <= 1)
-  expect solver.entries[0] == Entry { boarded: 0, car: 0 }
+  expect solver.entries[0]
+    is Entry { boarded: some(0), car: some(0), destination: none, struck: [] }
 }
 
 expect fresh(small_memories).easiest_step() == Step { clerk: 0, field: :time, clues: [0] }

@@ -37,8 +37,8 @@ test "a memory is marked as soon as the blanks can make no difference to it" (
 
 test "an impossible entry leaves open just the memories that are about its clerk" {
   var entries = small_morning.map(Entry.describing)
-  entries[3].car = 0
-  entries[2].destination = journey.Destination { floor: 4, is_missed: true }
+  entries[3].write(:car(0))
+  entries[2].write(:destination(journey.Destination { floor: 4, is_missed: true }))
   expect marks(small_office, small_memories, entries)
     == [:fits, :fits, :fits, :open, :fits, :fits, :clashes, :open]
 }

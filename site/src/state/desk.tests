@@ -123,3 +123,29 @@ test "a case can be solved when the browser has no room to save it" {
   solve_first_case(tab)
   expect tab.is_visible("Case closed")
 }
+
+test "a damaged strike costs its own case, and no other" {
+  set_time_limit(120s)
+  tab = open_tab("/")
+  saved =
+    `{"ledgers":{"junior-1":[{"car":9,"struck":STRUCK},{},{},{}],"junior-2":[{"car":3},{},{},{}]}}`
+  tab.store(:local, "endless-elevator", saved.replace("STRUCK", `[{"time":5},{"car":8}]`))
+  expect tab.value("Otto's car") == "9"
+
+  // The last is both written and struck.
+  damaged = each(
+    "7",
+    "[null]",
+    `[{"hat":1}]`,
+    `[{"car":99}]`,
+    `[{"time":6}]`,
+    `[{"destination":{"floor":4}}]`,
+    `[{"car":9}]`,
+  )
+  tab.store(:local, "endless-elevator", saved.replace("STRUCK", damaged))
+  tab.reload()
+  expect tab.count(css("select.blank")) == 12 and tab.is_disabled("Erase all")
+  tab.type("Rosa's car", "C")
+  tab.click("Next case")
+  expect tab.value("Otto's car") == "3"
+}
