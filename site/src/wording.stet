@@ -83,6 +83,7 @@ pub fn objection(office: Office, clerk: Int, problem: Problem) -> Text {
     }
     :car_never_comes(car) => "Car {letter(car)} doesn't leave floor {home} for another floor between 9:00 and {time(office.last_boarding)}."
     :wrong_way => "That car is going the wrong way. Clerks set off toward their floor."
+    :struck_out => "{name(clerk)}'s notes leave no journey. Lift a strike."
     :crowded => "That puts more than two clerks in one car."
   }
 }

@@ -38,6 +38,16 @@ pub fn Field.of(self, journey: Journey) -> Choice {
   }
 }
 
+pub fn Choice.is_used_by(self, journey: Journey) -> Bool {
+  claim result == match self {
+    :time(tick) => tick == journey.boarded
+    :car(car) => car == journey.car
+    :destination(goal) => goal == journey.destination
+  }
+
+  self == @field().of(journey)
+}
+
 pub spec fn is_offered(office: Office, clerk: Int, choice: Choice) -> Bool {
   match choice {
     :time(tick) => tick <= office.last_boarding
@@ -210,12 +220,21 @@ pub spec fn Entry.is_wrong(self, field: Field, journey: Journey) -> Bool {
 }
 
 // Whether all that's been filled in is true of this journey.
-pub fn Entry.allows(self, journey: Journey) -> Bool {
+fn Entry.agrees_with(self, journey: Journey) -> Bool {
   claim result == every field: Field { not @is_wrong(field, journey) }
 
   (@boarded is none or @boarded == journey.boarded)
     and (@car is none or @car == journey.car)
     and (@destination is none or @destination == journey.destination)
+}
+
+// Whether the journey agrees with what's filled in, and uses nothing that's struck.
+pub fn Entry.allows(self, journey: Journey) -> Bool {
+  claim result == every field: Field {
+    not @is_wrong(field, journey) and not @struck.has(field.of(journey))
+  }
+
+  @agrees_with(journey) and not @struck.any(choice => choice.is_used_by(journey))
 }
 
 // The journey that the entry describes, if it's complete and the clerk could have made it.
@@ -277,6 +296,7 @@ pub type Problem =
   | car_elsewhere(car: Car, tick: Tick)
   | car_never_comes(car: Car)
   | wrong_way
+  | struck_out
   | crowded
 
 pub fn problem(office: Office, entries: [Entry], clerk: Int) -> Problem? {
@@ -296,6 +316,12 @@ pub fn problem(office: Office, entries: [Entry], clerk: Int) -> Problem? {
     }
   }
 
+  // The notes are blamed just when the fields leave some journey, and the strikes take them all.
+  claim (result == Problem.struck_out)
+    == ((any ride: Journey {
+      office.permits(clerk, ride) and entries[clerk].agrees_with(ride)
+    }) and not any ride: Journey { office.permits(clerk, ride) and entries[clerk].allows(ride) })
+
   (entry, journeys) = (entries[clerk], office.journeys(clerk))
   if entry.car is some(car) {
     if entry.boarded is some(tick) and office.shaft.height(car, tick) != office.homes[clerk] {
@@ -305,8 +331,10 @@ pub fn problem(office: Office, entries: [Entry], clerk: Int) -> Problem? {
     if not journeys.any(ride => ride.car == car) { return :car_never_comes(car) }
   }
 
+  if not journeys.any(ride => entry.agrees_with(ride)) { return :wrong_way }
+
   rides = journeys.filter(ride => entry.allows(ride))
-  if rides.is_empty() { return :wrong_way }
+  if rides.is_empty() { return :struck_out }
 
   written = written_journeys(office, entries)
   if rides.all(ride => capacity.would_be_crowded(written, clerk, ride)) { return :crowded }

@@ -80,3 +80,24 @@ test "saved strikes are kept only if the card offers them" {
   stray = each(Choice.time(6), :car(10), :destination(Destination { floor: each(0, 2, 5) }))
   expect restore(small_office, with_entry(1, Entry { struck: [stray] })) == blank(small_office)
 }
+
+test "the notes are blamed only if the fields alone would leave a journey" {
+  for (entry, expected) in [
+    (Entry { boarded: 2, struck: [:car(1), :car(5)] }, Problem.struck_out),
+    (Entry { car: 1, struck: [:time(2)] }, Problem.struck_out),
+    (Entry { boarded: 2, car: 0, struck: [:car(1), :car(5)] }, Problem.car_elsewhere(0, 2)),
+    (
+      Entry { car: 0, destination: Destination { floor: 1 }, struck: [:time(1)] },
+      Problem.wrong_way,
+    ),
+  ] {
+    expect problem(small_office, with_entry(1, entry), 1) == expected
+  }
+}
+
+test "striking the last car that has room is objected to" {
+  expect problem(small_office, with_entry(2, Entry { boarded: 2 }), 2) is none
+  entries = with_entry(2, Entry { boarded: 2, struck: [:car(6)] })
+  expect problem(small_office, entries, 2) == Problem.crowded
+  expect settled_clerks(entries) == [true, true, false, true]
+}

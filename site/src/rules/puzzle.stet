@@ -3,9 +3,10 @@ import random
 import ./capacity
 import ./deduction { Step }
 import ./journey { Journey }
-import ./ledger { Entry }
+import ./ledger { Entry, Field }
 import ./level { Level }
 import ./memory { Memory }
+import ./notes
 import ./office { Office }
 import ./rush
 import ./selection
@@ -102,7 +103,8 @@ pub proof fn a_closed_case_is_all_settled(mystery: Puzzle, entries: [Entry]) {
   }
 }
 
-// A player who has written nothing wrong never sees a cross, and a closed case is all ticks.
+// A player who has written and struck nothing wrong never sees a cross, and a closed case is all
+// ticks.
 pub proof fn right_entries_are_never_crossed(mystery: Puzzle, entries: [Entry]) {
   require entries.size == mystery.answer.size
   require every clerk, entry in entries { entry.allows(mystery.answer[clerk]) }
@@ -120,4 +122,16 @@ pub proof fn right_entries_are_never_objected_to(mystery: Puzzle, entries: [Entr
   claim if ledger.problem(mystery.office, entries, clerk) returns found { found is none }
 
   ledger.possible_mornings_are_never_objected_to(mystery.office, entries, mystery.answer, clerk)
+}
+
+// And each of the clerk's true choices is in the notes, neither dimmed nor struck.
+pub proof fn true_choices_remain(mystery: Puzzle, entry: Entry, clerk: Int, field: Field) {
+  require 0 <= clerk < mystery.answer.size
+  require entry.allows(mystery.answer[clerk])
+  claim if notes.for_field(mystery.office, clerk, entry, field) returns shown {
+    spec truth = field.of(mystery.answer[clerk])
+    (any note in shown { note.choice == truth }) and every note in shown {
+      if note.choice == truth { note.standing == :remaining }
+    }
+  }
 }
