@@ -1,5 +1,7 @@
+import random
 import ../case_id
 import ./level { Level }
+import ./memory
 
 test "hints finish a case, whichever right entries the player has already" (
   level: Level,
@@ -49,4 +51,80 @@ test "a hint rubs out a wrong field of any kind, and nothing else" {
   expect found == Hint.mistake(clerk, field)
   after = found.followed(mystery, entries)
   expect Field.all.filter(it => not after.has(it)) == [field] and after.allows(truth)
+}
+
+test "a wrong entry on any card comes before a wrong strike, which is lifted alone" {
+  mystery = Puzzle(:junior, 1)
+  field = each(Field.time, Field.car, Field.destination)
+  var entries = ledger.blank(mystery.office)
+  offered = ledger.choices(mystery.office, 0, field)
+  for choice in offered { entries[0].toggle_strike(choice) }
+  entries[3].write(:car(0))
+  expect next(mystery, entries) == Hint.mistake(3, :car)
+
+  entries[3].erase(:car)
+  found = next(mystery, entries) else panic("no hint")
+  expect found == Hint.wrong_strike(0, field)
+  after = found.followed(mystery, entries)
+  expect after.struck == offered.filter(it => it != field.of(mystery.answer[0]))
+  expect not after.has(field)
+}
+
+test "hints finish a case from any entries and strikes, and keep just the right ones" (
+  level: Level,
+  number: u8,
+  seed: Int,
+) {
+  mystery = Puzzle(level, number)
+  var entries = ledger.blank(mystery.office), rng = random.new(seed)
+  for _ in 0..rng.below(30 * level.clerks) {
+    clerk = rng.below(level.clerks)
+    offered = ledger.choices(mystery.office, clerk, Field.all[rng.below(3)])
+    choice = offered[rng.below(offered.size)]
+    if rng.below(12) == 0 {
+      entries[clerk].write(choice)
+    } else {
+      entries[clerk].toggle_strike(choice)
+    }
+  }
+
+  start = copy entries
+  while next(mystery, entries) is some(found) {
+    entries[found.clerk()] = found.followed(mystery, entries)
+  }
+
+  expect mystery.is_solved_by(entries)
+  for clerk, truth in mystery.answer {
+    expect entries[clerk].struck == start[clerk].struck.filter(it => not it.is_used_by(truth))
+  }
+}
+
+// Strikes off each choice that one memory, by itself, leaves no room for.
+fn weigh(mystery: Puzzle, clue: memory.Memory, edit entries: List<Entry>) {
+  options = deduction.options_for(mystery.office, entries)
+  for clerk, rides in options {
+    if not clue.concerns(clerk) { continue }
+    left = deduction.narrow(mystery.office.shaft, options, clue, clerk, rides)
+    for choice in Field.all.flat_map(field => rides.map(ride => field.of(ride))) {
+      is_left = left.any(ride => choice.is_used_by(ride))
+      if not (is_left or entries[clerk].struck.has(choice)) { entries[clerk].toggle_strike(choice) }
+    }
+  }
+}
+
+test "every case can be finished by striking off choices, one memory at a time" {
+  set_time_limit(10m)
+  difficulty = each(Level.junior, Level.senior, Level.chief)
+  for number in 1..=case_id.cases_per_level {
+    mystery = Puzzle(difficulty, number)
+    var entries = ledger.blank(mystery.office)
+    loop {
+      before = copy entries
+      for clue in mystery.memories { weigh(mystery, clue, edit entries) }
+      if entries == before { break }
+    }
+
+    expect deduction.options_for(mystery.office, entries)
+      == mystery.answer.map(ride => List.filled(1, ride))
+  }
 }

@@ -88,6 +88,8 @@ pub fn Solver.narrowed(self, clerk: Int, clues: [Int]) -> List<Journey> {
     if @leaves_open(clues, morning) { result.has(morning[clerk]) }
   }
 
+  claim every ride in result { @options[clerk].has(ride) }
+
   var candidates = @options[clerk]
   for position in clues {
     candidates = deduction.narrow(@shaft, @options, @memories[position], clerk, candidates)

@@ -16,6 +16,9 @@ pub view HintSlip(found: Hint) {
     <div class="words">
       match found {
         :mistake(clerk, field) => <h3>"{cast.name(clerk)}'s {field.name} isn't right."</h3>
+        :wrong_strike(clerk, field) => <h3>
+          "{cast.name(clerk)}'s true {field.name} has been struck."
+        </h3>
         :lead(step, trail) => <Lead step={step} trail={trail}/>
       }
     </div>
