@@ -1,5 +1,5 @@
 // What the page tests do as a player would.
-import test_tabs { BrowserTab }
+import test_tabs { BrowserTab, css }
 
 pub fn fill_in(tab: BrowserTab, name: Str, time: Str, car: Str, destination: Str) {
   tab.type("{name}'s time", time)
@@ -13,6 +13,17 @@ pub fn solve_first_case(tab: BrowserTab) {
   fill_in(tab, "Sami", "9:03", "C", "Floor 4, missed")
   fill_in(tab, "Pia", "9:05", "D", "Floor 4")
   fill_in(tab, "Otto", "9:01", "G", "Floor 1")
+}
+
+// Presses each of these choices in a clerk's notes, which it opens if they're shut.
+pub fn strike(tab: BrowserTab, name: Str, choices: [Str]) {
+  if tab.attribute("{name}'s notes", "aria-expanded") != "true" { tab.click("{name}'s notes") }
+  for choice in choices { tab.click(css("#card-{name.lower_ascii()} .choice", text: choice)) }
+}
+
+// The choices in a clerk's open notes that are "struck", "dimmed" or "remaining".
+pub fn noted(tab: BrowserTab, name: Str, standing: Str) -> List<Text> {
+  tab.texts(css("#card-{name.lower_ascii()} .choice.{standing}"))
 }
 
 // Turns the loop, and waits for the picture to catch up.

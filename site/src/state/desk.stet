@@ -1,5 +1,5 @@
 // The case that's open, and what the player has written about it. The address says which case that
-// is, and the browser keeps the player's entries for every case.
+// is, and the browser keeps the player's entries and strikes for every case.
 import json { Json }
 import router
 import storage
@@ -84,6 +84,12 @@ pub fn write(clerk: Int, choices: [Choice]) {
 pub fn erase(clerk: Int, field: Field) {
   var entry = copy @entries[clerk]
   entry.erase(field)
+  replace_entry(clerk, entry)
+}
+
+pub fn toggle_strike(clerk: Int, choice: Choice) {
+  var entry = copy @entries[clerk]
+  entry.toggle_strike(choice)
   replace_entry(clerk, entry)
 }
 

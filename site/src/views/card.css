@@ -1,7 +1,10 @@
+/* Cards that are side by side share their rows, so opening one's notes doesn't move the other's fields. */
 .index-card {
-  display: flex;
-  flex-direction: column;
-  padding: 0.7rem 0.85rem 0.8rem;
+  display: grid;
+  grid-template: subgrid / minmax(0, 1fr);
+  grid-row: span 4;
+  gap: 0;
+  padding: 0.7rem 0.85rem 0.5rem;
   border-top: 4px solid var(--coat);
   border-radius: 3px;
   scroll-margin: 4rem 0 10rem;
@@ -12,6 +15,6 @@
 header { display: flex; align-items: center; gap: 0.65rem; padding-bottom: 0.5rem; border-bottom: 1px solid #e2a9a0 }
 h3 { font: 700 1.3rem/1.1 var(--font-heading); color: var(--coat) }
 .route { font-size: 0.8rem; line-height: 1.3; color: var(--faded) }
-ul { flex: 1; margin: 0.3rem 0 0.5rem; padding: 0; list-style: none }
-.problem { margin-bottom: 0.5rem; font-size: 0.85rem; line-height: 1.3; color: var(--red-ink) }
+ul { margin: 0.3rem 0 0.5rem; padding: 0; list-style: none }
+.problem { font-size: 0.85rem; line-height: 1.3; color: var(--red-ink) }
 .picked { outline: 2px solid var(--coat) }

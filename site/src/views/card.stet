@@ -1,4 +1,4 @@
-// A clerk's index card, with their memories and the three fields to fill in.
+// A clerk's index card, with their memories, the three fields to fill in and the player's notes.
 import ../cast
 import ../rules/ledger
 import ../state/desk
@@ -6,6 +6,7 @@ import ../state/escort
 import ../wording
 import ./fields { Fields }
 import ./figure { Portrait }
+import ./pencil_notes { PencilNotes }
 import ./testimony { Testimony }
 
 pub view Card(clerk: Int) {
@@ -35,11 +36,13 @@ pub view Card(clerk: Int) {
         <Testimony clue={clue} position={at}/>
       }
     </ul>
-    <div role="status">
-      if @problem is some(problem) {
-        <p class="problem">{wording.objection(desk.office, clerk, problem)}</p>
-      }
-    </div>
     <Fields clerk={clerk}/>
+    <PencilNotes key={desk.id.slug()} clerk={clerk}>
+      <div role="status">
+        if @problem is some(problem) {
+          <p class="problem">{wording.objection(desk.office, clerk, problem)}</p>
+        }
+      </div>
+    </PencilNotes>
   </article>
 }
