@@ -1,7 +1,7 @@
 // Puts the rules' values into English.
 import ./cast { name }
 import ./rules/journey { Destination, Journey }
-import ./rules/ledger { Choice, Problem }
+import ./rules/ledger { Choice, Field, Problem }
 import ./rules/memory { Memory }
 import ./rules/office { Office }
 
@@ -26,6 +26,15 @@ pub fn choice(chosen: Choice) -> Text {
 pub fn series(words: [Text], conjunction: Str) -> Text {
   if words.size < 2 { return words.join("") }
   "{words[..words.size - 1].join(", ")} {conjunction} {words[words.size - 1]}"
+}
+
+// What remains for a field. A destination is quoted, since it may have a comma of its own.
+pub fn shortlist(field: Field, remaining: [Choice]) -> Text {
+  if not (1 <= remaining.size <= 3) { return "{remaining.size} {field.name}s" }
+  series(
+    remaining.map(it => if field == :destination { "“{choice(it)}”" } else { choice(it) }),
+    "or",
+  )
 }
 
 pub fn minutes(ticks: Int) -> Text { ticks.with_noun("minute", "minutes") }

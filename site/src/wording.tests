@@ -45,3 +45,9 @@ test "the closing report tells the loft from the pit" {
     == "Otto and Pia went over the top, and came down the right way up. "
       + "Sami would rather not discuss the pit."
 }
+
+test "a shortlist names one to three choices, and counts any other number" {
+  cars = [0, 1, 2, 3].map(car => Choice.car(car))
+  expect [0, 1, 2, 3, 4].map(count => shortlist(:car, cars[..count]))
+    == ["0 cars", "A", "A or B", "A, B or C", "4 cars"]
+}

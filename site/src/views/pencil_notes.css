@@ -4,6 +4,9 @@
 .opener { flex: none; min-height: 2.25rem; color: var(--faded) }
 .opener[aria-expanded=true] { color: var(--ink); background: var(--cream) }
 
+.summary { display: flex; flex-wrap: wrap; gap: 0.1rem 0.2rem; font: italic 0.88rem/1.15 var(--font-heading); color: var(--faded) }
+.summary span { padding: 0 0.25rem; border-radius: 3px; color: var(--ink); background: var(--cream) }
+
 /* A button that gets the focus is scrolled clear of the toolbar and the slips. */
 button { scroll-margin: 4rem 0 16rem }
 

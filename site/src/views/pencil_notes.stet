@@ -14,7 +14,10 @@ pub view PencilNotes(clerk: Int, children: view()) {
 
   <div class="notes">
     <div class="bar">
-      <div class="remarks">children()</div>
+      <div class="remarks">
+        children()
+        if not @is_open { <Summary clerk={clerk}/> }
+      </div>
       <button
         class="ghost small opener"
         aria-label="{cast.name(clerk)}'s notes"
@@ -29,6 +32,21 @@ pub view PencilNotes(clerk: Int, children: view()) {
       for field in Field.all { <Choices clerk={clerk} field={field}/> }
     }
   </div>
+}
+
+view Summary(clerk: Int) {
+  entry = desk.entries[clerk]
+
+  if entry.struck.is_empty() or entry.is_complete() { return }
+
+  <p class="summary">
+    "Remaining:"
+    for field in Field.all if not entry.has(field) {
+      shown = notes.for_field(desk.office, clerk, entry, field)
+      remaining = shown.filter(note => note.standing == :remaining).map(note => note.choice)
+      <span>{wording.shortlist(field, remaining)}</span>
+    }
+  </p>
 }
 
 view Choices(clerk: Int, field: Field) {

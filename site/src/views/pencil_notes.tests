@@ -32,6 +32,30 @@ test "striking the lower floors dims the descending cars, and no time" {
   expect noted(tab, "Pia", "dimmed") == ["E", "F", "G", "H"]
 }
 
+test "shut, a card with strikes shows what remains for each blank field" {
+  tab = open_tab("/")
+  summary = css(".summary span")
+  tab.type("Otto's time", "9:01")
+  strike(tab, "Rosa", ["9:00", "9:01", "9:04", "9:05"])
+  expect tab.count(css(".summary")) == 0
+  tab.click("Rosa's notes")
+  expect tab.texts(summary) == ["9:02 or 9:03", "C or D", "6 destinations"]
+  strike(tab, "Rosa", ["D"])
+  tab.click("Rosa's notes")
+  expect tab.texts(summary) == ["9:02", "C", "6 destinations"]
+  tab.type("Rosa's car", "C")
+  expect tab.texts(summary) == ["9:02", "6 destinations"]
+  fill_in(tab, "Rosa", "9:02", "C", "Floor 4")
+  expect tab.count(css(".summary")) == 0
+}
+
+test "shut, a card doesn't take a missed floor for the same destination" {
+  tab = open_tab("/")
+  strike(tab, "Pia", ["Floor 1", "Floor 2", "Floor 1, missed", "Floor 2, missed"])
+  tab.click("Pia's notes")
+  expect tab.texts(css(".summary span")) == ["6 times", "6 cars", "“Floor 4” or “Floor 4, missed”"]
+}
+
 test "strikes can cross a memory, and tick it" {
   tab = open_tab("/")
   strike(tab, "Sami", ["Floor 4, missed"])
