@@ -7,7 +7,7 @@ with test_tabs
 test "the rules open, and close again" {
   tab = open_tab("/")
   tab.click("Rules")
-  expect tab.is_visible("What the clerks mean")
+  expect tab.is_visible("What the clerks mean") and tab.is_visible("Your notes")
   if each(true, false) { tab.press("escape") } else { tab.click("Close") }
   expect not tab.is_visible("What the clerks mean")
 }

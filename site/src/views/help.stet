@@ -20,6 +20,7 @@ pub view Help() {
     <ElevatorRules/>
     <MemoryRules/>
     <Marks/>
+    <NoteRules/>
     <h3>"Keys"</h3>
     <shortcuts.Sheet commands={commands.all}/>
   </dialog.Dialog>
@@ -68,5 +69,25 @@ view Marks() {
       "drawn faintly, on each side where they might be waiting."
     </li>
     <li>"A memory gets a tick if your entries bear it out, and a cross if they contradict it."</li>
+  </ul>
+}
+
+view NoteRules() {
+  <h3>"Your notes"</h3>
+  <ul>
+    <li>
+      "A card's " <b>"Notes"</b> " list its times, cars and destinations. Press one to "
+      <b>"strike"</b> " it off, and again to lift the strike. Writing a choice lifts its strike, "
+      "and striking what's written empties that field. Strikes never fill in a field for you."
+    </li>
+    <li>
+      "A clerk's " <b>"remaining"</b> " journeys are those that the elevator allows, that agree "
+      "with the card and that use nothing struck. A choice that none of them has is "
+      <b>"dimmed"</b> ", with a dashed edge. Memories and other cards dim nothing."
+    </li>
+    <li>
+      "Ticks, crosses, objections and hints go by what remains. Shut the notes, and the card sums "
+      "it up. If you strike off something true, Hint will say where."
+    </li>
   </ul>
 }

@@ -42,10 +42,13 @@ pub view HintSlip(found: Hint) {
 view Lead(step: Step, trail: List<List<Journey>>) {
   <h3>"You can work out {cast.name(step.clerk)}'s {step.field.name}."</h3>
   if step.clues.is_empty() {
-    <Reason
-      text="The card has enough on it already. Turn the loop, and watch floor {desk.office.homes[step.clerk]}."
-      outcome={advice.remaining(step.field, desk.options[step.clerk])}
-    />
+    text = if desk.entries[step.clerk].struck.is_empty() {
+      "The card has enough on it already. Turn the loop, and watch floor {desk.office.homes[step.clerk]}."
+    } else {
+      "The card has enough on it already. See what remains in its notes."
+    }
+
+    <Reason text={text} outcome={advice.remaining(step.field, desk.options[step.clerk])}/>
   }
   for at, position in step.clues key at {
     <Reason
