@@ -114,4 +114,6 @@ test "entries that were saved by the published page still close their case" with
   tab.store(:local, "endless-elevator", saved)
   tab.visit("/")
   expect tab.address() == "/?case=junior-1" and tab.is_visible("Case closed")
+  for clerk in 0..4 { tab.click("{cast.name(clerk)}'s notes") }
+  expect (tab.count(css(".choice.remaining")), tab.count(css(".choice.struck"))) == (12, 0)
 }

@@ -6,7 +6,8 @@ import ./cast
 import ./player
 import ./rules/hint
 import ./rules/journey { Journey }
-import ./rules/ledger { Entry, Field }
+import ./rules/ledger { Choice, Entry, Field }
+import ./rules/notes { Standing }
 import ./rules/puzzle { Puzzle }
 import ./rules/verdict { Verdict }
 import ./wording
@@ -14,6 +15,7 @@ import ./wording
 type Move =
   | guess(clerk: Int, field: Field, ride: Journey)
   | blank(clerk: Int, field: Field)
+  | strike(clerk: Int, choice: Choice)
   | take_hint
   | undo
   | redo
@@ -25,7 +27,8 @@ type Move =
 fn any_move(mystery: Puzzle, edit rng: Rng) -> Move {
   (clerk, field) = (rng.below(4), Field.all[rng.below(3)])
   rides = mystery.office.journeys(clerk)
-  match rng.below(30) {
+  offered = ledger.choices(mystery.office, clerk, field)
+  match rng.below(42) {
     0..=5 => :guess(clerk, field, rides[rng.below(rides.size)])
     6..=7 => :blank(clerk, field)
     8..=12 => :undo
@@ -33,6 +36,8 @@ fn any_move(mystery: Puzzle, edit rng: Rng) -> Move {
     16 => :erase_all
     17 => :reload
     18 => :visit_next_case
+    19..=24 => :strike(clerk, offered[rng.below(offered.size)])
+    25..=27 => :strike(clerk, field.of(mystery.answer[clerk]))
     else => :take_hint
   }
 }
@@ -61,6 +66,10 @@ fn play(tab: BrowserTab, mystery: Puzzle, edit book: Notebook, move: Move) {
   match move {
     :guess(clerk, field, ride) => entries[clerk].fill(field, ride)
     :blank(clerk, field) => entries[clerk].erase(field)
+    :strike(clerk, pressed) => {
+      entries[clerk].toggle_strike(pressed)
+      player.strike(tab, cast.name(clerk), [wording.choice(pressed)])
+    }
     :take_hint => {
       found = hint.next(mystery, entries) else return
       tab.click("Hint")
@@ -116,6 +125,7 @@ fn expect_to_show(tab: BrowserTab, mystery: Puzzle, book: Notebook) {
       == ["{entry.boarded else -1}", "{entry.car else -1}", "{goal else -1}"]
   }
 
+  expect_notes_to_show(tab, mystery, entries)
   for mark in Verdict.all {
     var marked = List<Text>()
     for at, clue in mystery.memories {
@@ -128,9 +138,34 @@ fn expect_to_show(tab: BrowserTab, mystery: Puzzle, book: Notebook) {
   riders = settled.count(ride => ride is not none)
   expect tab.texts(css(".tally")) == ["{riders} of 4 journeys settled"]
   expect tab.count(css(".rider:not(.unsettled)")) == riders
-  expect tab.is_visible("Case closed") == (entries == mystery.answer.map(Entry.describing))
+  expect tab.is_visible("Case closed") == mystery.is_solved_by(entries)
   expect tab.is_disabled("Undo") == book.past.is_empty()
   expect tab.is_disabled("Redo") == book.future.is_empty()
+}
+
+// A card's notes are open from when it's first struck on, until a reload or a change of case.
+fn expect_notes_to_show(tab: BrowserTab, mystery: Puzzle, entries: [Entry]) {
+  var summaries = List<Text>(), open = List<notes.Note>()
+  for clerk, entry in entries {
+    is_open = tab.attribute("{cast.name(clerk)}'s notes", "aria-expanded") == "true"
+    for field in Field.all {
+      shown = notes.for_field(mystery.office, clerk, entry, field)
+      if is_open {
+        open.extend(shown)
+      } else if not entry.struck.is_empty() and not entry.has(field) {
+        summaries.push(wording.shortlist(field, having(:remaining, shown)))
+      }
+    }
+  }
+
+  expect tab.texts(css(".summary span")) == summaries
+  for standing in Standing.all {
+    expect tab.texts(css(".choice.{standing.name}")) == having(standing, open).map(wording.choice)
+  }
+}
+
+fn having(standing: Standing, shown: [notes.Note]) -> List<Choice> {
+  shown.filter(note => note.standing == standing).map(note => note.choice)
 }
 
 // Opening a tab is slow, so there are a few long sessions in place of many generated short ones.
@@ -141,7 +176,7 @@ test "the page keeps step with a plain notebook" with test_tabs {
   player.solve_first_case(tab)
   tab.reload()
   var book = Notebook { entries: mystery.answer.map(Entry.describing) }
-  for _ in 0..40 {
+  for _ in 0..50 {
     play(tab, mystery, edit book, any_move(mystery, edit rng))
     expect_to_show(tab, mystery, book)
   }

@@ -1,5 +1,5 @@
 import test_tabs { css, open_tab }
-import ../player { fill_in, solve_first_case, turn_to }
+import ../player { fill_in, noted, solve_first_case, strike, turn_to }
 
 with test_tabs
 
@@ -50,6 +50,34 @@ test "two tabs share a ledger, and neither can undo the other's work" {
   expect second.texts(css(".tally")) == ["1 of 4 journeys settled"]
   second.click("Next case")
   expect first.texts(css("h2")) == ["Case 1"]
+}
+
+test "a strike is kept with its case, and Erase all lifts it" {
+  tab = open_tab("/")
+  strike(tab, "Otto", ["9:00"])
+  tab.click("Next case")
+  expect tab.count(css(".summary")) == 0 and tab.is_disabled("Erase all")
+  tab.click("Previous case")
+  tab.reload()
+  tab.click("Otto's notes")
+  expect noted(tab, "Otto", "struck") == ["9:00"]
+  tab.click("Erase all")
+  expect noted(tab, "Otto", "struck") == [] and tab.is_disabled("Erase all")
+  tab.click("Undo")
+  expect noted(tab, "Otto", "struck") == ["9:00"]
+}
+
+test "two tabs share their strikes, and neither can undo the other's" {
+  (first, second) = (open_tab("/"), open_tab("/"))
+  strike(first, "Rosa", ["9:00"])
+  strike(open_tab("/?case=junior-2"), "Rosa", ["9:01"])
+  expect not first.is_disabled("Undo")
+  first.click("Hint")
+  strike(second, "Rosa", ["C"])
+  expect first.is_disabled("Undo") and first.count(css(".hint")) == 0
+  expect noted(first, "Rosa", "struck") == ["9:00", "C"]
+  first.type("Rosa's car", "C")
+  expect noted(second, "Rosa", "struck") == ["9:00"] and second.is_disabled("Undo")
 }
 
 test "Erase all can still be undone after a link to another case is opened in a new tab" {

@@ -1,5 +1,5 @@
-import test_tabs { css, open_tab }
-import ../player { turn_to }
+import test_tabs { BrowserTab, css, open_tab }
+import ../player { noted, strike, turn_to }
 
 with test_tabs
 
@@ -17,6 +17,36 @@ test "walking a clerk through a ride fills in their card" {
   turn_to(tab, 7)
   tab.click("Step out")
   expect tab.texts(css(".picked .route")) == ["Floor 2 over the top to 4, out at 9:07"]
+}
+
+test "stepping in lifts both strikes, as one step of Undo, and striking one empties just its field" {
+  tab = open_tab("/")
+  strike(tab, "Rosa", ["9:02", "C"])
+  turn_to(tab, 2)
+  tab.click("Into C ▲")
+  expect rosas_card(tab) == ("2", "2", [])
+  tab.click("Undo")
+  expect rosas_card(tab) == ("-1", "-1", ["9:02", "C"])
+  tab.click("Redo")
+  strike(tab, "Rosa", ["9:02"])
+  expect rosas_card(tab) == ("-1", "2", ["9:02"])
+  tab.click("Undo")
+  expect rosas_card(tab) == ("2", "2", [])
+}
+
+fn rosas_card(tab: BrowserTab) -> (Text, Text, List<Text>) {
+  (tab.value("Rosa's time"), tab.value("Rosa's car"), noted(tab, "Rosa", "struck"))
+}
+
+test "stepping out lifts that destination's strike, and keeps the others" {
+  tab = open_tab("/")
+  strike(tab, "Rosa", ["9:00", "A", "Floor 4", "Floor 4, missed"])
+  turn_to(tab, 2)
+  tab.click("Into C ▲")
+  turn_to(tab, 5)
+  tab.click("Step out")
+  expect tab.texts(css(".picked .route")) == ["Floor 1 to 4, out at 9:05"]
+  expect noted(tab, "Rosa", "struck") == ["9:00", "A", "Floor 4, missed"]
 }
 
 test "nobody steps out before setting off, in the loft, or back at their own floor" {
