@@ -1,11 +1,11 @@
-.fields { display: grid; grid-template-columns: 4.7rem 3.5rem minmax(0, 1fr); gap: 0.4rem }
+/* Each field is as wide as its longest choice, so on a narrow card the destination takes a line of its own. */
+.fields { display: flex; flex-wrap: wrap; align-content: start; gap: 0.3rem }
 
-label { gap: 0.1rem; font-size: 0.68rem; letter-spacing: 0.08em; text-transform: uppercase; color: var(--faded) }
+label { flex: 1 0 auto; gap: 0.1rem; font-size: 0.68rem; letter-spacing: 0.08em; text-transform: uppercase; color: var(--faded) }
 
 select {
   width: 100%;
-  min-width: 0;
-  padding-inline: 0.55rem 1.5rem;
+  padding-inline: 0.4rem 1.4rem;
   font: 700 0.95rem var(--font-sans);
   color: #1c3f8a;
   background-color: white;
