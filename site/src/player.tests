@@ -18,7 +18,9 @@ pub fn solve_first_case(tab: BrowserTab) {
 // Presses each of these choices in a clerk's notes, which it opens if they're shut.
 pub fn strike(tab: BrowserTab, name: Str, choices: [Str]) {
   if tab.attribute("{name}'s notes", "aria-expanded") != "true" { tab.click("{name}'s notes") }
-  for choice in choices { tab.click(css("#card-{name.lower_ascii()} .choice", text: choice)) }
+  for choice in choices {
+    tab.click(css("#card-{name.lower_ascii()} .choice", text: choice))
+  }
 }
 
 // The choices in a clerk's open notes that are "struck", "dimmed" or "remaining".

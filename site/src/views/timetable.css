@@ -11,8 +11,10 @@ text { font: 700 12px var(--font-sans); fill: var(--ink); text-anchor: middle }
 .track.traced { stroke: var(--ink); stroke-width: 2 }
 .ribbon { fill: none; stroke-width: 5.5; stroke-linejoin: round }
 
-.ribbon, .visit, .start { pointer-events: none }
-.visit circle { fill: white; stroke-width: 2 }
+.ribbon, .visit, .stem, .start { pointer-events: none }
+.face { fill: white }
+.share { fill: none; stroke-width: 3 }
+.stem { stroke-width: 4; stroke-linecap: round }
 .start text { fill: white }
 
 .stop circle { fill: transparent }

@@ -4,6 +4,7 @@ import ../poses
 import ../rules/journey { Journey }
 import ../rules/office { Office }
 import ../rules/shaft { pit }
+import ../scene { Point }
 import ../state/desk
 import ../state/dial
 import ../wording
@@ -63,9 +64,8 @@ pub view Timetable() {
     for clerk, settled in desk.settled key clerk {
       if settled is some(ride) { <Ribbon clerk={clerk} ride={ride}/> }
     }
-    for clerk, settled in desk.settled key clerk {
-      if settled is some(ride) { <Badge clerk={clerk} ride={ride}/> }
-    }
+    <Initials/>
+    for visit in visits(desk.settled) key (visit.car, visit.tick) { <Ring visit={visit}/> }
   </svg>
 }
 
@@ -98,8 +98,8 @@ view Cursor() {
 }
 
 // Two clerks in one car are drawn side by side.
-fn side(clerk: Int) -> F64 {
-  if poses.stands_on_the_left(desk.settled, clerk) { -1.0 } else { 1.0 }
+fn side(settled: [Journey?], clerk: Int) -> F64 {
+  if poses.stands_on_the_left(settled, clerk) { -1.0 } else { 1.0 }
 }
 
 view Ribbon(clerk: Int, ride: Journey) {
@@ -109,28 +109,90 @@ view Ribbon(clerk: Int, ride: Journey) {
     class="ribbon"
     id="ribbon-{who.name}"
     stroke={who.coat}
-    transform="translate({3.0 * side(clerk)} 0)"
+    transform="translate({3.0 * side(desk.settled, clerk)} 0)"
     points={track(desk.office, ride.car, ride.boarded, ride.left)}
   />
-  for tick in ride.boarded + 1..=ride.left {
-    <g
-      class="visit"
-      transform="translate({column_x(desk.office, F64(tick))} {car_y(desk.office, ride.car, tick)})"
-    >
-      <circle r="8" stroke={who.coat}/>
-      <text y="4.2">{wording.letter(ride.car)}</text>
-    </g>
-  }
 }
 
-// The clerk's initial marks where they step in.
-view Badge(clerk: Int, ride: Journey) {
-  x = column_x(desk.office, F64(ride.boarded)) + 6.0 * side(clerk)
+// The clerks who are in a car at one tick, or are stepping in or out of it, from left to right.
+data Visit { car: Int, tick: Int, clerks: List<Int> = [] }
 
-  <g class="start" transform="translate({x} {car_y(desk.office, ride.car, ride.boarded)})">
-    <circle r="9.5" fill={cast.member(clerk).coat}/>
-    <text y="4.2">{cast.initial(clerk)}</text>
+fn visits(settled: [Journey?]) -> List<Visit> {
+  var found = Map<(Int, Int), Visit>()
+  clerks = List.filled_by(settled.size, clerk => clerk)
+  for clerk in clerks.sorted_by(it => not poses.stands_on_the_left(settled, it)) {
+    ride = settled[clerk] else continue
+    for tick in ride.boarded..=ride.left {
+      found.get_or_insert((ride.car, tick), Visit { car: ride.car, tick }).clerks.push(clerk)
+    }
+  }
+
+  found.values()
+}
+
+// Each clerk has an equal share of the ring round the car's letter, clockwise from the bottom.
+view Ring(visit: Visit) {
+  (x, y) = (column_x(desk.office, F64(visit.tick)), car_y(desk.office, visit.car, visit.tick))
+
+  <g class="visit" transform="translate({x} {y})">
+    <circle class="face" r="8.5"/>
+    for at, clerk in visit.clerks key at {
+      <circle
+        class="share"
+        r="8.5"
+        stroke={cast.member(clerk).coat}
+        pathLength={visit.clerks.size}
+        stroke-dasharray="1 {visit.clerks.size - 1}"
+        transform="rotate({90 + 360 * at / visit.clerks.size})"
+      />
+    }
+    <text y="4.2">{wording.letter(visit.car)}</text>
   </g>
+}
+
+const badge_radius = 8.0
+
+// A clerk's initial goes on the line between two floors, where there are no letters. `door` is the
+// nearest edge of the ring where they step in.
+data Badge { key clerk: Int, at: Point, door: Point }
+
+fn badges(office: Office, settled: [Journey?]) -> List<Badge> {
+  var found = List<Badge>()
+  for clerk, journey in settled {
+    ride = journey else continue
+    x = column_x(office, F64(ride.boarded))
+    outward = if ride.starts_upward(office.shaft) { -1.0 } else { 1.0 }
+    y = row_y(office, office.homes[clerk]) + outward * row_height / 2.0
+    door = Point { x, y: y - outward * badge_radius }
+    found.push(Badge { clerk, at: Point { x: x - badge_radius, y }, door })
+  }
+
+  // Those that would overlap move along the line.
+  found.sort_by(it => (it.at.y, it.at.x, side(settled, it.clerk)))
+  for next in 1..found.size {
+    before = copy found[next - 1].at
+    if before.y == found[next].at.y {
+      found[next].at.x = max(found[next].at.x, before.x + 2.0 * badge_radius)
+    }
+  }
+
+  found
+}
+
+// The stems are all drawn first, so that none crosses an initial.
+view Initials() {
+  live placed = badges(desk.office, desk.settled)
+
+  for badge in @placed {
+    (at, door, coat) = (badge.at, badge.door, cast.member(badge.clerk).coat)
+    <line class="stem" x1={at.x} y1={at.y} x2={door.x} y2={door.y} stroke={coat}/>
+  }
+  for badge in @placed {
+    <g class="start" transform="translate({badge.at.x} {badge.at.y})">
+      <circle r={badge_radius} fill={cast.member(badge.clerk).coat}/>
+      <text y="4.2">{cast.initial(badge.clerk)}</text>
+    </g>
+  }
 }
 
 view Column(tick: Int, edit traced: Int?) {
