@@ -19,7 +19,9 @@ pub fn Field.is_same(self, a: Journey, b: Journey) -> Bool {
 
 // One of the things that a field can hold.
 pub type Choice = time(Tick) | car(Car) | destination(Destination)
-pub Choice is Json
+
+// With the short name, a browser has room for every strike in every case.
+pub Choice is Json { destination as "to" }
 
 pub fn Choice.field(self) -> Field {
   match self {

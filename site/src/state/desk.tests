@@ -1,4 +1,5 @@
 import test_tabs { css, open_tab }
+import ../rules/level { Level }
 import ../player { fill_in, noted, solve_first_case, strike, turn_to }
 
 with test_tabs
@@ -157,7 +158,11 @@ test "a damaged strike costs its own case, and no other" {
   tab = open_tab("/")
   saved =
     `{"ledgers":{"junior-1":[{"car":9,"struck":STRUCK},{},{},{}],"junior-2":[{"car":3},{},{},{}]}}`
-  tab.store(:local, "endless-elevator", saved.replace("STRUCK", `[{"time":5},{"car":8}]`))
+  tab.store(
+    :local,
+    "endless-elevator",
+    saved.replace("STRUCK", `[{"time":5},{"car":8},{"to":{"floor":3}}]`),
+  )
   expect tab.value("Otto's car") == "9"
 
   // The last is both written and struck.
@@ -167,7 +172,7 @@ test "a damaged strike costs its own case, and no other" {
     `[{"hat":1}]`,
     `[{"car":99}]`,
     `[{"time":6}]`,
-    `[{"destination":{"floor":4}}]`,
+    `[{"to":{"floor":4}}]`,
     `[{"car":9}]`,
   )
   tab.store(:local, "endless-elevator", saved.replace("STRUCK", damaged))
@@ -176,4 +181,28 @@ test "a damaged strike costs its own case, and no other" {
   tab.type("Rosa's car", "C")
   tab.click("Next case")
   expect tab.value("Otto's car") == "3"
+}
+
+// Chromium keeps five binary megabytes for a site.
+test "there's room to save every case, solved, with every other choice struck" {
+  var full = Drawer {}
+  for difficulty in Level.all {
+    solved = Puzzle(difficulty, 1)
+    var cards = ledger.blank(solved.office)
+    for clerk, ride in solved.answer {
+      for field in Field.all {
+        for choice in ledger.choices(solved.office, clerk, field) {
+          cards[clerk].toggle_strike(choice)
+        }
+
+        cards[clerk].fill(field, ride)
+      }
+    }
+
+    for number in 1..=case_id.cases_per_level {
+      full.ledgers[CaseId { level: difficulty, number }.slug()] = cards
+    }
+  }
+
+  expect json.encode(full).size < 5 * 1024 * 1024
 }
