@@ -139,6 +139,8 @@ pub fn Entry.describing(journey: Journey) -> Entry {
 
 // Whether all three fields are filled in with this journey, whatever is struck.
 pub fn Entry.describes(self, journey: Journey) -> Bool {
+  claim result == every field: Field { @has(field) and not @is_wrong(field, journey) }
+
   @boarded == journey.boarded and @car == journey.car and @destination == journey.destination
 }
 
@@ -151,6 +153,12 @@ pub fn Entry.has(self, field: Field) -> Bool {
 }
 
 pub fn Entry.is_written(self, choice: Choice) -> Bool {
+  claim every ride: Journey {
+    if choice.is_used_by(ride) {
+      result == (@has(choice.field()) and not @is_wrong(choice.field(), ride))
+    }
+  }
+
   match choice {
     :time(tick) => @boarded == tick
     :car(car) => @car == car
