@@ -69,25 +69,35 @@ strike it off, and again to lift the strike.
   clerks were in those places at those ticks. The other kinds of memory, and the letter of the car
   that was let go, are only tested.
 
-**Proved of the player's entries**
+**Proved of the player's entries and notes**
 
-- The case closes exactly when every field is the answer's.
+- The case closes exactly when every field is the answer's, whatever else is struck.
 - A journey is settled exactly when it's filled in, the clerk could have made it, and it doesn't put
   three in a car. It's then the one that the player wrote.
+- No choice is both written and struck. Writing one lifts its strike and no other. A press changes
+  that one strike, fills in nothing, and empties a field only if that choice is in it.
+- The notes list just the choices that the fields offer. One stands as remaining exactly when a
+  remaining journey has it, as struck exactly when it's struck, and otherwise as dimmed.
 - A full card gets an objection exactly when it isn't settled, and one with blanks exactly when no
-  way of filling them is possible without putting three in a car with clerks whose cards are full.
-  Which objection it gets is only tested.
-- A ticked memory is true, and a crossed one false, whichever possible journeys fill in the blanks.
-  A memory has its mark by the time that the cards it's about are full and possible. While every
-  entry is right, nothing is crossed or objected to, and a closed case is all ticks.
-- A hint points out a mistake exactly when there is one, and the field that it blames is wrong.
-- Any other hint is about a blank field, which follows from the entries and the memories that it
-  cites. It cites no more than the case allows, and its reasoning never rules out the answer.
-- Following a hint never writes in a wrong entry, or loses a right one.
-- A case's saved entries are kept whole if its cards could hold them, and they can hold any possible
-  journey. Otherwise all of that case's entries are set aside. Reading them from the browser is only
-  tested. A value that can't be read blanks just its own case, but if what's stored isn't valid
-  JSON, every case starts blank.
+  remaining journey is possible without putting three in a car with clerks whose cards are full.
+  It blames the notes exactly when the fields leave some journey and the strikes take them all.
+  Which of the other objections it gets is only tested.
+- A ticked memory is true, and a crossed one false, whichever remaining journeys fill in the blanks.
+  A memory has its mark by the time that the cards it's about are full and possible.
+- While every entry and strike is right, no true choice is dimmed, and nothing is crossed or
+  objected to. A closed case is all ticks. The functions that dim, mark and object aren't given the
+  answer.
+- A hint points out a mistake exactly when an entry or a strike is wrong, and a strike only if no
+  entry is. The field that it blames has a wrong entry, or has its true choice struck.
+- Any other hint is about a blank field, which follows from the entries, the strikes and the
+  memories that it cites. It cites no more than the case allows, and its reasoning never rules out
+  the answer or keeps a journey that uses something struck.
+- Following a hint never writes in a wrong entry, or loses a right one. It strikes nothing, and the
+  only strike that it lifts is the wrong one that it points to.
+- A case's saved entries and strikes are kept whole if its cards could hold them, and they can hold
+  any possible journey. Otherwise all of that case's are set aside. Reading them from the browser is
+  only tested. A value that can't be read, or a choice that's both written and struck, blanks just
+  its own case, but if what's stored isn't valid JSON, every case starts blank.
 
 **Checked each time a case is made.** A search chooses the memories, and a separate check replays
 the deductions. The page won't show a case that fails. It's proved that in a case which passes,
@@ -109,17 +119,23 @@ about, as given.
 - The English of each memory, and of the porter's comment on it, is compared with fixed sentences.
 - A memory is marked as soon as the blanks can make no difference to it. Marks take no account of
   the room in a car.
-- Hints finish all 1,500 cases from blank cards, and a sample of them from other right entries.
-- The page shows what the rules work out, through random entries, hints, undo and reloads.
+- Hints finish all 1,500 cases from blank cards, and a sample of them from other entries and
+  strikes, right or wrong.
+- All 1,500 can be finished by striking off choices, one memory at a time.
+- With nothing struck, the marks, objections and hints are those that the page gave before it had
+  notes. That's compared on 1,200 sets of entries, in 150 cases.
+- The page shows what the rules work out, through random entries, strikes, hints, undo and reloads.
+  That includes what a card shows with its notes shut.
 - Another tab clears Undo only when it changes the open case.
+- In the timetable of each case's answer, no initial covers a letter or another initial.
 - The drawings, the controls, addresses, saving and the layout on a phone.
 
 ## The code
 
 | In site/src | What it has |
 |-|-|
-| rules/ | The elevator, the memories, the solver and the making of cases, with all of the claims. Start at shaft.stet, and end at puzzle.stet |
-| state/ | The open case and its entries, the slider, the picked clerk, the hint and the keys |
+| rules/ | The elevator, the memories, the notes, the solver and the making of cases, with all of the claims. Start at shaft.stet, and end at puzzle.stet |
+| state/ | The open case with its entries and strikes, the slider, the picked clerk, the hint and the keys |
 | views/ | The markup and the SVG, each with its style sheet |
 | The rest | The cast, the English, the picture's geometry and the cases' names |
 
@@ -128,6 +144,9 @@ staying the same. So catalog.tests has fingerprints of all 1,500, and fails if a
 or to Stet's random numbers alters one. Mend the change, and not the fingerprints. The script in
 test/ compares them as JavaScript too, and `stet test --scripts` runs it.
 
+A page from before the notes still reads what this one saves, but drops every case's strikes at its
+next save. That can happen after a rollback, or in a tab that's been left open since before them.
+
 The model elevator is rules/model.tests. Keep it apart from the rules, or one slip would change
 both.
 
@@ -135,4 +154,5 @@ The page uses Stet's look, icons, tabs, dialog, tooltips, shortcuts and undo. It
 extra/data_table, since the entries are on cards beside the memories, and the timetable is a drawing
 with lines across it and nothing to sort. It leaves out widgets/menus, since the choices are plain
 words that suit the browser's own select, and widgets/toasts, since a hint has several lines and
-two stages.
+two stages. The notes aren't in a Popover or a MultiSelect, which float over the memories and close
+at a press outside. They have to stay open while the player reads and turns the loop.
