@@ -14,10 +14,10 @@ It's written in Stet, whose pages are experimental. It has only been tried in Ch
 ## How to play
 
 Fill in the time, car and destination on each clerk's card, or pick a clerk and step them into a car
-and out again. The slider turns the loop, and everyone whose journey is settled rides along. The
-timetable shows the whole morning at once. A memory is ticked when your entries bear it out, and
-crossed when they contradict it. Hint points to a mistake if there is one, and otherwise to the next
-thing that can be worked out.
+and out again. The slider turns the loop, and everyone who has stepped in rides along, faintly until
+they have a destination. The timetable shows the whole morning's settled journeys at once. A memory
+is ticked when your entries bear it out, and crossed when they contradict it. Hint points to a
+mistake if there is one, and otherwise to the next thing that can be worked out.
 
 There are 500 cases at each of three levels, with four, six or eight clerks. Each has an address to
 share, such as `?case=senior-12`, and the browser keeps your entries and notes.
@@ -42,6 +42,22 @@ strike it off, and again to lift the strike.
   from the strikes as from the entries.
 - **Strikes are kept as entries are.** Each press is one step of Undo, Erase all clears them, and a
   damaged one sets aside its own case and no other.
+
+## Faint riders
+
+A clerk rides faintly in the Building picture if their card has a time and a car, no destination,
+and at least one remaining journey. With no remaining journey, they wait as for a blank card.
+
+- **The ride** lasts from the minute they step in, up to and including the last minute at which a
+  remaining journey ends. They carry a question mark and never look alarmed, and pressing the figure
+  picks the clerk. At any other minute they wait on their own floor, on the side where they step in.
+- **A car never shows more than two figures.** That's how "where a figure won't do" is read. Settled
+  clerks keep their places, and the room that's left goes to whoever stepped in first, or in a tie
+  to the earlier card. Anyone else waits, and a tag such as "R?" travels with the car. This is
+  decided for each minute, so the figure is back as soon as there's room.
+- **Every clerk is always in the picture,** and nobody is aboard and on a landing at once.
+- **Riding faintly settles nothing,** and moves no other card's clerk unless they ride faintly too.
+  The picture goes by the cards alone, and never by the answer.
 
 ## How the brief is read
 
