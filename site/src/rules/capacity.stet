@@ -1,7 +1,7 @@
 // The rule that a car holds at most two clerks.
 import ./journey { Journey }
 
-spec fn is_aboard(journey: Journey?, car: Int, tick: Int) -> Bool {
+pub spec fn is_aboard(journey: Journey?, car: Int, tick: Int) -> Bool {
   journey is some(ride) and ride.car == car and ride.boarded <= tick < ride.left
 }
 
