@@ -1,6 +1,8 @@
 // Where each clerk stands in the picture of the building.
+import ./rules/faint { FaintRide, Rides }
 import ./rules/journey { Journey }
 import ./rules/office { Office }
+import ./rules/shaft { Car }
 import ./scene { Point }
 
 // How much of a tick it takes to step in or out. Both end on the tick itself.
@@ -10,32 +12,95 @@ const stride = 0.4
 const door_x = 108.0
 const queue_length = 110.0
 
-pub data Pose { at: Point, is_alarmed: Bool = false }
+// The half of a car that a clerk stands in, and how far that is from its middle.
+pub table Seat | offset: F64 {
+  left         | -12.5
+  right        | 12.5
+}
+
+// Only a faint rider's pose has a `faint_seat`, and only while they're aboard.
+pub data Pose { at: Point, is_alarmed: Bool = false, faint_seat: Seat? = none }
 
 // The part of a floor that's beside the rising cars, or the falling ones.
 data Landing { floor: Int, is_rising: Bool }
 
-// Drawing an unsettled clerk on just one side would look like a clue, so there may be two spots.
-pub fn waiting_spots(office: Office, settled: [Journey?], clerk: Int) -> List<Point> {
-  first_landings(office, clerk, settled[clerk])
-    .map(landing => spot(office, settled, clerk, landing))
-}
+pub fn of_clerk(office: Office, rides: Rides, clerk: Int, time: F64) -> List<Pose> {
+  if rides.faint[clerk] is some(ride) { return [faint_pose(office, rides, clerk, ride, time)] }
 
-pub fn pose(office: Office, settled: [Journey?], clerk: Int, time: F64) -> Pose {
-  start = waiting_spots(office, settled, clerk)[0]
-  ride = settled[clerk] else return Pose { at: start }
-  end = spot(office, settled, clerk, last_landing(office, ride))
-  car = scene.car_point(office.shaft, ride.car, time)
-  seat = Point {
-    x: car.x + if stands_on_the_left(settled, clerk) { -12.5 } else { 12.5 },
-    y: car.y,
-  }
+  // Drawing any other unsettled clerk on just one side would look like a clue, so there may be two.
+  spots = first_landings(office, clerk, rides.settled[clerk])
+    .map(landing => spot(office, rides.settled, clerk, landing))
+  ride = rides.settled[clerk] else return spots.map(at => Pose { at })
+  end = spot(office, rides.settled, clerk, last_landing(office, ride))
+  seat = seat_point(office, ride.car, settled_seat(rides.settled, clerk), time)
 
   first_chance = ride.boarded + (ride.destination.floor - office.homes[clerk]).abs()
-  Pose {
-    at: step(step(start, seat, ride.boarded, time), end, ride.left, time),
-    is_alarmed: F64(first_chance) + stride < time < F64(ride.left) - stride,
+  [
+    Pose {
+      at: step(step(spots[0], seat, ride.boarded, time), end, ride.left, time),
+      is_alarmed: F64(first_chance) + stride < time < F64(ride.left) - stride,
+    },
+  ]
+}
+
+fn faint_pose(office: Office, rides: Rides, clerk: Int, ride: FaintRide, time: F64) -> Pose {
+  is_rising = office.shaft.is_rising(ride.car, ride.boarded)
+  door = spot(office, rides.settled, clerk, Landing { floor: office.homes[clerk], is_rising })
+  if not is_riding_faintly(rides, clerk, time) { return Pose { at: door } }
+
+  tick = nearest_tick(time)
+  seat = seat_at(rides, clerk, tick)
+  from = if rides.shown_in(clerk, tick - 1) is none {
+    door
+  } else {
+    seat_point(office, ride.car, seat_at(rides, clerk, tick - 1), time)
   }
+
+  Pose { at: step(from, seat_point(office, ride.car, seat, time), tick, time), faint_seat: seat }
+}
+
+// A faint rider comes and goes as the clock changes. One who was crowded out has no landing to step
+// in from, and so only reappears on the tick itself, when their place is empty.
+fn is_riding_faintly(rides: Rides, clerk: Int, time: F64) -> Bool {
+  tick = nearest_tick(time)
+  rides.shown_in(clerk, tick) is not none
+    and (F64(tick) <= time or not rides.is_tagged(clerk, tick - 1))
+}
+
+fn nearest_tick(time: F64) -> Int { time.round().to_int_clamped(0, 59) }
+
+// A faint rider takes the seat that's left for them. With the choice, they stay where they were.
+fn seat_at(rides: Rides, clerk: Int, tick: Int) -> Seat {
+  if rides.faint[clerk] is none { return settled_seat(rides.settled, clerk) }
+  for other in 0..rides.settled.size {
+    if rides.gives_way(clerk, other, tick) {
+      return if seat_at(rides, other, tick) == :left { :right } else { :left }
+    }
+  }
+
+  if rides.shown_in(clerk, tick - 1) is none { :left } else { seat_at(rides, clerk, tick - 1) }
+}
+
+fn settled_seat(settled: [Journey?], clerk: Int) -> Seat {
+  if stands_on_the_left(settled, clerk) { :left } else { :right }
+}
+
+fn seat_point(office: Office, car: Int, seat: Seat, time: F64) -> Point {
+  middle = scene.car_point(office.shaft, car, time)
+  Point { x: middle.x + seat.offset, y: middle.y }
+}
+
+// Where the clerk's tag is, while it stands in for their figure.
+pub fn tag(office: Office, rides: Rides, clerk: Int, time: F64) -> Point? {
+  car = try tagged_car(rides, clerk, time)
+  rank = List.filled_by(clerk, other => tagged_car(rides, other, time)).count(it => it == car)
+  at = scene.car_point(office.shaft, car, time)
+  Point { x: at.x - 19.0 + 38.0 * F64(rank % 2), y: at.y - 48.0 + 15.0 * F64(rank / 2) }
+}
+
+fn tagged_car(rides: Rides, clerk: Int, time: F64) -> Car? {
+  if is_riding_faintly(rides, clerk, time) { return none }
+  rides.car_of(clerk, nearest_tick(time))
 }
 
 fn step(from: Point, to: Point, arrival: Int, time: F64) -> Point {
@@ -74,6 +139,7 @@ fn last_landing(office: Office, ride: Journey) -> Landing {
 }
 
 // Everyone who uses a landing has a spot on it for the whole morning, so nobody has to shuffle up.
+// A faint rider keeps theirs on both sides, so that stepping in moves nobody else.
 fn spot(office: Office, settled: [Journey?], clerk: Int, landing: Landing) -> Point {
   var users = List<Int>()
   for other, ride in settled {

@@ -6,6 +6,7 @@ import storage
 import extra/undo { History }
 import ../case_id { CaseId }
 import ../rules/deduction
+import ../rules/faint { Rides }
 import ../rules/ledger { Choice, Entry, Field }
 import ../rules/puzzle { Puzzle }
 import ../rules/verdict
@@ -48,6 +49,7 @@ pub live entries = ledger.restore(@office, @drawer.value.ledgers.get(@id.slug())
 pub live options = deduction.options_for(@office, @entries)
 pub live verdicts = verdict.marks(@office, @mystery.memories, @entries)
 pub live settled = ledger.settled_journeys(@office, @entries)
+pub live rides = Rides(@office, @entries)
 pub live settled_count = @settled.count(ride => ride is not none)
 pub live is_blank = @entries == ledger.blank(@office)
 pub live is_solved = @mystery.is_solved_by(@entries)
