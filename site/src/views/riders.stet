@@ -1,6 +1,6 @@
 // The clerks in the picture of the building.
 import ../cast
-import ../poses { Pose }
+import ../poses { Pose, Seat }
 import ../state/desk
 import ../state/dial
 import ../state/escort
@@ -25,10 +25,23 @@ view Rider(clerk: Int, pose: Pose) {
     transform="translate({pose.at.x.to_fixed(1)} {pose.at.y.to_fixed(1)})"
     on.click={escort.pick(clerk)}
   >
-    if escort.picked == clerk {
-      <rect class="spotlight" x="-13" y="-46" width="26" height="46" rx="7"/>
-    }
-    <g transform="translate(0 -2.5)"><Figure clerk={clerk} is_alarmed={pose.is_alarmed}/></g>
+    <g class="body">
+      if escort.picked == clerk {
+        // A faint rider's stops short of the car's letter, which hangs low on a phone.
+        height = if pose.faint_seat is none { 46 } else { 36 }
+        <rect class="spotlight" x="-13" y={-height} width="26" height={height} rx="7"/>
+      }
+      <g transform="translate(0 -2.5)"><Figure clerk={clerk} is_alarmed={pose.is_alarmed}/></g>
+    </g>
+    if pose.faint_seat is some(seat) { <QuestionMark clerk={clerk} seat={seat}/> }
+  </g>
+}
+
+// It's held on the outer side, clear of the other rider and of the car's letter.
+view QuestionMark(clerk: Int, seat: Seat) {
+  <g class="question" transform="translate({seat.offset} -17)">
+    <circle r="7" stroke={cast.member(clerk).coat}/>
+    <text y="4.3">"?"</text>
   </g>
 }
 

@@ -28,6 +28,9 @@ test "an unsettled clerk waits on every side that leads somewhere" {
 fn seen(tab: BrowserTab, name: Str, tick: Int) -> Text {
   turn_to(tab, tick)
   expect tab.count(css(".rider-{name}")) == 1
+  expect tab.texts(css(".rider-{name} .question"))
+    == List.filled(tab.count(css(".rider-{name}.faint-rider")), "?")
+
   look = if tab.count(css(".rider-{name}.unsettled")) == 0 {
     "solid"
   } else if tab.count(css(".rider-{name}.faint-rider")) == 1 {
@@ -143,4 +146,22 @@ test "a tag stands in for a faint rider, who waits, for just as long as their ca
   expect tab.attribute(css(".ticket"), "transform") == "translate(-79.0 -228.0)"
   expect seen(tab, "pia", 6).starts_with("riding")
   expect tab.count(css(".ticket")) == 0
+}
+
+test "on a phone, a faint rider is back after a reload, and leaves the car's letter clear" {
+  set_time_limit(120s)
+  tab = open_tab("/?case=chief-7")
+  tab.resize(360, 740)
+  fill_in(tab, "Pia", "9:02", "N", "?")
+  tab.reload()
+  expect seen(tab, "pia", 5) == "riding (-12.5 -420.0)"
+  expect seen(tab, "pia", 8) == "waiting (-108.0 -240.0)"
+  expect seen(tab, "pia", 7) == "riding (47.5 -300.0)"
+
+  tab.click(css(".rider-pia"))
+  letter = tab.bounding_box(css(".cabin text", text: "N"))
+  expect not tab.bounding_box(css(".question")).overlaps(letter)
+
+  // A capital stands on the baseline, which is four fifths of the way down its box.
+  expect tab.bounding_box(css(".spotlight")).y >= letter.y + 0.8 * letter.height
 }
