@@ -95,7 +95,13 @@ pub fn tag(office: Office, rides: Rides, clerk: Int, time: F64) -> Point? {
   car = try tagged_car(rides, clerk, time)
   rank = List.filled_by(clerk, other => tagged_car(rides, other, time)).count(it => it == car)
   at = scene.car_point(office.shaft, car, time)
-  Point { x: at.x - 19.0 + 38.0 * F64(rank % 2), y: at.y - 48.0 + 15.0 * F64(rank / 2) }
+  if rank < 2 {
+    return Point { x: at.x - 19.0 + 38.0 * F64(rank), y: at.y - 48.0 }
+  }
+
+  // Only two fit on the roof. The car is full, so the rest hang beside it, inside the loop.
+  inward = if at.x < 0.0 { 1.0 } else { -1.0 }
+  Point { x: at.x + 44.0 * inward, y: at.y - 48.0 + 15.0 * F64(rank - 2) }
 }
 
 fn tagged_car(rides: Rides, clerk: Int, time: F64) -> Car? {

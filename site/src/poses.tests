@@ -1,5 +1,7 @@
-import ./rules/ledger { Entry }
+import random
+import ./rules/ledger { Entry, Field }
 import ./rules/level { Level }
+import ./rules/model
 import ./rules/puzzle { Puzzle }
 
 test "no two clerks are drawn on top of each other at any tick" (level: Level, number: u8) {
@@ -14,4 +16,131 @@ test "no two clerks are drawn on top of each other at any tick" (level: Level, n
       ) == 1
     }
   }
+}
+
+// Cards that crowd into one car, with a few strikes. About a third have a destination.
+fn crowded_cards(office: Office, seed: u32) -> List<Entry> {
+  var rng = random.new(seed), entries = ledger.blank(office)
+  favorite = rng.below(office.shaft.car_count())
+  for clerk, edit entry in entries {
+    var rides = office.journeys(clerk)
+    if rides.any(it => it.car == favorite) { rides.retain(it => it.car == favorite) }
+    ride = rides[rng.below(rides.size)]
+    for field in Field.all {
+      if rng.below(12) < (if field == :destination { 4 } else { 11 }) { entry.fill(field, ride) }
+    }
+
+    goals = ledger.choices(office, clerk, :destination)
+    for _ in 0..rng.below(6) { entry.toggle_strike(goals[rng.below(goals.size)]) }
+  }
+
+  entries
+}
+
+// The ticks of a faint ride, from acting out each remaining journey in the model elevator.
+fn faint_ticks(office: Office, clerk: Int, entry: Entry) -> List<Int> {
+  if entry.boarded is none or entry.car is none or entry.destination is not none { return [] }
+  office.journeys(clerk)
+    .filter(ride => entry.allows(ride))
+    .flat_map(ride => model.act_out(office.shaft.floors, [ride]).trails[0].map(stop => stop.tick))
+}
+
+fn is_near(a: Point, b: Point, across: F64, down: F64) -> Bool {
+  (a.x - b.x).abs() < across and (a.y - b.y).abs() < down
+}
+
+test "a faint rider is in their car if it has room, and otherwise waits and has a tag" (
+  level: Level,
+  number: u8,
+  seed: u32,
+) {
+  office = Puzzle(level, number).office
+  entries = crowded_cards(office, seed)
+  (rides, clerks) = (Rides(office, entries), List.filled_by(level.clerks, clerk => clerk))
+  spans = clerks.map(clerk => faint_ticks(office, clerk, entries[clerk]))
+  for tick in 0..=office.last_tick() {
+    time = F64(tick)
+    figures = clerks.flat_map(clerk => of_clerk(office, rides, clerk, time)).map(pose => pose.at)
+    tags = clerks.filter_map(clerk => tag(office, rides, clerk, time))
+    for at in figures {
+      expect figures.count(other => is_near(other, at, 13.0, 40.0)) == 1
+      expect not tags.any(it => is_near(it, Point { x: at.x, y: at.y - 20.0 }, 20.0, 27.0))
+    }
+
+    for at in tags {
+      expect tags.count(other => is_near(other, at, 22.0, 15.0)) == 1
+    }
+
+    for clerk in clerks {
+      (drawn, has_tag) =
+        (of_clerk(office, rides, clerk, time), tag(office, rides, clerk, time) is not none)
+      if spans[clerk].is_empty() {
+        expect not has_tag and drawn.all(pose => pose.faint_seat is none)
+        continue
+      }
+
+      car = scene.car_point(office.shaft, entries[clerk].car else panic("no car"), time)
+      (is_aboard, company) =
+        (is_near(drawn[0].at, car, 28.0, 0.1), figures.count(at => is_near(at, car, 28.0, 0.1)))
+      expect drawn.size == 1 and company <= 2 and (drawn[0].faint_seat is not none) == is_aboard
+      expect has_tag == (spans[clerk].has(tick) and not is_aboard)
+      if has_tag { expect company == 2 }
+      if is_aboard {
+        expect spans[clerk].has(tick)
+      } else {
+        expect drawn[0].at.y == scene.floor_y(office.homes[clerk]) and drawn[0].at.x.abs() >= 108.0
+      }
+    }
+  }
+}
+
+test "as the loop turns, a faint rider is at their door or with their car, and moves nobody else" (
+  level: Level,
+  number: u8,
+  seed: u32,
+) {
+  office = Puzzle(level, number).office
+  entries = crowded_cards(office, seed)
+  rides = Rides(office, entries)
+  without = Rides(office, List.filled_by(entries.size, clerk => if rides.faint[clerk] is none {
+    entries[clerk]
+  } else {
+    ledger.blank(office)[clerk]
+  }))
+
+  for eighth in 0..=8 * office.last_tick() {
+    time = F64(eighth) / 8.0
+    for clerk in 0..entries.size {
+      (drawn, otherwise) =
+        (of_clerk(office, rides, clerk, time), of_clerk(office, without, clerk, time))
+      ride = rides.faint[clerk] else {
+        expect not drawn.is_empty() and drawn == otherwise
+        continue
+      }
+
+      expect drawn.size == 1 and not drawn[0].is_alarmed
+      if drawn[0].faint_seat is none {
+        expect otherwise.has(drawn[0])
+      } else {
+        expect tag(office, rides, clerk, time) is none
+        expect time < F64(ride.boarded)
+          or is_near(drawn[0].at, scene.car_point(office.shaft, ride.car, time), 13.0, 0.1)
+      }
+    }
+  }
+}
+
+test "six tags on one car leave its riders and each other clear" {
+  office = Office { ..Puzzle(:chief, 1).office, homes: List.filled(8, 1) }
+  var entries = ledger.blank(office)
+  for edit entry in entries {
+    entry.write(:time(0))
+    entry.write(:car(0))
+  }
+
+  tags = List.filled_by(8, clerk => tag(office, Rides(office, entries), clerk, 0.0))
+  expect tags.filter_map(found => found.map(at => (at.x, at.y))) == [
+    (-79.0, -108.0), (-41.0, -108.0), (-16.0, -108.0), (-16.0, -93.0), (-16.0, -78.0),
+    (-16.0, -63.0),
+  ]
 }
