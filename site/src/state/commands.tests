@@ -8,6 +8,7 @@ test "the rules open, and close again" {
   tab = open_tab("/")
   tab.click("Rules")
   expect tab.is_visible("What the clerks mean") and tab.is_visible("Your notes")
+  expect tab.is_visible("rides faintly") and tab.is_visible("tag")
   if each(true, false) { tab.press("escape") } else { tab.click("Close") }
   expect not tab.is_visible("What the clerks mean")
 }

@@ -65,8 +65,18 @@ view Marks() {
   <ul>
     <li>
       "A journey is " <b>"settled"</b> " once it's filled in and the elevator could have made it. "
-      "That clerk then rides in the picture, whether or not you're right. Until then they're "
-      "drawn faintly, on each side where they might be waiting."
+      "That clerk is then drawn solid, and rides in the picture whether or not you're right. Until "
+      "then they're faint, and wait on each side where they might step in."
+    </li>
+    <li>
+      "With a time and a car but no destination, a clerk " <b>"rides faintly"</b> ", carrying a "
+      "question mark, until the last minute at which a remaining journey could end. That settles "
+      "nothing. Press the figure to pick the clerk, and “Step out” at their floor."
+    </li>
+    <li>
+      "While a faint rider's car already has two aboard, the clerk waits, and a " <b>"tag"</b>
+      " such as “R?” travels with the car. Settled clerks get a place first, and then whoever "
+      "stepped in first."
     </li>
     <li>"A memory gets a tick if your entries bear it out, and a cross if they contradict it."</li>
   </ul>
