@@ -56,8 +56,8 @@ and at least one remaining journey. With no remaining journey, they wait as for 
   to the earlier card. Anyone else waits, and a tag such as "R?" travels with the car. This is
   decided for each minute, so the figure is back as soon as there's room.
 - **Every clerk is always in the picture,** and nobody is aboard and on a landing at once.
-- **Riding faintly settles nothing,** and moves no other card's clerk unless they ride faintly too.
-  The picture goes by the cards alone, and never by the answer.
+- **Riding faintly settles nothing.** Every clerk who isn't a faint rider is drawn just where they
+  would be without it. The picture goes by the cards alone, and never by the answer.
 
 ## How the brief is read
 
@@ -115,6 +115,15 @@ and at least one remaining journey. With no remaining journey, they wait as for 
   only tested. A value that can't be read, or a choice that's both written and struck, blanks just
   its own case, but if what's stored isn't valid JSON, every case starts blank.
 
+**Proved of the faint riders**
+
+- A card has a faint ride exactly when it has a time, a car, no destination and a remaining journey.
+  The ride is in that car, from that minute to the last at which a remaining journey ends. The
+  functions that work this out aren't given the answer.
+- At no minute are three clerks given a place in one car. A settled clerk always has theirs, and a
+  faint rider goes without only while two others have one. Which faint riders get the places, and
+  drawing the figures and tags, are only tested.
+
 **Checked each time a case is made.** A search chooses the memories, and a separate check replays
 the deductions. The page won't show a case that fails. It's proved that in a case which passes,
 every memory is true of the answer, and no other answer fits them all.
@@ -142,6 +151,9 @@ about, as given.
   notes. That's compared on 1,200 sets of entries, in 150 cases.
 - The page shows what the rules work out, through random entries, strikes, hints, undo and reloads.
   That includes what a card shows with its notes shut.
+- On random cards that crowd one car, every clerk is in the picture, a faint rider is drawn just
+  once, and nobody else is moved by them. That's tried between the minutes too. On the minute, no
+  figure or tag is on top of another, and faint rides last as long as in the model elevator.
 - Another tab clears Undo only when it changes the open case.
 - In the timetable of each case's answer, no initial covers a letter or another initial.
 - The drawings, the controls, addresses, saving and the layout on a phone.
@@ -150,7 +162,7 @@ about, as given.
 
 | In site/src | What it has |
 |-|-|
-| rules/ | The elevator, the memories, the notes, the solver and the making of cases, with all of the claims. Start at shaft.stet, and end at puzzle.stet |
+| rules/ | The elevator, the memories, the notes, the faint riders, the solver and the making of cases, with all of the claims. Start at shaft.stet, and end at puzzle.stet |
 | state/ | The open case with its entries and strikes, the slider, the picked clerk, the hint and the keys |
 | views/ | The markup and the SVG, each with its style sheet |
 | The rest | The cast, the English, the picture's geometry and the cases' names |
