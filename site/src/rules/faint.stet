@@ -97,6 +97,7 @@ pub fn Rides.is_tagged(self, clerk: Int, tick: Int) -> Bool {
 // The car that the clerk's figure is in.
 pub fn Rides.shown_in(self, clerk: Int, tick: Int) -> Car? {
   require 0 <= clerk < @settled.size
+  claim result is none or result == @car_of(clerk, tick)
 
   // A faint rider never costs a settled clerk their place.
   claim if @settled[clerk] is not none { result == @car_of(clerk, tick) }
@@ -110,10 +111,12 @@ pub proof fn no_car_shows_three(rides: Rides, a: Int, b: Int, c: Int, car: Car, 
     and rides.shown_in(b, tick) == car
     and rides.shown_in(c, tick) == car)
 
-  // Of any three, the last in line gives way to the other two, unless all three are settled.
+  // Whichever of them is last in line gives way to the other two.
   prove if rides.gives_way(a, b, tick) and rides.gives_way(a, c, tick) { rides.is_tagged(a, tick) }
   prove if rides.gives_way(b, a, tick) and rides.gives_way(b, c, tick) { rides.is_tagged(b, tick) }
   prove if rides.gives_way(c, a, tick) and rides.gives_way(c, b, tick) { rides.is_tagged(c, tick) }
+
+  // That leaves three who are all settled, which can't be.
   prove not (capacity.is_aboard(rides.settled[a], car, tick)
     and capacity.is_aboard(rides.settled[b], car, tick)
     and capacity.is_aboard(rides.settled[c], car, tick))
@@ -128,7 +131,7 @@ spec fn Rides.shows_two(self, car: Car, tick: Int) -> Bool {
 // Nobody is left waiting while there's an empty place in their car.
 pub proof fn only_a_full_car_leaves_anyone_behind(rides: Rides, clerk: Int, car: Car, tick: Int) {
   require 0 <= clerk < rides.settled.size
-  require rides.car_of(clerk, tick) == car and rides.is_tagged(clerk, tick)
+  require rides.car_of(clerk, tick) == car and rides.shown_in(clerk, tick) != car
   claim rides.shows_two(car, tick)
   decreases (rides.faint[clerk]?.boarded else 0, clerk)
 
