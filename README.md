@@ -73,65 +73,85 @@ and at least one remaining journey. With no remaining journey, they wait as for 
 
 ## The rules that it keeps
 
+Here a journey is *possible* if the elevator's rules allow it, leaving aside the room in the car. An
+*objection* is the message on a card that breaks those rules, and a *mark* is a memory's tick or
+cross.
+
 **Proved of the elevator**
 
-- Every car advances one place each tick, and no two are ever in the same place.
+- Every car advances one place each minute, and no two are ever in the same place.
 - A clerk steps out the first time that their car is at their floor, or the second time if they
   missed it. Nobody steps in or out in the loft or the pit, or rides a whole lap.
-- The journeys that count as possible are exactly those that the elevator's rules allow, in a
-  building of any size from two floors to six.
-- No car ever holds three clerks, in a case's answer or among the player's settled journeys.
-- "I shared a car with", "passed me at floor" and "I had to let a car go" are true exactly when the
-  clerks were in those places at those ticks. The other kinds of memory, and the letter of the car
-  that was let go, are only tested.
+- The journeys that a clerk may be given are exactly the possible ones, in a building of any size
+  from two floors to six.
+- The player's settled journeys never put three clerks in one car.
+- "I shared a car with", "passed me at floor" and "I had to let a car go" count as true exactly when
+  that happened, going by where each clerk was at each minute. What the other kinds of memory mean,
+  and the letter of the car that was let go, are only tested.
 
 **Proved of the player's entries and notes**
 
-- The case closes exactly when every field is the answer's, whatever else is struck.
-- A journey is settled exactly when it's filled in, the clerk could have made it, and it doesn't put
-  three in a car. It's then the one that the player wrote.
-- No choice is both written and struck. Writing one lifts its strike and no other. A press changes
-  that one strike, fills in nothing, and empties a field only if that choice is in it.
-- The notes list just the choices that the fields offer. One stands as remaining exactly when a
-  remaining journey has it, as struck exactly when it's struck, and otherwise as dimmed.
-- A full card gets an objection exactly when it isn't settled, and one with blanks exactly when no
-  remaining journey is possible without putting three in a car with clerks whose cards are full.
-  It blames the notes exactly when the fields leave some journey and the strikes take them all.
-  Which of the other objections it gets is only tested.
+- The case closes exactly when every field matches the answer, whatever is struck.
+- A journey is settled exactly when it's filled in, it's possible, and it doesn't put three in a
+  car. The settled journey is the one that the player wrote.
+- No choice is both written and struck. Pressing one in the notes changes that one strike, fills in
+  nothing, and empties a field only if that choice is in it.
+- Writing a choice lifts its strike and no other. That's proved of each single write, but not of
+  which writes a field makes. **Today, typing or using the arrow keys in a field can lift other
+  strikes too** (see REVIEWS.md).
+- The notes list just the choices that the fields offer. One shows as struck if it's struck, as
+  remaining if a remaining journey has it, and otherwise as dimmed.
+- A full card gets an objection exactly when it isn't settled. A card with blanks gets one exactly
+  when it has no remaining journey, or each would make a third in a car. Only clerks with full cards
+  count as taking up room, so three faint riders in one car get no objection.
+- The objection blames the notes exactly when the fields leave some journey and the strikes take
+  them all. Otherwise, the reason that it gives is only tested.
 - A ticked memory is true, and a crossed one false, whichever remaining journeys fill in the blanks.
   A memory has its mark by the time that the cards it's about are full and possible.
 - While every entry and strike is right, no true choice is dimmed, and nothing is crossed or
-  objected to. A closed case is all ticks. The functions that dim, mark and object aren't given the
-  answer.
-- A hint points out a mistake exactly when an entry or a strike is wrong, and a strike only if no
-  entry is. The field that it blames has a wrong entry, or has its true choice struck.
-- Any other hint is about a blank field, which follows from the entries, the strikes and the
-  memories that it cites. It cites no more than the case allows, and its reasoning never rules out
-  the answer or keeps a journey that uses something struck.
+  objected to. A closed case is all ticks.
+- A case's saved entries and strikes are all accepted if its cards offer every one of them, and
+  otherwise are all set aside. The cards offer every possible journey.
+
+**Proved of the hints**
+
+- A hint points out a mistake exactly when an entry or a strike is wrong, and wrong entries come
+  first. The field that it blames has a wrong entry, or has its true choice struck.
+- Any other hint is about a blank field, whose value follows from the entries, the strikes and the
+  memories that it cites. Its reasoning never rules out the answer, or keeps a struck choice.
+- A hint cites no more memories than its case's limit. That the limit is two, or three in a Chief
+  case, is only tested.
 - Following a hint never writes in a wrong entry, or loses a right one. It strikes nothing, and the
   only strike that it lifts is the wrong one that it points to.
-- A case's saved entries and strikes are kept whole if its cards could hold them, and they can hold
-  any possible journey. Otherwise all of that case's are set aside. Reading them from the browser is
-  only tested. A value that can't be read, or a choice that's both written and struck, blanks just
-  its own case, but if what's stored isn't valid JSON, every case starts blank.
 
 **Proved of the faint riders**
 
 - A card has a faint ride exactly when it has a time, a car, no destination and a remaining journey.
-  The ride is in that car, from that minute to the last at which a remaining journey ends. The
-  functions that work this out aren't given the answer.
+  The ride is in that car, from that minute to the last at which a remaining journey ends.
 - At no minute are three clerks given a place in one car. A settled clerk always has theirs, and a
-  faint rider goes without only while two others have one. Which faint riders get the places, and
-  drawing the figures and tags, are only tested.
+  faint rider goes without only while two others have one. Which faint riders get the places is only
+  tested.
+
+The dimming, marks, objections and faint rides can't give the answer away, since the functions that
+work them out aren't given it.
 
 **Checked each time a case is made.** A search chooses the memories, and a separate check replays
-the deductions. The page won't show a case that fails. It's proved that in a case which passes,
-every memory is true of the answer, and no other answer fits them all.
+the deductions. The page won't show a case that fails.
 
-**Where the proofs stop.** They're about the functions in rules/, and about calls that return. They
-don't show that a case can be made or a hint found, and they don't reach the page's state, its views
-or its English. Those about answers, marks and hints take each memory's meaning, and whom it's
-about, as given.
+- It's proved that in a case which passes, the answer's journeys are possible and never put three in
+  a car, every memory is true, and no other answer fits them all.
+- That the case can be solved without trial and error is checked by that replay, and isn't proved.
+
+**Where the proofs stop**
+
+- They cover the functions in rules/, and not the page that calls them. Its controls, pictures and
+  English are only tested, and so is saving to the browser and reading back. A saved value that
+  can't be read blanks just its own case, but if what's stored isn't valid JSON, every case starts
+  blank.
+- They don't show that a case can always be made, that a next step can always be found for a hint,
+  or that nothing crashes.
+- Those about answers, marks and hints trust the code that says what each memory means and whom it's
+  about.
 
 **Only tested**
 
