@@ -54,3 +54,84 @@ README.md names each of these gaps. Each was tried, and could hurt a player.
   375x553 to 1280x800.
 
 No other browser, real phone or screen reader was tried.
+
+## 2027-01-09, a second review, at baceee4
+
+Three bugs were found, all in the layout of small windows. Nothing new was wrong in the puzzle
+itself. Everything was tried on the site that `stet build` makes, in Chromium. Sizes are of the
+window, and a "phone" is Chromium's emulation of one, with touch.
+
+### Bug 1: on a small phone, "Case closed" hides the whole case, and can't be put away
+
+**Input.** On a 375x553 phone, solve chief-1 (hints will do). Then try to read the cards, go to the
+previous case, change level, or press Erase all to play it again.
+
+**The right answer.** The cards and those buttons can still be reached, as they can in a larger
+window.
+
+**What it did.** The report covers everything under the picture but a 12-pixel strip at the bottom.
+It has no close button, scrolling doesn't move it off, and it's back after a reload. Previous case,
+the level buttons and Erase all are covered wherever the page is scrolled to. "Open the next case"
+does still work. It's nearly as bad at other sizes. This is the height left above the report, where
+one field takes 44 pixels:
+
+| Phone | junior-1 | chief-1 |
+|-|-|-|
+| 375x553 | 19 | None |
+| 360x640 | 63 | 40 |
+| 667x375, sideways | 17 | None |
+
+### Bug 2: on a sideways phone, "Step out" lies over the cards, and takes taps meant for them
+
+**Input.** On a 667x375 phone, in junior-1, write 9:03, C and "Floor 4, missed" for Sami, which is
+right. With Sami picked, turn to 9:04. Scroll until his fields are level with "Step out", and tap
+the "9" of the 9:03 in his Time field.
+
+**The right answer.** The list of times opens, and no entry changes.
+
+**What it did.** His destination became "Floor 3", and that was saved. Undo brings it back. The
+button sticks 42 pixels out of the picture's side of the page, where it's see-through and its word
+"out" is cream on cream. It sticks out whenever two "Into" buttons are offered: by 86 pixels at
+568x280, where it covers nearly all of the Time field, 54 at 640x320, 41 at 780x340 and 12 at
+844x350. Upright at 320x568, it runs 22 pixels off the screen.
+
+### Bug 3: in some windows, the toolbar covers the field that has the focus
+
+**Input.** In junior-1, give Sami's Notes button the focus, and press Shift+Tab back through the
+cards. Do it in a 915x600 desktop window, or on a 932x400 phone.
+
+**The right answer.** The focused field is scrolled clear of the toolbar, as it is at 945x600.
+dossier.tests asks for that at three other sizes.
+
+**What it did.** The toolbar takes two rows there, and covers 18 of the 32 pixels of Pia's
+destination on the desktop. That's so at widths of 900 and 930 too. On the phone it covers 43 of the
+44 pixels of Rosa's destination, so keys would change a field that can't be seen. Phones of 667x375
+and 915x412 are much the same.
+
+### For the owner to decide
+
+1. **Should Erase all be final as soon as the player looks at another case?** It asks nothing, and
+   it's next to Redo. Fill in Rosa in junior-1, press Erase all, press Senior and go Back. The cards
+   are blank and Undo is disabled. README.md doesn't say that leaving a case clears Undo.
+2. **Should typing "Floor 3" be able to enter "Floor 3, missed"?** It does when Rosa's destination
+   in junior-1 already holds "Floor 4". That's how the browser searches a list, so it isn't counted
+   as a bug, but whoever fixes the first review's bug should try it too.
+
+### What else was tried, with nothing wrong found
+
+- **4,937 random steps:** real clicks and keys, entries, Back, Forward and resizing, often while the
+  loop played. Nothing was thrown, and after each step the fields matched what was stored, the
+  heading matched the address, the slider matched the clock, and every clerk was in the picture.
+- **Every frame of Play,** with three clerks sent to one car in five mixes of settled and faint. The
+  car never held three figures. Each of 96 presses on a figure, by mouse or touch, picked that clerk.
+- **All 1,500 cases:** no two have the same cards, and no card is without a memory or repeats one.
+- **Restarting the browser** keeps the entries. **With storage blocked,** the page says that it
+  can't save, and keeps the entries from case to case.
+- **The keys** after the focused button is disabled or gone, five quick clicks on one button, high
+  contrast, and the longest hint of 40 Chief cases on sideways phones. A strike doesn't move the
+  choice that was pressed, at nine sizes.
+
+At about 20 changes of case a second, kept up for ten seconds, the address fell behind the open
+case. That took a script, since holding Enter on "Next case" moves just once, so it isn't counted.
+
+No other browser, real phone or screen reader was tried.
