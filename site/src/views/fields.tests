@@ -1,4 +1,5 @@
-import test_tabs { css, open_tab }
+import test_tabs { BrowserTab, css, open_tab }
+import ../player { noted, strike }
 
 with test_tabs
 
@@ -13,4 +14,48 @@ test "a card has room for all of “Floor 4, missed”" {
     expect tab.bounding_box("Sami's destination").width >= 143.0
     expect not tab.overflows_horizontally(css("#card-sami"))
   }
+}
+
+// `tab.type` picks from the list in one go. The browser searches it at each of these keys, and
+// forgets them after a real second, so nothing slow may come between them.
+fn spell(tab: BrowserTab, field: Str, words: Str) {
+  tab.focus(field)
+  for key in words.chars {
+    tab.press(if key == ' ' { "space" } else { "{key}" })
+  }
+}
+
+test "typing a time keeps the strikes that it passes, and is one step of Undo" {
+  set_time_limit(120s)
+  tab = open_tab("/")
+  struck: List<Text> = ["9:00", "9:01", "9:04", "9:05"]
+  strike(tab, "Rosa", struck)
+  spell(tab, "Rosa's time", "9:02")
+  expect tab.value("Rosa's time") == "2" and noted(tab, "Rosa", "struck") == struck
+  tab.click("Undo")
+  expect tab.value("Rosa's time") == "-1" and noted(tab, "Rosa", "struck") == struck
+  tab.click("Redo")
+  expect tab.value("Rosa's time") == "2"
+  tab.reload()
+  tab.click("Rosa's notes")
+  expect tab.value("Rosa's time") == "2" and noted(tab, "Rosa", "struck") == struck
+}
+
+test "the arrow keys lift only the strike that they end on" {
+  set_time_limit(120s)
+  tab = open_tab("/")
+  strike(tab, "Rosa", ["A", "B", "D", "E", "F"])
+  (last_key, car, struck) = each(("down", "2", "ABDEF"), ("tab", "1", "ADEF"))
+  tab.focus("Rosa's car")
+  for key in ["down", "down", last_key] { tab.press(key) }
+  expect tab.value("Rosa's car") == car and noted(tab, "Rosa", "struck").join("") == struck
+}
+
+test "typing a missed floor keeps the strike on the plain one" {
+  set_time_limit(120s)
+  tab = open_tab("/")
+  struck: List<Text> = ["Floor 1", "Floor 3", "Floor 4", "Floor 1, missed", "Floor 3, missed"]
+  strike(tab, "Sami", struck)
+  spell(tab, "Sami's destination", "Floor 4, missed")
+  expect tab.value("Sami's destination") == "5" and noted(tab, "Sami", "struck") == struck
 }
