@@ -1,0 +1,111 @@
+// The browser changes a field at every key. This mixes keys at random with everything else that
+// can change a card or move the focus, and compares the card with what the player meant.
+import json
+import random { Rng }
+import test_tabs { BrowserTab, open_tab }
+import ./player
+import ./rules/ledger { Choice, Entry, Field }
+import ./rules/puzzle { Puzzle }
+import ./wording
+
+const rosa = 2
+
+// Rosa's card, and where Undo and Redo lead.
+data Pad { card: Entry, past: List<Entry> = [], future: List<Entry> = [] }
+
+fn Pad.write(edit self, card: Entry) {
+  if card == @card { return }
+  @past.push(replace(edit @card, card))
+  @future.clear()
+}
+
+fn Pad.enter(edit self, field: Field, choice: Choice?) {
+  var card = copy @card
+  if choice is some(chosen) { card.write(chosen) } else { card.erase(field) }
+  @write(card)
+}
+
+// While keys are being pressed in a field, `typing` has the pad from before the first of them.
+data Model { pad: Pad, typing: (Field, Pad)? = none }
+
+// The list starts with "?", at -1.
+fn position(card: Entry, offered: [Choice]) -> Int {
+  offered.find_where(choice => card.is_written(choice)) else -1
+}
+
+fn press_key(tab: BrowserTab, edit model: Model, field: Field, offered: [Choice], key: Str) {
+  at = position(model.pad.card, offered)
+  reached = match key {
+    "down" => min(at + 1, offered.size - 1)
+    "up" => max(at - 1, -1)
+    "end" => offered.size - 1
+    else => -1
+  }
+
+  tab.press_in("Rosa's {field.name}", key)
+  if model.typing is some((typed, before)) and typed == field {
+    model.pad = copy before
+  } else {
+    model.typing = (field, model.pad)
+  }
+
+  model.pad.enter(field, offered.get(reached))
+}
+
+fn play(tab: BrowserTab, edit model: Model, field: Field, offered: [Choice], edit rng: Rng) {
+  choice = offered[rng.below(offered.size)]
+  match rng.below(24) {
+    0..=1 => {
+      if model.pad.card.is_written(choice) { return }
+      tab.type("Rosa's {field.name}", wording.choice(choice))
+      model.pad.enter(field, choice)
+    }
+    2 => {
+      player.strike(tab, "Rosa", [wording.choice(choice)])
+      var card = copy model.pad.card
+      card.toggle_strike(choice)
+      model.pad.write(card)
+    }
+    3..=5 => {
+      tab.press("ctrl+z")
+      model.pad.future.push(replace(edit model.pad.card, model.pad.past.pop() else return))
+    }
+    6..=7 => {
+      tab.press("ctrl+shift+z")
+      model.pad.past.push(replace(edit model.pad.card, model.pad.future.pop() else return))
+    }
+    8..=9 => tab.focus("Rules")
+    10 => return tab.press(">")
+    else => {
+      keys = ["down", "down", "down", "up", "up", "home", "end"]
+      return press_key(tab, edit model, field, offered, keys[rng.below(keys.size)])
+    }
+  }
+
+  model.typing = none
+}
+
+test "keys in one field do just what picking their last choice would have" with test_tabs {
+  set_time_limit(120s)
+  var rng = random.new(each(1..=3))
+  office = Puzzle(:junior, 1).office
+  offers = Field.all.map(field => ledger.choices(office, rosa, field))
+  var model = Model { pad: Pad { card: ledger.blank(office)[rosa] } }
+  for choice in offers.flat_map(offered => offered) { model.pad.card.toggle_strike(choice) }
+  tab = open_tab("/")
+  saved = json.fill(`{"ledgers":{"junior-1":[{},{},?,{}]}}`, model.pad.card)
+  tab.store(:local, "endless-elevator", saved)
+  tab.click("Rosa's notes")
+
+  for step in 0..60 {
+    at = step / 10 % 3
+    play(tab, edit model, Field.all[at], offers[at], edit rng)
+    card = model.pad.card
+    expect Field.all.map(field => tab.value("Rosa's {field.name}"))
+      == offers.map(offered => "{position(card, offered)}")
+    expect player.noted(tab, "Rosa", "struck")
+      == offers.flat_map(offered => offered.filter(it => card.struck.has(it))).map(wording.choice)
+    expect tab.is_disabled("Undo") == model.pad.past.is_empty()
+    expect tab.is_disabled("Redo") == model.pad.future.is_empty()
+  }
+}
