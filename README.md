@@ -30,6 +30,10 @@ strike it off, and again to lift the strike.
 - **A choice is never both written and struck.** Writing it, in a field or by stepping in or out,
   lifts its strike, and striking what's written empties that field. Strikes never fill in a field,
   settle a journey or close a case.
+- **Keys pressed in one field are one entry,** until the focus leaves it or the cards are changed
+  some other way. The field takes each choice as the keys reach it, but only the one that they end
+  on loses its strike, and one Undo takes them all back. Keys that end where they began are no step
+  of Undo. Each pick from the list with a mouse or a finger is an entry of its own.
 - **A clerk's remaining journeys** are those that the elevator allows, that agree with the card's
   entries and that use nothing struck. Memories, other cards and the answer play no part. An
   unstruck choice that none of them has is dimmed, but can still be struck or written.
@@ -96,9 +100,10 @@ cross.
   car. The settled journey is the one that the player wrote.
 - No choice is both written and struck. Pressing one in the notes changes that one strike, fills in
   nothing, and empties a field only if that choice is in it.
-- Writing a choice lifts its strike and no other. That's proved of each single write, but not of
-  which writes a field makes. **Today, typing or using the arrow keys in a field can lift other
-  strikes too** (see REVIEWS.md).
+- Writing a choice lifts its strike and no other. However many keys make up an entry, the only
+  strike lifted is on the choice that they end on, and no other field changes. Undo, pressed
+  straight after them, takes them all back. Telling keys from picks, and noticing that the focus has
+  left, are only tested.
 - The notes list just the choices that the fields offer. One shows as struck if it's struck, as
   remaining if a remaining journey has it, and otherwise as dimmed.
 - A full card gets an objection exactly when it isn't settled. A card with blanks gets one exactly
@@ -174,6 +179,8 @@ the deductions. The page won't show a case that fails.
 - On random cards that crowd one car, every clerk is in the picture, a faint rider is drawn just
   once, and nobody else is moved by them. That's tried between the minutes too. On the minute, no
   figure or tag is on top of another, and faint rides last as long as in the model elevator.
+- Random keys in a card's fields, mixed with picks, strikes, Undo, Redo and moves of the focus, do
+  just what picking their last choice would have.
 - Another tab clears Undo only when it changes the open case.
 - In the timetable of each case's answer, no initial covers a letter or another initial.
 - The drawings, the controls, addresses, saving and the layout on a phone.
@@ -182,7 +189,7 @@ the deductions. The page won't show a case that fails.
 
 | In site/src | What it has |
 |-|-|
-| rules/ | The elevator, the memories, the notes, the faint riders, the solver and the making of cases, with all of the claims. Start at shaft.stet, and end at puzzle.stet |
+| rules/ | The elevator, the memories, the notes, Undo, the faint riders, the solver and the making of cases, with all of the claims. Start at shaft.stet, and end at puzzle.stet |
 | state/ | The open case with its entries and strikes, the slider, the picked clerk, the hint and the keys |
 | views/ | The markup and the SVG, each with its style sheet |
 | The rest | The cast, the English, the picture's geometry and the cases' names |

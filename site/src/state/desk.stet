@@ -3,13 +3,13 @@
 import json { Json }
 import router
 import storage
-import extra/undo { History }
 import ../case_id { CaseId }
 import ../rules/deduction
 import ../rules/faint { Rides }
 import ../rules/ledger { Choice, Entry, Field }
 import ../rules/puzzle { Puzzle }
 import ../rules/verdict
+import ../rules/worksheet { Worksheet }
 
 // Cases are known here by their slugs.
 data Drawer { last_case: Text = "", ledgers: Map<Text, List<Entry>> = Map() }
@@ -29,10 +29,8 @@ fn read_drawer(text: Str) -> Drawer? {
   found
 }
 
-var history = History<List<Entry>>.new()
-
-// The entries as this tab last left them, which is where its history leads back from.
-var last_written = List<Entry>()
+// The entries as this tab last left them, and its way back from there.
+var sheet: Worksheet? = none
 
 live drawer = storage.slot(
   "endless-elevator",
@@ -53,8 +51,8 @@ pub live rides = Rides(@office, @entries)
 pub live settled_count = @settled.count(ride => ride is not none)
 pub live is_blank = @entries == ledger.blank(@office)
 pub live is_solved = @mystery.is_solved_by(@entries)
-pub live can_undo = @history.can_undo()
-pub live can_redo = @history.can_redo()
+pub live can_undo = @sheet is some(it) and it.can_undo()
+pub live can_redo = @sheet is some(it) and it.can_redo()
 
 pub fn open(other: CaseId) {
   if other != @id { router.push("?case={other.slug()}") }
@@ -65,7 +63,7 @@ task follow_case {
   restart on @id
 
   slug = @id.slug()
-  @history.clear()
+  @sheet = none
   @drawer.change(it => it.last_case = copy slug)
   if router.query("case") != slug { router.replace("?case={slug}") }
 }
@@ -73,8 +71,8 @@ task follow_case {
 // Changes a clerk's card, as one step of Undo.
 pub fn replace_entry(clerk: Int, entry: Entry) {
   var changed = copy @entries
-  @history.change(edit changed, it => it[clerk] = entry)
-  save(changed)
+  changed[clerk] = entry
+  work_on(it => it.change(changed))
 }
 
 pub fn write(clerk: Int, choices: [Choice]) {
@@ -95,28 +93,34 @@ pub fn toggle_strike(clerk: Int, choice: Choice) {
   replace_entry(clerk, entry)
 }
 
+// Keys in one field are one entry, until `end_typing` or some other change to the cards.
+pub fn key_in(clerk: Int, field: Field, reached: Choice?) {
+  work_on(it => it.key_in(clerk, field, reached))
+}
+
+pub fn end_typing() {
+  if edit @sheet is some(it) { it.end_typing() }
+}
+
 pub fn erase_all() {
-  @history.record(@entries)
-  save(ledger.blank(@office))
+  blank = ledger.blank(@office)
+  work_on(it => it.change(blank))
 }
 
-pub fn go_back() {
-  var changed = copy @entries
-  if @history.undo(edit changed) { save(changed) }
-}
+pub fn go_back() { work_on(it => it.undo()) }
 
-pub fn go_forward() {
-  var changed = copy @entries
-  if @history.redo(edit changed) { save(changed) }
-}
+pub fn go_forward() { work_on(it => it.redo()) }
 
 // Undo would erase another tab's work on this case. Its work on other cases is in no danger.
 fn clear_stale_history() {
-  if @entries != @last_written { @history.clear() }
+  if @sheet is some(it) and it.entries != @entries { @sheet = none }
 }
 
-fn save(changed: List<Entry>) {
-  @last_written = changed
-  slug = @id.slug()
-  @drawer.change(it => it.ledgers[slug] = changed)
+// Every change to the cards is made here, and saved.
+fn work_on(make_change: fn(edit Worksheet)) {
+  var open_sheet = @sheet.take() else Worksheet(@entries)
+  make_change(edit open_sheet)
+  (slug, changed) = (@id.slug(), copy open_sheet.entries)
+  @sheet = open_sheet
+  if changed != @entries { @drawer.change(it => it.ledgers[slug] = changed) }
 }

@@ -1,6 +1,6 @@
 // The boarding time, car and destination on a clerk's card.
 import ../cast
-import ../rules/ledger { Field }
+import ../rules/ledger { Choice, Field }
 import ../state/desk
 import ../state/dial
 import ../wording
@@ -24,13 +24,26 @@ view Picker(clerk: Int, field: Field) {
   live choices = ledger.choices(desk.office, clerk, field)
   live chosen: Int = @choices.find_where(it => desk.entries[clerk].is_written(it)) else unknown
 
+  // The browser reports a change for each choice that the keys pass, just as for one that's picked.
+  var is_key_down = false
+
   fn choose(at: Int) {
-    if at == unknown { return desk.erase(clerk, field) }
-    choice = @choices[at]
-    desk.write(clerk, [choice])
+    reached: Choice? = if at == unknown { none } else { @choices[at] }
+    if @is_key_down {
+      desk.key_in(clerk, field, reached)
+    } else if reached is some(choice) {
+      desk.write(clerk, [choice])
+    } else {
+      desk.erase(clerk, field)
+    }
 
     // The loop turns to the chosen time, to show which two cars are at the door.
-    if choice is :time(tick) { dial.turn_to(tick) }
+    if reached is some(:time(tick)) { dial.turn_to(tick) }
+  }
+
+  fn leave() {
+    @is_key_down = false
+    desk.end_typing()
   }
 
   <label>
@@ -40,6 +53,9 @@ view Picker(clerk: Int, field: Field) {
       class.blank={@chosen == unknown}
       value={@chosen}
       on.change={choose(value)}
+      on.keydown={@is_key_down = true}
+      on.keyup={@is_key_down = false}
+      on.blur={leave()}
     >
       <option value="{unknown}">"?"</option>
       for at, choice in @choices key at { <option value="{at}">{wording.choice(choice)}</option> }
