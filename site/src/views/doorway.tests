@@ -1,5 +1,6 @@
-import test_tabs { BrowserTab, css, open_tab }
-import ../player { noted, strike, turn_to }
+import test_tabs { BrowserTab, css, open_tab, wait }
+import ../player { fill_in, noted, strike, turn_to }
+import ../windows
 
 with test_tabs
 
@@ -72,4 +73,28 @@ test "nobody stays picked when a smaller case is opened" {
   expect tab.count(css(".picked")) == 1
   tab.click("Junior")
   expect tab.count(css(".picked")) == 0 and tab.count(css(".doorway button")) == 0
+}
+
+test "on a small phone, “Step out” keeps to the picture's side, and off the cards" {
+  set_time_limit(120s)
+  tab = windows.open("/", 667, 375)
+  fill_in(tab, "Sami", "9:03", "C", "Floor 4, missed")
+  turn_to(tab, 4)
+  for (width, height) in [(568, 280), (844, 350), (320, 568), (667, 375)] {
+    tab.resize(width, height)
+    for button in ["Into D ▲", "Into H ▼", "Step out"] {
+      expect windows.is_within(tab.bounding_box(button), tab.bounding_box(css(".stage")))
+    }
+  }
+
+  tab.focus("Sami's car")
+  tab.scroll_by(css("h1"), 0.0, tab.bounding_box("Sami's time").y - tab.bounding_box("Step out").y)
+  wait(1s)
+  expect (tab.bounding_box("Sami's time").y - tab.bounding_box("Step out").y).abs() < 1.0
+  tab.finger_down("Sami's time", 2.0, 22.0)
+  tab.finger_up()
+  expect tab.is_focused("Sami's time") and tab.value("Sami's destination") == "5"
+  tab.press("escape")
+  tab.tap("Step out")
+  expect tab.texts(css(".picked .route")) == ["Floor 2 to 3, out at 9:04"]
 }
