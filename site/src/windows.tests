@@ -1,5 +1,23 @@
 // Windows of many sizes, for the tests of the layout.
+import random
 import test_tabs { BoundingBox, BrowserTab, open_blank_tab }
+
+// The smallest windows, upright and sideways, and those on each side of a change of layout. The
+// rest are drawn, with small ones the likeliest.
+pub fn sizes(drawn: Int) -> List<(Int, Int)> {
+  var rng = random.new(1)
+  var all: List<(Int, Int)> = [
+    (320, 553), (553, 553), (896, 897), (897, 898), (554, 553), (568, 280), (768, 280), (769, 280),
+    (896, 280), (897, 280), (1025, 280), (1280, 800),
+  ]
+
+  for _ in 0..drawn {
+    (width, height) = if rng.below(3) == 0 { (320, 553) } else { (568, 280) }
+    all.push((width + rng.below(1 + rng.below(900)), height + rng.below(1 + rng.below(600))))
+  }
+
+  all
+}
 
 pub fn open(address: Str, width: Int, height: Int, has_touch: Bool = true) -> BrowserTab {
   tab = open_blank_tab()
