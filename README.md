@@ -63,6 +63,14 @@ and at least one remaining journey. With no remaining journey, they wait as for 
 - **Riding faintly settles nothing.** Every clerk who isn't a faint rider is drawn just where they
   would be without it. The picture goes by the cards alone, and never by the answer.
 
+## Small windows
+
+These hold in every window of at least 320x553 upright, or 568x280 sideways.
+
+- **Every control can be brought into view and pressed,** and the press goes to that control.
+- **The picture's controls keep to its side of the page,** and it holds still as the "Into" buttons
+  and "Step out" come and go. Where their words don't fit on one line, they take two.
+
 ## How the brief is read
 
 - **"Until it comes around again"** is taken to mean the next time that the car is at that floor,

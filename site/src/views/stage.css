@@ -1,4 +1,5 @@
 .stage {
+  container: stage / inline-size;
   position: sticky;
   top: 0;
   z-index: 3;
@@ -43,6 +44,13 @@ header :global([role=tab][aria-selected=true]) { color: var(--brass) }
   h1 { font-size: 0.95rem }
   .crank { gap: 0.25rem }
   .clock { font-size: 1.15rem }
+}
+
+@container stage (max-width: 17rem) {
+  header, header :global([role=tablist]) { gap: 0.5rem }
+  header :global([role=tab]), h1 { font-size: 0.85rem }
+  .crank { gap: 0 }
+  .clock { padding-inline: 0.2rem; font-size: 0.95rem }
 }
 
 @media (max-width: 56rem) and (orientation: portrait) {
