@@ -1,5 +1,7 @@
 // What the page tests do as a player would.
+import json
 import test_tabs { BrowserTab, css }
+import ./rules/ledger { Entry }
 
 pub fn fill_in(tab: BrowserTab, name: Str, time: Str, car: Str, destination: Str) {
   tab.type("{name}'s time", time)
@@ -32,4 +34,9 @@ pub fn noted(tab: BrowserTab, name: Str, standing: Str) -> List<Text> {
 pub fn turn_to(tab: BrowserTab, tick: Int) {
   tab.type("Turn the loop", "{tick}")
   test_tabs.wait(2s)
+}
+
+// Fills in a case's cards at a stroke, as another tab would, and empties every other case.
+pub fn store_cards(tab: BrowserTab, slug: Str, entries: List<Entry>) {
+  tab.store(:local, "endless-elevator", json.fill(`{"ledgers":?}`, Map.of([slug], it => (Text(it), entries))))
 }

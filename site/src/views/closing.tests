@@ -1,5 +1,9 @@
 import test_tabs { css, open_tab, wait }
-import ../player { solve_first_case }
+import ../cast { Clerk }
+import ../player { solve_first_case, store_cards }
+import ../rules/ledger { Entry }
+import ../rules/puzzle { Puzzle }
+import ../windows
 
 with test_tabs
 
@@ -23,4 +27,31 @@ test "a closed case can be watched from the start, even while it's playing" {
     wait(2s)
     expect tab.texts(css(".clock")) == ["9:02"]
   }
+}
+
+test "on a small phone, the report comes into sight, and can be put away to get at the case" {
+  set_time_limit(120s)
+  (width, height) = each((375, 553), (360, 640), (667, 375))
+  tab = windows.open("/?case=chief-1", width, height)
+  var entries = Puzzle(:chief, 1).answer.map(Entry.describing)
+  entries[7].erase(:car)
+  store_cards(tab, "chief-1", entries)
+  for button in ["Hint", "Tell me", "Write it in"] { tab.click(button) }
+  wait(1s)
+  stamp = tab.bounding_box(css(".stamp", text: "Case closed"))
+  expect windows.is_within(stamp, windows.whole(width, height))
+  expect not stamp.overlaps(tab.bounding_box(css(".stage")))
+
+  saved = tab.stored(:local, "endless-elevator")
+  tab.tap("Put the report away")
+  expect tab.stored(:local, "endless-elevator") == saved
+
+  // These steps fail if anything is in the way.
+  for who in Clerk.all {
+    for part in ["h3", "ul", ".fields"] { tab.hover(css("#card-{who.name} {part}")) }
+  }
+
+  for button in ["Previous case", "Junior", "Senior", "Chief"] { tab.hover(button) }
+  tab.tap("Erase all")
+  expect tab.count(css("select.blank")) == 24
 }
