@@ -70,6 +70,8 @@ These hold in every window of at least 320x553 upright, or 568x280 sideways.
 - **Every control can be brought into view and pressed,** and the press goes to that control.
 - **The picture's controls keep to its side of the page,** and it holds still as the "Into" buttons
   and "Step out" come and go. Where their words don't fit on one line, they take two.
+- **"Case closed" comes into sight, and can be put away,** which changes nothing on the cards. It's
+  back when the case is next closed or opened. A hint that's too long for the window scrolls.
 
 ## How the brief is read
 

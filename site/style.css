@@ -18,6 +18,10 @@
   --font-sans: Futura, "Avenir Next", "Century Gothic", "Liberation Sans", sans-serif;
   --font-heading: "Iowan Old Style", "Palatino Linotype", Palatino, "Liberation Serif", serif;
   --font-typed: "Courier Prime", "Courier New", "Liberation Mono", monospace;
+
+  /* How much of the window's top the picture is pinned over. */
+  --picture-above: 0px;
+  scroll-padding-top: var(--picture-above);
 }
 
 .game { display: grid; grid-template-columns: minmax(0, 9fr) minmax(0, 11fr); align-items: start; padding: 0; color: var(--ink); background: var(--cream) }
@@ -26,7 +30,5 @@
 
 @media (max-width: 56rem) and (orientation: portrait) {
   .game { display: block }
-
-  /* The picture is pinned over the top of the window. */
-  :root { scroll-padding-top: 50svh }
+  :root { --picture-above: 50svh }
 }

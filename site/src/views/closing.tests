@@ -29,6 +29,23 @@ test "a closed case can be watched from the start, even while it's playing" {
   }
 }
 
+test "a report that was put away comes back when a case next closes, or another closed one opens" {
+  tab = open_tab("/")
+  store_cards(tab, "junior-2", Puzzle(:junior, 2).answer.map(Entry.describing))
+  solve_first_case(tab)
+  tab.click("Put the report away")
+  expect not tab.is_visible("Case closed") and tab.count(css(".memory.fits")) == 6
+  if each(true, false) {
+    tab.click("Undo")
+    expect tab.value("Otto's destination") == "-1"
+    tab.click("Redo")
+  } else {
+    tab.click("Next case")
+  }
+
+  expect tab.is_visible("Case closed")
+}
+
 test "on a small phone, the report comes into sight, and can be put away to get at the case" {
   set_time_limit(120s)
   (width, height) = each((375, 553), (360, 640), (667, 375))

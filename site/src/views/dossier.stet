@@ -25,7 +25,7 @@ pub view Dossier() {
     </div>
     <div class="slips" tabindex="-1" aria-live="polite">
       if porter.advice is some(found) { <HintSlip found={found}/> }
-      if desk.is_solved { <Closing/> }
+      if desk.is_solved { <Closing key={desk.id.slug()}/> }
     </div>
   </section>
 }

@@ -10,5 +10,15 @@
   box-shadow: 0 6px 24px #2a200c55;
 }
 
-.words { flex: 1 1 16rem; display: grid; gap: 0.2rem; font: 1.04rem/1.3 var(--font-heading) }
+.words {
+  flex: 1 1 16rem;
+  display: grid;
+  gap: 0.2rem;
+  font: 1.04rem/1.3 var(--font-heading);
+
+  /* In a small window a long hint scrolls, and leaves room for its buttons and its padding. */
+  max-height: calc(var(--slip-room) - var(--control-height) - 2.15rem);
+  overflow-y: auto;
+}
+
 h3 { font: 700 1.12rem var(--font-heading) }

@@ -54,5 +54,5 @@ header :global([role=tab][aria-selected=true]) { color: var(--brass) }
 }
 
 @media (max-width: 56rem) and (orientation: portrait) {
-  .stage { height: 50svh; box-shadow: 0 2px 10px #0006 }
+  .stage { height: var(--picture-above); box-shadow: 0 2px 10px #0006 }
 }
