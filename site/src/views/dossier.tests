@@ -107,3 +107,18 @@ test "in the smallest windows, once a slip is put away, every control can be pre
   tab.click("Rules")
   tab.click("Close")
 }
+
+test "going back through the cards in a small window, the focus stays below the toolbar" {
+  set_time_limit(120s)
+  (width, height, has_touch) = each((932, 400, true), (667, 375, true), (915, 600, false))
+  tab = windows.open("/", width, height, has_touch)
+  tab.focus("Sami's notes")
+  for _ in 0..15 {
+    tab.press("shift+tab")
+    field = tab.bounding_box(css(".index-card :focus"))
+    expect windows.is_within(field, windows.whole(width, height))
+    expect field.y >= windows.bottom(tab.bounding_box(css(".toolbar")))
+  }
+
+  expect tab.is_focused("Otto's time")
+}
