@@ -122,3 +122,31 @@ test "going back through the cards in a small window, the focus stays below the 
 
   expect tab.is_focused("Otto's time")
 }
+
+// The toolbar is at its fullest when it counts crosses, and a hint pushes the focus up toward it.
+test "in any window, whatever has the focus on a card is in sight, below all that's pinned above" {
+  set_time_limit(120s)
+  (has_touch, has_hint) = each((true, false), (true, true), (false, true))
+  (tab, mystery) = (windows.open("/?case=chief-1", 1280, 800, has_touch), Puzzle(:chief, 1))
+  wrong = List.filled_by(8, clerk => Entry.describing(mystery.office.journeys(clerk)[0]))
+  player.store_cards(tab, "chief-1", wrong)
+  expect tab.texts(css(".progress strong")) == ["12 memories disagree"]
+  tab.click("Pia's notes")
+  if has_hint { tab.click("Hint") }
+  for (width, height) in windows.sizes(4) {
+    tab.resize(width, height)
+    toolbar = tab.bounding_box(css(".toolbar"))
+    for part in tab.bounding_boxes(css(".toolbar > *")) { expect windows.is_within(part, toolbar) }
+
+    expect not tab.overflows_horizontally(css("html, .progress"))
+
+    // These pass fields, a Notes button and the last of Pia's choices.
+    tab.focus("Sami's time")
+    for key in List.filled(5, "shift+tab") + ["tab", "tab"] {
+      tab.press(key)
+      field = tab.bounding_box(css(".index-card :focus"))
+      expect windows.is_within(field, windows.whole(width, height))
+      expect not tab.bounding_boxes(css(".stage, .toolbar")).any(box => box.overlaps(field))
+    }
+  }
+}
