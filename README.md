@@ -72,6 +72,8 @@ These hold in every window of at least 320x553 upright, or 568x280 sideways.
   and "Step out" come and go. Where their words don't fit on one line, they take two.
 - **"Case closed" comes into sight, and can be put away,** which changes nothing on the cards. It's
   back when the case is next closed or opened. A hint that's too long for the window scrolls.
+- **Whatever is tabbed to on a card is scrolled clear** of the toolbar and the picture, and of a
+  hint or the report as far as there's room.
 
 ## How the brief is read
 

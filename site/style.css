@@ -19,8 +19,10 @@
   --font-heading: "Iowan Old Style", "Palatino Linotype", Palatino, "Liberation Serif", serif;
   --font-typed: "Courier Prime", "Courier New", "Liberation Mono", monospace;
 
-  /* How much of the window's top the picture is pinned over. */
+  /* How much of the window's top the picture and the toolbar are pinned over. These set their
+     heights too, so whatever keeps clear of them can rely on that. */
   --picture-above: 0px;
+  --toolbar-above: 0px;
   scroll-padding-top: var(--picture-above);
 }
 
@@ -31,4 +33,13 @@
 @media (max-width: 56rem) and (orientation: portrait) {
   .game { display: block }
   :root { --picture-above: 50svh }
+}
+
+@media (orientation: landscape) {
+  :root { --toolbar-above: calc(var(--control-height) + 0.8rem) }
+}
+
+/* The tally takes a line of its own, over the buttons. */
+@media (max-width: 48rem) and (orientation: landscape) {
+  :root { --toolbar-above: calc(var(--control-height) + 1.8rem) }
 }

@@ -106,6 +106,7 @@ test "in the smallest windows, once a slip is put away, every control can be pre
 
   tab.click("Rules")
   tab.click("Close")
+  expect tab.count(css(".slips > *, dialog")) == 0
 }
 
 test "going back through the cards in a small window, the focus stays below the toolbar" {

@@ -9,9 +9,6 @@ select {
   font: 700 0.95rem var(--font-sans);
   color: #1c3f8a;
   background-color: white;
-
-  /* A field that gets the focus is scrolled clear of the toolbar and the slips. */
-  scroll-margin: 4rem 0 16rem;
 }
 
 select.blank { color: var(--faded); border-style: dashed; background-color: transparent }

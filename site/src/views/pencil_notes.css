@@ -7,9 +7,6 @@
 .summary { display: flex; flex-wrap: wrap; gap: 0.1rem 0.2rem; font: italic 0.88rem/1.15 var(--font-heading); color: var(--faded) }
 .summary span { padding: 0 0.25rem; border-radius: 3px; color: var(--ink); background: var(--cream) }
 
-/* A button that gets the focus is scrolled clear of the toolbar and the slips. */
-button { scroll-margin: 4rem 0 16rem }
-
 fieldset { display: block; min-width: 0; margin: 0; padding: 0; border: 0 }
 legend { margin: 0 0 0.1rem; padding: 0; font: 500 0.68rem var(--font-sans); letter-spacing: 0.08em; text-transform: uppercase; color: var(--faded) }
 
