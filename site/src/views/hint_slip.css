@@ -22,3 +22,8 @@
 }
 
 h3 { font: 700 1.12rem var(--font-heading) }
+
+/* The answer comes last, so the smallest windows get smaller words before they have to scroll. */
+@media (max-width: 22rem), (max-height: 20rem) {
+  .words, h3 { font-size: 0.9rem }
+}
