@@ -90,6 +90,33 @@ test "Erase all can still be undone after a link to another case is opened in a 
   expect tab.texts(css(".tally")) == ["1 of 4 journeys settled"]
 }
 
+test "Erase all can still be undone after a look at another case, which has its own Undo" {
+  tab = open_tab("/")
+  fill_in(tab, "Rosa", "9:02", "C", "Floor 4")
+  tab.click("Erase all")
+  tab.click("Senior")
+  expect tab.is_disabled("Undo")
+  tab.type("Otto's time", "9:00")
+  tab.back()
+  expect not tab.is_disabled("Undo")
+  tab.click("Undo")
+  expect tab.texts(css("#card-rosa .route")) == ["Floor 1 to 4, out at 9:05"]
+  tab.forward()
+  expect tab.value("Otto's time") == "0"
+  tab.click("Undo")
+  expect tab.count(css("select.blank")) == 18
+}
+
+test "another tab's change clears a case's Undo and Redo while a different case is open" {
+  tab = open_tab("/")
+  tab.type("Rosa's time", "9:02")
+  tab.click("Next case")
+  open_tab("/?case=junior-1").type("Pia's time", "9:05")
+  tab.back()
+  expect (tab.value("Rosa's time"), tab.value("Pia's time")) == ("2", "5")
+  expect tab.is_disabled("Undo") and tab.is_disabled("Redo")
+}
+
 test "another tab clears Undo and Redo just when it changes this case's entries" {
   set_time_limit(120s)
   mine = open_tab("/")
