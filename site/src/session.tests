@@ -94,7 +94,6 @@ fn play(tab: BrowserTab, mystery: Puzzle, edit book: Notebook, move: Move) {
       return tab.reload()
     }
     :visit_next_case => {
-      book = Notebook { entries }
       tab.click("Next case")
       expect tab.count(css("select.blank")) == 12
       return tab.click("Previous case")
