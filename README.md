@@ -22,6 +22,10 @@ mistake if there is one, and otherwise to the next thing that can be worked out.
 There are 500 cases at each of three levels, with four, six or eight clerks. Each has an address to
 share, such as `?case=senior-12`, and the browser keeps your entries and notes.
 
+Each case keeps its own Undo and Redo while the page stays open, and they change no other case.
+Another tab's change to a case clears that case's, even if you're on a different one at the time. A
+reload clears them all.
+
 ## Pencil notes
 
 A card's Notes button opens every time, car and destination that its fields offer. Press one to
@@ -193,7 +197,8 @@ the deductions. The page won't show a case that fails.
   figure or tag is on top of another, and faint rides last as long as in the model elevator.
 - Random keys in a card's fields, mixed with picks, strikes, Undo, Redo and moves of the focus, do
   just what picking their last choice would have.
-- Another tab clears Undo only when it changes the open case.
+- Each case keeps its own Undo and Redo, until a reload or another tab's change to that case. That's
+  tried with two tabs playing three cases at random.
 - In the timetable of each case's answer, no initial covers a letter or another initial.
 - The drawings, the controls, addresses, saving and the layout on a phone.
 

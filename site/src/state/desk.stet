@@ -29,14 +29,14 @@ fn read_drawer(text: Str) -> Drawer? {
   found
 }
 
-// The entries as this tab last left them, and its way back from there.
-var sheet: Worksheet? = none
+// Each case's entries as this tab last left them, and its way back from there.
+var sheets = Map<Text, Worksheet>()
 
 live drawer = storage.slot(
   "endless-elevator",
   Drawer {},
   from_text: read_drawer,
-  on.outside_change: clear_stale_history(),
+  on.outside_change: clear_stale_histories(),
 )
 
 pub live id = CaseId.parse(router.query("case") else @drawer.value.last_case) else CaseId {}
@@ -51,8 +51,8 @@ pub live rides = Rides(@office, @entries)
 pub live settled_count = @settled.count(ride => ride is not none)
 pub live is_blank = @entries == ledger.blank(@office)
 pub live is_solved = @mystery.is_solved_by(@entries)
-pub live can_undo = @sheet is some(it) and it.can_undo()
-pub live can_redo = @sheet is some(it) and it.can_redo()
+pub live can_undo = @sheets.get(@id.slug()) is some(sheet) and sheet.can_undo()
+pub live can_redo = @sheets.get(@id.slug()) is some(sheet) and sheet.can_redo()
 
 pub fn open(other: CaseId) {
   if other != @id { router.push("?case={other.slug()}") }
@@ -63,7 +63,7 @@ task follow_case {
   restart on @id
 
   slug = @id.slug()
-  @sheet = none
+  end_typing()
   @drawer.change(it => it.last_case = copy slug)
   if router.query("case") != slug { router.replace("?case={slug}") }
 }
@@ -99,7 +99,7 @@ pub fn key_in(clerk: Int, field: Field, reached: Choice?) {
 }
 
 pub fn end_typing() {
-  if edit @sheet is some(it) { it.end_typing() }
+  for _, edit sheet in @sheets { sheet.end_typing() }
 }
 
 pub fn erase_all() {
@@ -107,20 +107,28 @@ pub fn erase_all() {
   work_on(it => it.change(blank))
 }
 
-pub fn go_back() { work_on(it => it.undo()) }
-
-pub fn go_forward() { work_on(it => it.redo()) }
-
-// Undo would erase another tab's work on this case. Its work on other cases is in no danger.
-fn clear_stale_history() {
-  if @sheet is some(it) and it.entries != @entries { @sheet = none }
+// These two first take in any save of another tab's that this one hasn't yet been told of.
+pub fn go_back() {
+  @drawer.read_again()
+  work_on(it => it.undo())
 }
 
-// Every change to the cards is made here, and saved.
+pub fn go_forward() {
+  @drawer.read_again()
+  work_on(it => it.redo())
+}
+
+// Undo would erase another tab's work on the cases that it changed. The others are in no danger.
+fn clear_stale_histories() {
+  saved = @drawer.value.ledgers
+  @sheets.retain((slug, sheet) => saved.get(slug) == sheet.entries)
+}
+
+// Every change to the cards is made here, to the open case alone, and saved.
 fn work_on(make_change: fn(edit Worksheet)) {
-  var open_sheet = @sheet.take() else Worksheet(@entries)
-  make_change(edit open_sheet)
-  (slug, changed) = (@id.slug(), copy open_sheet.entries)
-  @sheet = open_sheet
-  if changed != @entries { @drawer.change(it => it.ledgers[slug] = changed) }
+  (slug, before) = (@id.slug(), copy @entries)
+  edit sheet = @sheets.get_or_insert(slug, Worksheet(before))
+  make_change(edit sheet)
+  changed = copy sheet.entries
+  if changed != before { @drawer.change(it => it.ledgers[slug] = changed) }
 }

@@ -178,6 +178,8 @@ test "a case can be solved when the browser has no room to save it" {
   tab.set_storage_full(true)
   solve_first_case(tab)
   expect tab.is_visible("Case closed")
+  for button in ["Erase all", "Next case", "Previous case", "Undo"] { tab.click(button) }
+  expect tab.is_visible("Case closed")
 }
 
 test "a damaged strike costs its own case, and no other" {

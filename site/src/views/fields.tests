@@ -51,6 +51,25 @@ test "the arrow keys lift only the strike that they end on" {
   expect tab.value("Rosa's car") == car and noted(tab, "Rosa", "struck").join("") == struck
 }
 
+test "keys start a new entry once another case has been open, or another tab has changed this one" {
+  set_time_limit(120s)
+  tab = open_tab("/?case=junior-2")
+  tab.click("Previous case")
+  tab.press_in("Rosa's car", "down")
+  if each(true, false) {
+    tab.back()
+    tab.forward()
+  } else {
+    tab.store(:local, "endless-elevator", `{"ledgers":{"junior-1":[{"car":6},{},{"car":0},{}]}}`)
+  }
+
+  ottos_car = tab.value("Otto's car")
+  tab.press_in("Rosa's car", "down")
+  expect (tab.value("Rosa's car"), tab.value("Otto's car")) == ("1", ottos_car)
+  tab.press("ctrl+z")
+  expect (tab.value("Rosa's car"), tab.value("Otto's car")) == ("0", ottos_car)
+}
+
 test "typing a missed floor keeps the strike on the plain one" {
   set_time_limit(120s)
   tab = open_tab("/")
