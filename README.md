@@ -37,7 +37,7 @@ strike it off, and again to lift the strike.
 - **Keys pressed in one field are one entry,** until the focus leaves it or the cards are changed
   some other way. The field takes each choice as the keys reach it, but only the one that they end
   on loses its strike, and one Undo takes them all back. Keys that end where they began are no step
-  of Undo. Each pick from the list with a mouse or a finger is an entry of its own.
+  of Undo. A pick from a list that's opened by a mouse or a finger is an entry of its own.
 - **A clerk's remaining journeys** are those that the elevator allows, that agree with the card's
   entries and that use nothing struck. Memories, other cards and the answer play no part. An
   unstruck choice that none of them has is dimmed, but can still be struck or written.

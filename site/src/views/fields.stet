@@ -25,6 +25,7 @@ view Picker(clerk: Int, field: Field) {
   live chosen: Int = @choices.find_where(it => desk.entries[clerk].is_written(it)) else unknown
 
   // The browser reports a change for each choice that the keys pass, just as for one that's picked.
+  // If a key opens the list, the field never hears it come up.
   var is_key_down = false
 
   fn choose(at: Int) {
@@ -55,6 +56,7 @@ view Picker(clerk: Int, field: Field) {
       on.change={choose(value)}
       on.keydown={@is_key_down = true}
       on.keyup={@is_key_down = false}
+      on.pointerdown={@is_key_down = false}
       on.blur={leave()}
     >
       <option value="{unknown}">"?"</option>

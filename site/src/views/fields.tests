@@ -70,6 +70,17 @@ test "keys start a new entry once another case has been open, or another tab has
   expect (tab.value("Rosa's car"), tab.value("Otto's car")) == ("0", ottos_car)
 }
 
+test "a pick with the mouse is an entry of its own, even if a key was never heard to come up" {
+  set_time_limit(120s)
+  tab = open_tab("/")
+  tab.focus("Rosa's car")
+  tab.key_down("down")
+  tab.fire_event("Rosa's car", "pointerdown")
+  tab.type("Rosa's car", "C")
+  tab.click("Undo")
+  expect tab.value("Rosa's car") == "0"
+}
+
 test "typing a missed floor keeps the strike on the plain one" {
   set_time_limit(120s)
   tab = open_tab("/")
