@@ -13,7 +13,21 @@ pub type Worksheet {
   typing: Typing? = none,
 }
   claim @history.max_steps > 0
-  claim if @typing is some(keys) { keys.before.size == @entries.size }
+  claim if @typing is some(keys) {
+    differ_only_in(keys.before, @entries, keys.clerk, keys.field)
+  }
+
+// Whether every field but this one has the same entry and the same strikes in both.
+spec fn differ_only_in(a: [Entry], b: [Entry], clerk: Int, field: Field) -> Bool {
+  a.size == b.size and every card in 0..a.size {
+    every choice: Choice {
+      if card != clerk or choice.field() != field {
+        a[card].is_written(choice) == b[card].is_written(choice)
+          and a[card].struck.has(choice) == b[card].struck.has(choice)
+      }
+    }
+  }
+}
 
 pub fn Worksheet.new(take entries: List<Entry>) -> Worksheet { Worksheet { entries } }
 
@@ -27,6 +41,8 @@ pub fn Worksheet.change(edit self, changed: [Entry]) {
 
 // The entries that the next key in this field starts from.
 fn Worksheet.before_keys(self, clerk: Int, field: Field) -> List<Entry> {
+  claim if @typing is none { result == @entries }
+
   if @typing is some(keys) and keys.clerk == clerk and keys.field == field {
     keys.before
   } else {
@@ -39,19 +55,16 @@ fn Worksheet.before_keys(self, clerk: Int, field: Field) -> List<Entry> {
 pub fn Worksheet.key_in(edit self, clerk: Int, field: Field, reached: Choice?) {
   require 0 <= clerk < @entries.size
   require if reached is some(choice) { choice.field() == field }
-  spec before = old @before_keys(clerk, field)
-
-  // So however many keys there are, the claims below compare with the card before the first.
-  claim @before_keys(clerk, field) == before
-  claim @entries.size == before.size
-  claim every other in 0..before.size { other == clerk or @entries[other] == before[other] }
+  claim differ_only_in(old @entries, @entries, clerk, field)
   claim every choice: Choice {
-    @entries[clerk].struck.has(choice) == (before[clerk].struck.has(choice) and reached != choice)
+    if choice.field() == field { @entries[clerk].is_written(choice) == (reached == choice) }
   }
 
+  // However many keys there are, the strikes are those from before the first, less this choice's.
+  spec before = old @before_keys(clerk, field)
+  claim @before_keys(clerk, field) == before
   claim every choice: Choice {
-    @entries[clerk].is_written(choice)
-      == if choice.field() == field { reached == choice } else { before[clerk].is_written(choice) }
+    @entries[clerk].struck.has(choice) == (before[clerk].struck.has(choice) and reached != choice)
   }
 
   if not (@typing is some(keys) and keys.clerk == clerk and keys.field == field) { @end_typing() }
