@@ -38,5 +38,6 @@ pub fn turn_to(tab: BrowserTab, tick: Int) {
 
 // Fills in a case's cards at a stroke, as another tab would, and empties every other case.
 pub fn store_cards(tab: BrowserTab, slug: Str, entries: List<Entry>) {
-  tab.store(:local, "endless-elevator", json.fill(`{"ledgers":?}`, Map.of([slug], it => (Text(it), entries))))
+  saved = json.fill(`{"ledgers":{"SLUG":?}}`, entries).replace("SLUG", slug)
+  tab.store(:local, "endless-elevator", saved)
 }
