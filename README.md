@@ -200,14 +200,16 @@ the deductions. The page won't show a case that fails.
 - Each case keeps its own Undo and Redo, until a reload or another tab's change to that case. That's
   tried with two tabs playing three cases at random.
 - In the timetable of each case's answer, no initial covers a letter or another initial.
-- The drawings, the controls, addresses, saving and the layout on a phone.
+- The rules for small windows are tried in up to 24 sizes, which include the smallest and those on
+  each side of the main changes of layout. The phones are Chromium's emulation of one.
+- The drawings, the controls, addresses and saving.
 
 ## The code
 
 | In site/src | What it has |
 |-|-|
 | rules/ | The elevator, the memories, the notes, Undo, the faint riders, the solver and the making of cases, with all of the claims. Start at shaft.stet, and end at puzzle.stet |
-| state/ | The open case with its entries and strikes, the slider, the picked clerk, the hint and the keys |
+| state/ | The open case with its entries and strikes, each case's Undo, the slider, the picked clerk, the hint and the keys |
 | views/ | The markup and the SVG, each with its style sheet |
 | The rest | The cast, the English, the picture's geometry and the cases' names |
 
@@ -221,6 +223,10 @@ next save. That can happen after a rollback, or in a tab that's been left open s
 
 The model elevator is rules/model.tests. Keep it apart from the rules, or one slip would change
 both.
+
+The picture and the toolbar are pinned over the cards, and their heights come from two variables in
+style.css. Anything that has to keep clear of them should go by those. windows.tests has the sizes
+that the layout is tested at, so add to it when you add a breakpoint.
 
 The page uses Stet's look, icons, tabs, dialog, tooltips, shortcuts and undo. It leaves out
 extra/data_table, since the entries are on cards beside the memories, and the timetable is a drawing

@@ -1,5 +1,8 @@
 # Reviews
 
+The four bugs below have since been fixed, and Erase all can now be undone after a look at another
+case. The other questions for the owner are still open.
+
 ## 2027-01-09, at 81bafa7
 
 One bug was found. Everything here was tried on the site that `stet build` makes, in Chromium.
