@@ -9,7 +9,7 @@ where they were going, including those who missed their floor and went over the 
     stet prove          # proves the claims
     stet release        # writes the site to site/dist
 
-It's written in Stet, whose pages are experimental. It has only been tried in Chromium.
+It's written in Stet, whose pages are experimental.
 
 ## How to play
 
@@ -204,6 +204,18 @@ the deductions. The page won't show a case that fails.
   each side of the main changes of layout. The phones are Chromium's emulation of one.
 - The drawings, the controls, addresses and saving.
 
+## Known limits
+
+- The page has only been tried in Chromium, and never on a real phone or with a screen reader.
+- Typing "Floor 3" over "Floor 4" can enter "Floor 3, missed". That's how the browser searches a list.
+- An entry can overwrite another tab's save to the same case, if this tab hasn't yet heard of it.
+- The page doesn't say when saved work can't be read. It keeps invalid JSON under the storage key
+  `endless-elevator.unread`, but doesn't offer it back.
+- A version of the page from before the notes drops every case's strikes when it saves, though it
+  keeps the entries. That can happen after a rollback, or in a tab that's been left open.
+- Three clerks who must be in one car get no objection until two of them have destinations.
+- The address can fall behind if a script changes case 20 times a second.
+
 ## The code
 
 | In site/src | What it has |
@@ -217,9 +229,6 @@ A case is made from its level and number alone, and shared addresses and saved e
 staying the same. So catalog.tests has fingerprints of all 1,500, and fails if a change to the code
 or to Stet's random numbers alters one. Mend the change, and not the fingerprints. The script in
 test/ compares them as JavaScript too, and `stet test --scripts` runs it.
-
-A page from before the notes still reads what this one saves, but drops every case's strikes at its
-next save. That can happen after a rollback, or in a tab that's been left open since before them.
 
 The model elevator is rules/model.tests. Keep it apart from the rules, or one slip would change
 both.
