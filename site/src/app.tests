@@ -1,5 +1,6 @@
 import test_tabs { css, open_tab, wait }
 import ./player { fill_in, solve_first_case }
+import ./windows
 
 with test_tabs
 
@@ -86,8 +87,7 @@ test "three clerks can't be put in one car" {
 
 test "the page fits a phone, and the slider stays in sight beside the last card" {
   set_time_limit(120s)
-  tab = open_tab("/?case=senior-1")
-  tab.resize(360, 740)
+  tab = windows.open("/?case=senior-1", 360, 740, has_touch: false)
   tab.type("Ugo's car", "A")
   expect not tab.overflows_horizontally(css("html"))
   expect 0.0 < tab.bounding_box("Turn the loop").y < 740.0

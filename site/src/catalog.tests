@@ -4,6 +4,7 @@ import codec
 import sha256
 import test_tabs { css, open_tab }
 import ./cast
+import ./player
 import ./rules/level { Level }
 import ./rules/memory { Detail }
 import ./rules/puzzle { Puzzle }
@@ -111,7 +112,7 @@ test "entries that were saved by the published page still close their case" with
       \{"boarded":3,"car":2,"destination":\{"floor":4,"is_missed":true}}]}}
     """
   tab = open_tab("/?case=chief-9")
-  tab.store(:local, "endless-elevator", saved)
+  player.store(tab, saved)
   tab.visit("/")
   expect tab.address() == "/?case=junior-1" and tab.is_visible("Case closed")
   for clerk in 0..4 { tab.click("{cast.name(clerk)}'s notes") }

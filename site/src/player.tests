@@ -1,12 +1,35 @@
 // What the page tests do as a player would.
 import json
 import test_tabs { BrowserTab, css }
-import ./rules/ledger { Entry }
+import ./rules/ledger { Entry, Field }
+import ./wording
 
 pub fn fill_in(tab: BrowserTab, name: Str, time: Str, car: Str, destination: Str) {
   tab.type("{name}'s time", time)
   tab.type("{name}'s car", car)
   tab.type("{name}'s destination", destination)
+}
+
+// The words that a field shows, such as "Floor 4, missed", or "?" while it's blank.
+pub fn shown(tab: BrowserTab, field: Str) -> Text {
+  [words] = tab.texts(field) else panic("there isn't just one field called {field}")
+  words
+}
+
+// What a clerk's time, car and destination show.
+pub fn filled_in(tab: BrowserTab, name: Str) -> List<Text> {
+  ["time", "car", "destination"].map(field => shown(tab, "{name}'s {field}"))
+}
+
+// What a field should show for this card.
+pub fn words_for(entry: Entry, field: Field) -> Text {
+  words = match field {
+    :time => entry.boarded.map(tick => wording.time(tick))
+    :car => entry.car.map(car => wording.letter(car))
+    :destination => entry.destination.map(wording.destination)
+  }
+
+  words else "?"
 }
 
 // The first case's answer, worked out by hand from its memories.
@@ -36,8 +59,17 @@ pub fn turn_to(tab: BrowserTab, tick: Int) {
   test_tabs.wait(2s)
 }
 
+// Saved work depends on this key, so the tests don't take it from the code.
+const storage_key = "endless-elevator"
+
+pub fn stored(tab: BrowserTab) -> Text? { tab.stored(:local, storage_key) }
+
+// Replaces all that's saved, as another tab would. This tab is told unless `is_heard` is false.
+pub fn store(tab: BrowserTab, saved: Str, is_heard: Bool = true) {
+  tab.store(:local, storage_key, saved, is_heard: is_heard)
+}
+
 // Fills in a case's cards at a stroke, as another tab would, and empties every other case.
 pub fn store_cards(tab: BrowserTab, slug: Str, entries: List<Entry>) {
-  saved = json.fill(`{"ledgers":{"SLUG":?}}`, entries).replace("SLUG", slug)
-  tab.store(:local, "endless-elevator", saved)
+  store(tab, json.fill(`{"ledgers":{"SLUG":?}}`, entries).replace("SLUG", slug))
 }

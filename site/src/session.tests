@@ -51,16 +51,6 @@ fn Notebook.write(edit self, entries: [Entry]) {
   @future.clear()
 }
 
-fn choice(entry: Entry, field: Field) -> Text {
-  shown = match field {
-    :time => entry.boarded.map(tick => wording.time(tick))
-    :car => entry.car.map(car => wording.letter(car))
-    :destination => entry.destination.map(wording.destination)
-  }
-
-  shown else "?"
-}
-
 fn play(tab: BrowserTab, mystery: Puzzle, edit book: Notebook, move: Move) {
   var entries = copy book.entries
   match move {
@@ -101,7 +91,7 @@ fn play(tab: BrowserTab, mystery: Puzzle, edit book: Notebook, move: Move) {
   }
 
   if move is :guess(clerk, field, _) | :blank(clerk, field) {
-    tab.type("{cast.name(clerk)}'s {field.name}", choice(entries[clerk], field))
+    tab.type("{cast.name(clerk)}'s {field.name}", player.words_for(entries[clerk], field))
   }
 
   book.write(entries)
@@ -119,9 +109,8 @@ fn expect_to_show(tab: BrowserTab, mystery: Puzzle, book: Notebook) {
   )
 
   for clerk, entry in entries {
-    goal = office.destinations(clerk).find_where(it => entry.destination == it)
-    expect Field.all.map(field => tab.value("{cast.name(clerk)}'s {field.name}"))
-      == ["{entry.boarded else -1}", "{entry.car else -1}", "{goal else -1}"]
+    expect player.filled_in(tab, cast.name(clerk))
+      == Field.all.map(field => player.words_for(entry, field))
   }
 
   expect_notes_to_show(tab, mystery, entries)

@@ -2,11 +2,14 @@
 // to write, so a case is often changed and then changed back.
 import random { Rng }
 import test_tabs { BrowserTab, open_tab }
+import ./player { shown, store }
 
-// Only Otto's and Pia's times are written, and a blank is -1.
-type Times = (Int, Int)
+// Only Otto's and Pia's times are written.
+type Times = (Text, Text)
 
-const blank: Times = (-1, -1)
+const blank: Times = ("?", "?")
+
+fn times_in(tab: BrowserTab) -> Times { (shown(tab, "Otto's time"), shown(tab, "Pia's time")) }
 
 data Steps { past: List<Times> = [], future: List<Times> = [] }
 
@@ -39,12 +42,12 @@ fn Player.play(edit self, times: Times, edit rng: Rng) -> Times {
       changed = blank
     }
     13..=15 => {
-      changed.0 = rng.below(2)
-      @tab.type("Otto's time", "9:0{changed.0}")
+      changed.0 = "9:0{rng.below(2)}"
+      @tab.type("Otto's time", changed.0)
     }
     16..=18 => {
-      changed.1 = rng.below(2)
-      @tab.type("Pia's time", "9:0{changed.1}")
+      changed.1 = "9:0{rng.below(2)}"
+      @tab.type("Pia's time", changed.1)
     }
     else => {
       @tab.reload()
@@ -70,8 +73,8 @@ test "each case keeps its Undo and Redo, until a reload or another tab's change"
     cases[at] = times
 
     for one in players {
-      (tab, shown, steps) = (one.tab, cases[one.at], one.steps[one.at])
-      expect (tab.value("Otto's time"), tab.value("Pia's time")) == ("{shown.0}", "{shown.1}")
+      (tab, steps) = (one.tab, one.steps[one.at])
+      expect times_in(tab) == cases[one.at]
       expect tab.is_disabled("Undo") == steps.past.is_empty()
       expect tab.is_disabled("Redo") == steps.future.is_empty()
     }
@@ -84,12 +87,12 @@ test "Undo and Redo keep another tab's work, even before this one has heard of i
   for time in ["9:00", "9:01"] { tab.type("Otto's time", time) }
   tab.click("Undo")
   theirs = `{"ledgers":{"junior-1":[{"boarded":0},{"boarded":5},{},{}]}}`
-  tab.store(:local, "endless-elevator", theirs, is_heard: false)
+  store(tab, theirs, is_heard: false)
   if each(true, false) {
     for button in ["Next case", "Previous case"] { tab.click(button) }
   }
 
   tab.press(each("ctrl+z", "ctrl+shift+z"))
-  expect (tab.value("Otto's time"), tab.value("Pia's time")) == ("0", "5")
+  expect times_in(tab) == ("9:00", "9:05")
   expect tab.is_disabled("Undo") and tab.is_disabled("Redo")
 }

@@ -1,6 +1,5 @@
 // The browser changes a field at every key. This mixes keys at random with everything else that
 // can change a card or move the focus, and compares the card with what the player meant.
-import json
 import random { Rng }
 import test_tabs { BrowserTab, open_tab }
 import ./player
@@ -90,19 +89,18 @@ test "keys in one field do just what picking their last choice would have" with 
   var rng = random.new(each(1..=3))
   office = Puzzle(:junior, 1).office
   offers = Field.all.map(field => ledger.choices(office, rosa, field))
-  var model = Model { pad: Pad { card: ledger.blank(office)[rosa] } }
-  for choice in offers.flat_map(offered => offered) { model.pad.card.toggle_strike(choice) }
+  var entries = ledger.blank(office)
+  for choice in offers.flat_map(offered => offered) { entries[rosa].toggle_strike(choice) }
+  var model = Model { pad: Pad { card: entries[rosa] } }
   tab = open_tab("/")
-  saved = json.fill(`{"ledgers":{"junior-1":[{},{},?,{}]}}`, model.pad.card)
-  tab.store(:local, "endless-elevator", saved)
+  player.store_cards(tab, "junior-1", entries)
   tab.click("Rosa's notes")
 
   for step in 0..60 {
     at = step / 10 % 3
     play(tab, edit model, Field.all[at], offers[at], edit rng)
     card = model.pad.card
-    expect Field.all.map(field => tab.value("Rosa's {field.name}"))
-      == offers.map(offered => "{position(card, offered)}")
+    expect player.filled_in(tab, "Rosa") == Field.all.map(field => player.words_for(card, field))
     expect player.noted(tab, "Rosa", "struck")
       == offers.flat_map(offered => offered.filter(it => card.struck.has(it))).map(wording.choice)
     expect tab.is_disabled("Undo") == model.pad.past.is_empty()

@@ -1,6 +1,6 @@
 import test_tabs { css, open_tab }
 import ../rules/level { Level }
-import ../player { fill_in, noted, solve_first_case, strike, turn_to }
+import ../player { fill_in, noted, shown, solve_first_case, store, strike, turn_to }
 
 with test_tabs
 
@@ -102,7 +102,7 @@ test "Erase all can still be undone after a look at another case, which has its 
   tab.click("Undo")
   expect tab.texts(css("#card-rosa .route")) == ["Floor 1 to 4, out at 9:05"]
   tab.forward()
-  expect tab.value("Otto's time") == "0"
+  expect shown(tab, "Otto's time") == "9:00"
   tab.click("Undo")
   expect tab.count(css("select.blank")) == 18
 }
@@ -113,7 +113,7 @@ test "another tab's change clears a case's Undo and Redo while a different case 
   tab.click("Next case")
   open_tab("/?case=junior-1").type("Pia's time", "9:05")
   tab.back()
-  expect (tab.value("Rosa's time"), tab.value("Pia's time")) == ("2", "5")
+  expect (shown(tab, "Rosa's time"), shown(tab, "Pia's time")) == ("9:02", "9:05")
   expect tab.is_disabled("Undo") and tab.is_disabled("Redo")
 }
 
@@ -135,10 +135,10 @@ test "another tab clears Undo and Redo just when it changes this case's entries"
 
 test "saved entries that don't belong to the case are set aside" {
   tab = open_tab("/")
-  tab.store(:local, "endless-elevator", `{"ledgers":{"junior-1":[{"car":9},{},{},{}]}}`)
+  store(tab, `{"ledgers":{"junior-1":[{"car":9},{},{},{}]}}`)
   expect tab.count(css("select.blank")) == 11
   stray = each(`{"car":10}`, `{"boarded":6}`, `{"destination":{"floor":9}}`, `{"car":1},{}`, `7`)
-  tab.store(:local, "endless-elevator", `{"ledgers":{"junior-1":[` + stray + `,{},{},{}]}}`)
+  store(tab, `{"ledgers":{"junior-1":[` + stray + `,{},{},{}]}}`)
   tab.reload()
   expect tab.count(css("select.blank")) == 12
 }
@@ -146,9 +146,9 @@ test "saved entries that don't belong to the case are set aside" {
 test "a value that can't be read in one case doesn't blank another" {
   tab = open_tab("/")
   saved = `{"ledgers":{"junior-1":[{"car":9},{},{},{}],"junior-2":[{"car":99},{},{},{}]}}`
-  tab.store(:local, "endless-elevator", saved)
+  store(tab, saved)
   tab.reload()
-  expect tab.value("Otto's car") == "9"
+  expect shown(tab, "Otto's car") == "J"
 }
 
 test "whatever is stored beside a case's entries, they outlast saves and reloads" {
@@ -165,12 +165,12 @@ test "whatever is stored beside a case's entries, they outlast saves and reloads
   odd = each("null", "99", `"x"`, "[1.5]", `{"floor":true}`)
   saved = layout.replace("ODD", odd).replace("MINE", `"junior-1":[{"car":9},{},{},{}]`)
   tab = open_tab("/?case=junior-2")
-  tab.store(:local, "endless-elevator", saved)
+  store(tab, saved)
   tab.type("Rosa's car", "D")
   tab.reload()
-  expect tab.value("Rosa's car") == "3"
+  expect shown(tab, "Rosa's car") == "D"
   tab.click("Previous case")
-  expect tab.value("Otto's car") == "9"
+  expect shown(tab, "Otto's car") == "J"
 }
 
 test "a case can be solved when the browser has no room to save it" {
@@ -187,12 +187,8 @@ test "a damaged strike costs its own case, and no other" {
   tab = open_tab("/")
   saved =
     `{"ledgers":{"junior-1":[{"car":9,"struck":STRUCK},{},{},{}],"junior-2":[{"car":3},{},{},{}]}}`
-  tab.store(
-    :local,
-    "endless-elevator",
-    saved.replace("STRUCK", `[{"time":5},{"car":8},{"to":{"floor":3}}]`),
-  )
-  expect tab.value("Otto's car") == "9"
+  store(tab, saved.replace("STRUCK", `[{"time":5},{"car":8},{"to":{"floor":3}}]`))
+  expect shown(tab, "Otto's car") == "J"
 
   // The last is both written and struck.
   damaged = each(
@@ -204,12 +200,12 @@ test "a damaged strike costs its own case, and no other" {
     `[{"to":{"floor":4}}]`,
     `[{"car":9}]`,
   )
-  tab.store(:local, "endless-elevator", saved.replace("STRUCK", damaged))
+  store(tab, saved.replace("STRUCK", damaged))
   tab.reload()
   expect tab.count(css("select.blank")) == 12 and tab.is_disabled("Erase all")
   tab.type("Rosa's car", "C")
   tab.click("Next case")
-  expect tab.value("Otto's car") == "3"
+  expect shown(tab, "Otto's car") == "D"
 }
 
 // Chromium keeps five binary megabytes for a site.

@@ -1,6 +1,6 @@
 import test_tabs { css, open_tab, wait }
 import ../cast { Clerk }
-import ../player { solve_first_case, store_cards }
+import ../player { shown, solve_first_case, store_cards, stored }
 import ../rules/ledger { Entry }
 import ../rules/puzzle { Puzzle }
 import ../windows
@@ -37,7 +37,7 @@ test "a report that was put away comes back when a case next closes, or another 
   expect not tab.is_visible("Case closed") and tab.count(css(".memory.fits")) == 6
   if each(true, false) {
     tab.click("Undo")
-    expect tab.value("Otto's destination") == "-1"
+    expect shown(tab, "Otto's destination") == "?"
     tab.click("Redo")
   } else {
     tab.click("Next case")
@@ -59,9 +59,9 @@ test "on a small phone, the report comes into sight, and can be put away to get 
   expect windows.is_within(stamp, windows.whole(width, height))
   expect not stamp.overlaps(tab.bounding_box(css(".stage")))
 
-  saved = tab.stored(:local, "endless-elevator")
+  saved = stored(tab)
   tab.tap("Put the report away")
-  expect tab.stored(:local, "endless-elevator") == saved
+  expect stored(tab) == saved
 
   // These steps fail if anything is in the way.
   for who in Clerk.all {

@@ -1,5 +1,5 @@
 import test_tabs { BrowserTab, css, open_tab, wait }
-import ../player { fill_in, noted, strike, turn_to }
+import ../player { fill_in, noted, shown, strike, turn_to }
 import ../windows
 
 with test_tabs
@@ -25,18 +25,18 @@ test "stepping in lifts both strikes, as one step of Undo, and striking one empt
   strike(tab, "Rosa", ["9:02", "C"])
   turn_to(tab, 2)
   tab.click("Into C ▲")
-  expect rosas_card(tab) == ("2", "2", [])
+  expect rosas_card(tab) == ("9:02", "C", [])
   tab.click("Undo")
-  expect rosas_card(tab) == ("-1", "-1", ["9:02", "C"])
+  expect rosas_card(tab) == ("?", "?", ["9:02", "C"])
   tab.click("Redo")
   strike(tab, "Rosa", ["9:02"])
-  expect rosas_card(tab) == ("-1", "2", ["9:02"])
+  expect rosas_card(tab) == ("?", "C", ["9:02"])
   tab.click("Undo")
-  expect rosas_card(tab) == ("2", "2", [])
+  expect rosas_card(tab) == ("9:02", "C", [])
 }
 
 fn rosas_card(tab: BrowserTab) -> (Text, Text, List<Text>) {
-  (tab.value("Rosa's time"), tab.value("Rosa's car"), noted(tab, "Rosa", "struck"))
+  (shown(tab, "Rosa's time"), shown(tab, "Rosa's car"), noted(tab, "Rosa", "struck"))
 }
 
 test "stepping out lifts that destination's strike, and keeps the others" {
@@ -93,7 +93,7 @@ test "on a small phone, “Step out” keeps to the picture's side, and off the 
   expect (tab.bounding_box("Sami's time").y - tab.bounding_box("Step out").y).abs() < 1.0
   tab.finger_down("Sami's time", 2.0, 22.0)
   tab.finger_up()
-  expect tab.is_focused("Sami's time") and tab.value("Sami's destination") == "5"
+  expect tab.is_focused("Sami's time") and shown(tab, "Sami's destination") == "Floor 4, missed"
   tab.press("escape")
   tab.tap("Step out")
   expect tab.texts(css(".picked .route")) == ["Floor 2 to 3, out at 9:04"]

@@ -1,5 +1,4 @@
-import json
-import test_tabs { BrowserTab, css, open_tab }
+import test_tabs { BrowserTab, css }
 import ../player
 import ../rules/hint
 import ../rules/ledger { Entry }
@@ -10,8 +9,7 @@ with test_tabs
 
 test "a field that's tabbed to isn't left behind the hint" {
   set_time_limit(120s)
-  tab = open_tab("/?case=chief-1")
-  tab.resize(1280, 720)
+  tab = windows.open("/?case=chief-1", 1280, 720, has_touch: false)
   tab.click("Hint")
   for _ in 0..9 { tab.press("tab") }
   expect tab.is_focused("Rosa's time")
@@ -23,13 +21,11 @@ test "nothing that's pinned to the window covers the field or the note that has 
   set_time_limit(120s)
   (width, height, pinned_above) =
     each((1280, 720, ".toolbar"), (1024, 600, ".toolbar"), (390, 800, ".stage"))
-  tab = open_tab("/?case=chief-1")
-  tab.resize(width, height)
+  tab = windows.open("/?case=chief-1", width, height, has_touch: false)
   if each(true, false) {
     tab.click("Hint")
   } else {
-    answer = Puzzle(:chief, 1).answer.map(Entry.describing)
-    tab.store(:local, "endless-elevator", json.fill(`{"ledgers":{"chief-1":?}}`, answer))
+    player.store_cards(tab, "chief-1", Puzzle(:chief, 1).answer.map(Entry.describing))
   }
 
   // Each card has three fields and a Notes button, and Pia's open notes have 34 choices.

@@ -1,5 +1,5 @@
 import test_tabs { BrowserTab, css, open_tab }
-import ../player { noted, strike }
+import ../player { noted, shown, store, strike }
 
 with test_tabs
 
@@ -31,24 +31,24 @@ test "typing a time keeps the strikes that it passes, and is one step of Undo" {
   struck: List<Text> = ["9:00", "9:01", "9:04", "9:05"]
   strike(tab, "Rosa", struck)
   spell(tab, "Rosa's time", "9:02")
-  expect tab.value("Rosa's time") == "2" and noted(tab, "Rosa", "struck") == struck
+  expect shown(tab, "Rosa's time") == "9:02" and noted(tab, "Rosa", "struck") == struck
   tab.click("Undo")
-  expect tab.value("Rosa's time") == "-1" and noted(tab, "Rosa", "struck") == struck
+  expect shown(tab, "Rosa's time") == "?" and noted(tab, "Rosa", "struck") == struck
   tab.click("Redo")
-  expect tab.value("Rosa's time") == "2"
+  expect shown(tab, "Rosa's time") == "9:02"
   tab.reload()
   tab.click("Rosa's notes")
-  expect tab.value("Rosa's time") == "2" and noted(tab, "Rosa", "struck") == struck
+  expect shown(tab, "Rosa's time") == "9:02" and noted(tab, "Rosa", "struck") == struck
 }
 
 test "the arrow keys lift only the strike that they end on" {
   set_time_limit(120s)
   tab = open_tab("/")
   strike(tab, "Rosa", ["A", "B", "D", "E", "F"])
-  (last_key, car, struck) = each(("down", "2", "ABDEF"), ("tab", "1", "ADEF"))
+  (last_key, car, struck) = each(("down", "C", "ABDEF"), ("tab", "B", "ADEF"))
   tab.focus("Rosa's car")
   for key in ["down", "down", last_key] { tab.press(key) }
-  expect tab.value("Rosa's car") == car and noted(tab, "Rosa", "struck").join("") == struck
+  expect shown(tab, "Rosa's car") == car and noted(tab, "Rosa", "struck").join("") == struck
 }
 
 test "keys start a new entry once another case has been open, or another tab has changed this one" {
@@ -60,14 +60,14 @@ test "keys start a new entry once another case has been open, or another tab has
     tab.back()
     tab.forward()
   } else {
-    tab.store(:local, "endless-elevator", `{"ledgers":{"junior-1":[{"car":6},{},{"car":0},{}]}}`)
+    store(tab, `{"ledgers":{"junior-1":[{"car":6},{},{"car":0},{}]}}`)
   }
 
-  ottos_car = tab.value("Otto's car")
+  ottos_car = shown(tab, "Otto's car")
   tab.press_in("Rosa's car", "down")
-  expect (tab.value("Rosa's car"), tab.value("Otto's car")) == ("1", ottos_car)
+  expect (shown(tab, "Rosa's car"), shown(tab, "Otto's car")) == ("B", ottos_car)
   tab.press("ctrl+z")
-  expect (tab.value("Rosa's car"), tab.value("Otto's car")) == ("0", ottos_car)
+  expect (shown(tab, "Rosa's car"), shown(tab, "Otto's car")) == ("A", ottos_car)
 }
 
 test "a pick with the mouse is an entry of its own, even if a key was never heard to come up" {
@@ -78,7 +78,7 @@ test "a pick with the mouse is an entry of its own, even if a key was never hear
   tab.fire_event("Rosa's car", "pointerdown")
   tab.type("Rosa's car", "C")
   tab.click("Undo")
-  expect tab.value("Rosa's car") == "0"
+  expect shown(tab, "Rosa's car") == "A"
 }
 
 test "typing a missed floor keeps the strike on the plain one" {
@@ -87,5 +87,6 @@ test "typing a missed floor keeps the strike on the plain one" {
   struck: List<Text> = ["Floor 1", "Floor 3", "Floor 4", "Floor 1, missed", "Floor 3, missed"]
   strike(tab, "Sami", struck)
   spell(tab, "Sami's destination", "Floor 4, missed")
-  expect tab.value("Sami's destination") == "5" and noted(tab, "Sami", "struck") == struck
+  expect shown(tab, "Sami's destination") == "Floor 4, missed"
+    and noted(tab, "Sami", "struck") == struck
 }

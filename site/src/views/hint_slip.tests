@@ -1,5 +1,5 @@
 import test_tabs { css, open_tab }
-import ../player { fill_in, noted, strike }
+import ../player { fill_in, noted, shown, strike }
 
 with test_tabs
 
@@ -14,7 +14,7 @@ test "a hint first says where to look, then gives the answer, and then writes it
   tab.click("Tell me")
   expect tab.texts(css(".hint strong")) == ["That leaves only car D."]
   tab.click("Write it in")
-  expect tab.value("Pia's car") == "3" and tab.count(css(".hint")) == 0
+  expect shown(tab, "Pia's car") == "D" and tab.count(css(".hint")) == 0
   tab.click("Undo")
   expect tab.count(css("select.blank")) == 12
 }
@@ -48,7 +48,7 @@ test "a hint points out a wrong entry before anything else, and rubs out only th
   tab.click("Hint")
   expect tab.texts(css(".hint h3")) == ["Rosa's destination isn't right."]
   tab.click("Rub it out")
-  expect tab.count(css("#card-rosa .blank")) == 1 and tab.value("Rosa's destination") == "-1"
+  expect tab.count(css("#card-rosa .blank")) == 1 and shown(tab, "Rosa's destination") == "?"
 }
 
 test "a hint goes when it's dismissed, an entry changes or another case is opened" {
@@ -73,7 +73,8 @@ test "a hint reasons from the strikes" {
   tab.click("Tell me")
   expect tab.texts(css(".hint strong")) == ["That leaves only floor 4 (missed)."]
   tab.click("Write it in")
-  expect tab.value("Sami's destination") == "5" and noted(tab, "Sami", "struck").size == 5
+  expect shown(tab, "Sami's destination") == "Floor 4, missed"
+    and noted(tab, "Sami", "struck").size == 5
 }
 
 // Without the strike, the first memory leaves floor 2 as well.

@@ -1,5 +1,6 @@
-import test_tabs { css, open_blank_tab, open_tab, wait }
-import ../player { fill_in, noted, strike }
+import test_tabs { css, open_tab, wait }
+import ../player { fill_in, noted, shown, strike }
+import ../windows
 
 with test_tabs
 
@@ -90,7 +91,7 @@ test "a dimmed choice can be struck, and writing it in a field lifts just its st
   tab = open_tab("/")
   strike(tab, "Rosa", ["9:00", "J"])
   tab.type("Rosa's car", "J")
-  expect tab.value("Rosa's car") == "9" and noted(tab, "Rosa", "struck") == ["9:00"]
+  expect shown(tab, "Rosa's car") == "J" and noted(tab, "Rosa", "struck") == ["9:00"]
   tab.type("Rosa's car", "?")
   expect noted(tab, "Rosa", "struck") == ["9:00"]
 }
@@ -110,10 +111,7 @@ test "the keyboard strikes and lifts, and a screen reader hears how each choice 
 
 test "a Chief card's notes fit under the picture on a phone, and take a finger" {
   set_time_limit(120s)
-  tab = open_blank_tab()
-  tab.add_touch_screen()
-  tab.resize(360, 740)
-  tab.visit("/?case=chief-1")
+  tab = windows.open("/?case=chief-1", 360, 740)
   tab.tap("Pia's notes")
 
   // A test scrolls in no time, and two instant taps on one spot would count as a double tap.
@@ -132,8 +130,7 @@ test "a Chief card's notes fit under the picture on a phone, and take a finger" 
 
 test "an objection doesn't move the choice that brought it" {
   set_time_limit(120s)
-  tab = open_tab("/")
-  tab.resize(each(360, 1280), 800)
+  tab = windows.open("/", each(360, 1280), 800, has_touch: false)
   strike(tab, "Rosa", ["A", "B", "C", "D", "E"])
   depth = tab.bounding_box("Strike Rosa's car F").y - tab.bounding_box(css("#card-rosa")).y
   strike(tab, "Rosa", ["F"])

@@ -1,5 +1,6 @@
 import test_tabs { BrowserTab, css, open_tab }
 import ../player { fill_in, solve_first_case, strike, turn_to }
+import ../windows
 
 with test_tabs
 
@@ -150,8 +151,7 @@ test "a tag stands in for a faint rider, who waits, for just as long as their ca
 
 test "on a phone, a faint rider is back after a reload, and leaves the car's letter clear" {
   set_time_limit(120s)
-  tab = open_tab("/?case=chief-7")
-  tab.resize(360, 740)
+  tab = windows.open("/?case=chief-7", 360, 740, has_touch: false)
   fill_in(tab, "Pia", "9:02", "N", "?")
   tab.reload()
   expect seen(tab, "pia", 5) == "riding (-12.5 -420.0)"
