@@ -15,6 +15,19 @@ test "each level has its own building, and changing case rewinds the loop" {
   expect tab.address() == "/?case=senior-6" and tab.texts(css("h2")) == ["Case 6"]
 }
 
+test "the cases come round again, and changing case keeps the picture and the case's number" {
+  tab = open_tab("/")
+  tab.click("Timetable")
+  turn_to(tab, 5)
+  tab.click("Previous case")
+  expect tab.address() == "/?case=junior-500"
+  expect tab.is_visible(css(".timetable")) and tab.texts(css(".clock")) == ["9:00"]
+  tab.click("Senior")
+  expect tab.address() == "/?case=senior-500"
+  tab.click("Next case")
+  expect tab.address() == "/?case=senior-1"
+}
+
 test "an address that names no case opens the first" {
   expect open_tab("/?case=chief-0").address() == "/?case=junior-1"
 }
@@ -141,6 +154,17 @@ test "saved entries that don't belong to the case are set aside" {
   store(tab, `{"ledgers":{"junior-1":[` + stray + `,{},{},{}]}}`)
   tab.reload()
   expect tab.count(css("select.blank")) == 12
+}
+
+test "if what's stored isn't JSON, the cards start blank, and new entries are saved" {
+  tab = open_tab("/")
+  tab.type("Rosa's time", "9:02")
+  store(tab, "not json")
+  tab.reload()
+  expect tab.count(css("select.blank")) == 12
+  tab.type("Pia's car", "D")
+  tab.reload()
+  expect shown(tab, "Pia's car") == "D"
 }
 
 test "a value that can't be read in one case doesn't blank another" {

@@ -1,5 +1,5 @@
 import test_tabs { BrowserTab, css, open_tab, wait }
-import ../player { fill_in, noted, shown, strike, turn_to }
+import ../player { fill_in, filled_in, noted, shown, strike, turn_to }
 import ../windows
 
 with test_tabs
@@ -37,6 +37,18 @@ test "stepping in lifts both strikes, as one step of Undo, and striking one empt
 
 fn rosas_card(tab: BrowserTab) -> (Text, Text, List<Text>) {
   (shown(tab, "Rosa's time"), shown(tab, "Rosa's car"), noted(tab, "Rosa", "struck"))
+}
+
+test "stepping into another car keeps the destination, even one that the car is heading away from" {
+  tab = open_tab("/")
+  fill_in(tab, "Sami", "9:03", "C", "Floor 4, missed")
+  turn_to(tab, 4)
+  tab.click("Into H ▼")
+  expect filled_in(tab, "Sami") == ["9:04", "H", "Floor 4, missed"]
+  expect tab.texts(css("#card-sami .problem"))
+    == ["That car is going the wrong way. Clerks set off toward their floor."]
+  tab.click("Undo")
+  expect tab.texts(css("#card-sami .route")) == ["Floor 2 over the top to 4, out at 9:07"]
 }
 
 test "stepping out lifts that destination's strike, and keeps the others" {

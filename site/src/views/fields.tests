@@ -1,5 +1,5 @@
 import test_tabs { BrowserTab, css, open_tab }
-import ../player { noted, shown, store, strike }
+import ../player { noted, shown, solve_first_case, store, strike }
 
 with test_tabs
 
@@ -89,4 +89,36 @@ test "typing a missed floor keeps the strike on the plain one" {
   spell(tab, "Sami's destination", "Floor 4, missed")
   expect shown(tab, "Sami's destination") == "Floor 4, missed"
     and noted(tab, "Sami", "struck") == struck
+}
+
+fn can_undo_and_redo(tab: BrowserTab) -> (Bool, Bool) {
+  (tab.is_enabled("Undo"), tab.is_enabled("Redo"))
+}
+
+test "keys that end where they began are no step of Undo, and cost no Redo" {
+  set_time_limit(120s)
+  tab = open_tab("/")
+  tab.type("Rosa's time", "9:02")
+  tab.click("Undo")
+  tab.press_in("Otto's car", "down")
+  expect shown(tab, "Otto's car") == "A" and can_undo_and_redo(tab) == (true, false)
+  for key in ["up", "tab"] { tab.press(key) }
+  expect shown(tab, "Otto's car") == "?" and can_undo_and_redo(tab) == (false, true)
+  tab.click("Redo")
+  expect shown(tab, "Rosa's time") == "9:02"
+}
+
+test "keys that pass the answer close the case and open it again, and are still one step of Undo" {
+  set_time_limit(120s)
+  tab = open_tab("/")
+  solve_first_case(tab)
+  tab.type("Otto's car", "F")
+  tab.press_in("Otto's car", "down")
+  expect shown(tab, "Otto's car") == "G" and tab.is_visible("Case closed")
+  tab.press("down")
+  expect shown(tab, "Otto's car") == "H" and not tab.is_visible("Case closed")
+  expect tab.texts(css("#card-otto .problem"))
+    == ["At 9:01 the cars at floor 4 are I and G, not H."]
+  tab.click("Undo")
+  expect shown(tab, "Otto's car") == "F"
 }

@@ -149,6 +149,22 @@ test "a tag stands in for a faint rider, who waits, for just as long as their ca
   expect tab.count(css(".ticket")) == 0
 }
 
+test "of three faint riders in one car, the last in has only a tag, and no card is objected to" {
+  tab = open_tab("/")
+  for (name, time) in [("Rosa", "9:02"), ("Sami", "9:03"), ("Pia", "9:04")] {
+    fill_in(tab, name, time, "C", "?")
+  }
+
+  expect tab.count(css(".problem")) == 0
+  expect tab.texts(css(".tally")) == ["0 of 4 journeys settled"]
+  for tick in 0..=12 {
+    turn_to(tab, tick)
+    expect ["rosa", "sami", "pia"].map(name => tab.count(css(".rider-{name}.faint-rider")) == 1)
+      == [2 <= tick <= 9, 3 <= tick <= 8, false]
+    expect tab.texts(css(".ticket")).join(" ") == if 4 <= tick <= 7 { "P?" } else { "" }
+  }
+}
+
 test "on a phone, a faint rider is back after a reload, and leaves the car's letter clear" {
   set_time_limit(120s)
   tab = windows.open("/?case=chief-7", 360, 740, has_touch: false)
