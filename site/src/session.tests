@@ -3,6 +3,7 @@
 import random { Rng }
 import test_tabs { BrowserTab, css, open_tab }
 import ./cast
+import ./notebook { Notebook }
 import ./player
 import ./rules/hint
 import ./rules/journey { Journey }
@@ -42,17 +43,8 @@ fn any_move(mystery: Puzzle, edit rng: Rng) -> Move {
   }
 }
 
-// What the player should have in front of them.
-data Notebook { entries: List<Entry>, past: List<List<Entry>> = [], future: List<List<Entry>> = [] }
-
-fn Notebook.write(edit self, entries: [Entry]) {
-  if entries == @entries { return }
-  @past.push(replace(edit @entries, entries))
-  @future.clear()
-}
-
-fn play(tab: BrowserTab, mystery: Puzzle, edit book: Notebook, move: Move) {
-  var entries = copy book.entries
+fn play(tab: BrowserTab, mystery: Puzzle, edit book: Notebook<List<Entry>>, move: Move) {
+  var entries = copy book.now
   match move {
     :guess(clerk, field, ride) => entries[clerk].fill(field, ride)
     :blank(clerk, field) => entries[clerk].erase(field)
@@ -69,18 +61,18 @@ fn play(tab: BrowserTab, mystery: Puzzle, edit book: Notebook, move: Move) {
     }
     :erase_all => {
       entries = ledger.blank(mystery.office)
-      if entries != book.entries { tab.click("Erase all") }
+      if entries != book.now { tab.click("Erase all") }
     }
     :undo => {
-      book.future.push(replace(edit book.entries, book.past.pop() else return))
-      return tab.click("Undo")
+      if book.undo() { tab.click("Undo") }
+      return
     }
     :redo => {
-      book.past.push(replace(edit book.entries, book.future.pop() else return))
-      return tab.click("Redo")
+      if book.redo() { tab.click("Redo") }
+      return
     }
     :reload => {
-      book = Notebook { entries }
+      book = Notebook { now: entries }
       return tab.reload()
     }
     :visit_next_case => {
@@ -97,8 +89,8 @@ fn play(tab: BrowserTab, mystery: Puzzle, edit book: Notebook, move: Move) {
   book.write(entries)
 }
 
-fn expect_to_show(tab: BrowserTab, mystery: Puzzle, book: Notebook) {
-  (office, entries) = (mystery.office, book.entries)
+fn expect_to_show(tab: BrowserTab, mystery: Puzzle, book: Notebook<List<Entry>>) {
+  (office, entries) = (mystery.office, book.now)
   settled = ledger.settled_journeys(office, entries)
   marks = verdict.marks(office, mystery.memories, entries)
   clerks = [0, 1, 2, 3]
@@ -127,8 +119,7 @@ fn expect_to_show(tab: BrowserTab, mystery: Puzzle, book: Notebook) {
   expect tab.texts(css(".tally")) == ["{riders} of 4 journeys settled"]
   expect tab.count(css(".rider:not(.unsettled)")) == riders
   expect tab.is_visible("Case closed") == mystery.is_solved_by(entries)
-  expect tab.is_disabled("Undo") == book.past.is_empty()
-  expect tab.is_disabled("Redo") == book.future.is_empty()
+  book.expect_buttons_to_agree(tab)
 }
 
 // A card's notes are open from when it's first struck on, until a reload or a change of case.
@@ -163,7 +154,7 @@ test "the page keeps step with a plain notebook" with test_tabs {
   (tab, mystery) = (open_tab("/"), Puzzle(:junior, 1))
   player.solve_first_case(tab)
   tab.reload()
-  var book = Notebook { entries: mystery.answer.map(Entry.describing) }
+  var book = Notebook { now: mystery.answer.map(Entry.describing) }
   for _ in 0..50 {
     play(tab, mystery, edit book, any_move(mystery, edit rng))
     expect_to_show(tab, mystery, book)

@@ -2,6 +2,7 @@
 // to write, so a case is often changed and then changed back.
 import random { Rng }
 import test_tabs { BrowserTab, open_tab }
+import ./notebook { Notebook }
 import ./player { shown, store }
 
 // Only Otto's and Pia's times are written.
@@ -11,14 +12,15 @@ const blank: Times = ("?", "?")
 
 fn times_in(tab: BrowserTab) -> Times { (shown(tab, "Otto's time"), shown(tab, "Pia's time")) }
 
-data Steps { past: List<Times> = [], future: List<Times> = [] }
+// `at` is the open case, and `books` has each case as this tab should show it.
+data Player {
+  tab: BrowserTab,
+  at: Int = 0,
+  books: List<Notebook<Times>> = List.filled(3, Notebook { now: blank }),
+}
 
-// `at` is the open case, and `steps` has this tab's Undo and Redo for each.
-data Player { tab: BrowserTab, at: Int = 0, steps: List<Steps> = List.filled(3, Steps {}) }
-
-// Returns what the open case should then have.
-fn Player.play(edit self, times: Times, edit rng: Rng) -> Times {
-  var changed = times
+fn Player.play(edit self, edit rng: Rng) {
+  times = copy @books[@at].now
   match rng.below(20) {
     0..=3 => {
       is_onward = @at == 0 or (@at == 1 and rng.below(2) == 0)
@@ -27,56 +29,48 @@ fn Player.play(edit self, times: Times, edit rng: Rng) -> Times {
     }
     4..=7 => {
       @tab.press("ctrl+z")
-      earlier = @steps[@at].past.pop() else return times
-      @steps[@at].future.push(times)
-      return earlier
+      @books[@at].undo()
     }
     8..=10 => {
       @tab.press("ctrl+shift+z")
-      later = @steps[@at].future.pop() else return times
-      @steps[@at].past.push(times)
-      return later
+      @books[@at].redo()
     }
     11..=12 => {
       if times != blank { @tab.click("Erase all") }
-      changed = blank
+      @books[@at].write(blank)
     }
     13..=15 => {
-      changed.0 = "9:0{rng.below(2)}"
-      @tab.type("Otto's time", changed.0)
+      time = "9:0{rng.below(2)}"
+      @tab.type("Otto's time", time)
+      @books[@at].write((time, times.1))
     }
     16..=18 => {
-      changed.1 = "9:0{rng.below(2)}"
-      @tab.type("Pia's time", changed.1)
+      time = "9:0{rng.below(2)}"
+      @tab.type("Pia's time", time)
+      @books[@at].write((times.0, time))
     }
     else => {
       @tab.reload()
-      @steps = List.filled(3, Steps {})
+      @books = @books.map(book => Notebook { now: book.now })
     }
   }
-
-  if changed != times { @steps[@at] = Steps { past: @steps[@at].past + [times] } }
-  changed
 }
 
 test "each case keeps its Undo and Redo, until a reload or another tab's change" with test_tabs {
   set_time_limit(120s)
   var rng = random.new(each(1..=3))
   var players = [Player { tab: open_tab("/") }, Player { tab: open_tab("/") }]
-  var cases = [blank, blank, blank]
   for _ in 0..100 {
     // One tab does most of the work, so that its steps have time to pile up.
-    mover = if rng.below(4) == 0 { 1 } else { 0 }
+    (mover, other) = if rng.below(4) == 0 { (1, 0) } else { (0, 1) }
     at = players[mover].at
-    times = players[mover].play(cases[at], edit rng)
-    if times != cases[at] { players[1 - mover].steps[at] = Steps {} }
-    cases[at] = times
+    players[mover].play(edit rng)
+    now = copy players[mover].books[at].now
+    if now != players[other].books[at].now { players[other].books[at] = Notebook { now } }
 
     for one in players {
-      (tab, steps) = (one.tab, one.steps[one.at])
-      expect times_in(tab) == cases[one.at]
-      expect tab.is_disabled("Undo") == steps.past.is_empty()
-      expect tab.is_disabled("Redo") == steps.future.is_empty()
+      expect times_in(one.tab) == one.books[one.at].now
+      one.books[one.at].expect_buttons_to_agree(one.tab)
     }
   }
 }

@@ -2,6 +2,7 @@
 // can change a card or move the focus, and compares the card with what the player meant.
 import random { Rng }
 import test_tabs { BrowserTab, open_tab }
+import ./notebook { Notebook }
 import ./player
 import ./rules/ledger { Choice, Entry, Field }
 import ./rules/puzzle { Puzzle }
@@ -9,23 +10,15 @@ import ./wording
 
 const rosa = 2
 
-// Rosa's card, and where Undo and Redo lead.
-data Pad { card: Entry, past: List<Entry> = [], future: List<Entry> = [] }
+// `book` has Rosa's card. While keys are being pressed in a field, `typing` has the book from
+// before the first of them.
+data Model { book: Notebook<Entry>, typing: (Field, Notebook<Entry>)? = none }
 
-fn Pad.write(edit self, card: Entry) {
-  if card == @card { return }
-  @past.push(replace(edit @card, card))
-  @future.clear()
-}
-
-fn Pad.enter(edit self, field: Field, choice: Choice?) {
-  var card = copy @card
+fn Model.pick(edit self, field: Field, choice: Choice?) {
+  var card = copy @book.now
   if choice is some(chosen) { card.write(chosen) } else { card.erase(field) }
-  @write(card)
+  @book.write(card)
 }
-
-// While keys are being pressed in a field, `typing` has the pad from before the first of them.
-data Model { pad: Pad, typing: (Field, Pad)? = none }
 
 // The list starts with "?", at -1.
 fn position(card: Entry, offered: [Choice]) -> Int {
@@ -33,7 +26,7 @@ fn position(card: Entry, offered: [Choice]) -> Int {
 }
 
 fn press_key(tab: BrowserTab, edit model: Model, field: Field, offered: [Choice], key: Str) {
-  at = position(model.pad.card, offered)
+  at = position(model.book.now, offered)
   reached = match key {
     "down" => min(at + 1, offered.size - 1)
     "up" => max(at - 1, -1)
@@ -43,35 +36,35 @@ fn press_key(tab: BrowserTab, edit model: Model, field: Field, offered: [Choice]
 
   tab.press_in("Rosa's {field.name}", key)
   if model.typing is some((typed, before)) and typed == field {
-    model.pad = copy before
+    model.book = copy before
   } else {
-    model.typing = (field, model.pad)
+    model.typing = (field, model.book)
   }
 
-  model.pad.enter(field, offered.get(reached))
+  model.pick(field, offered.get(reached))
 }
 
 fn play(tab: BrowserTab, edit model: Model, field: Field, offered: [Choice], edit rng: Rng) {
   choice = offered[rng.below(offered.size)]
   match rng.below(24) {
     0..=1 => {
-      if model.pad.card.is_written(choice) { return }
+      if model.book.now.is_written(choice) { return }
       tab.type("Rosa's {field.name}", wording.choice(choice))
-      model.pad.enter(field, choice)
+      model.pick(field, choice)
     }
     2 => {
       player.strike(tab, "Rosa", [wording.choice(choice)])
-      var card = copy model.pad.card
+      var card = copy model.book.now
       card.toggle_strike(choice)
-      model.pad.write(card)
+      model.book.write(card)
     }
     3..=5 => {
       tab.press("ctrl+z")
-      model.pad.future.push(replace(edit model.pad.card, model.pad.past.pop() else return))
+      if not model.book.undo() { return }
     }
     6..=7 => {
       tab.press("ctrl+shift+z")
-      model.pad.past.push(replace(edit model.pad.card, model.pad.future.pop() else return))
+      if not model.book.redo() { return }
     }
     8..=9 => tab.focus("Rules")
     10 => return tab.press(">")
@@ -91,7 +84,7 @@ test "keys in one field do just what picking their last choice would have" with 
   offers = Field.all.map(field => ledger.choices(office, rosa, field))
   var entries = ledger.blank(office)
   for choice in offers.flat_map(offered => offered) { entries[rosa].toggle_strike(choice) }
-  var model = Model { pad: Pad { card: entries[rosa] } }
+  var model = Model { book: Notebook { now: entries[rosa] } }
   tab = open_tab("/")
   player.store_cards(tab, "junior-1", entries)
   tab.click("Rosa's notes")
@@ -99,11 +92,10 @@ test "keys in one field do just what picking their last choice would have" with 
   for step in 0..60 {
     at = step / 10 % 3
     play(tab, edit model, Field.all[at], offers[at], edit rng)
-    card = model.pad.card
+    card = model.book.now
     expect player.filled_in(tab, "Rosa") == Field.all.map(field => player.words_for(card, field))
     expect player.noted(tab, "Rosa", "struck")
       == offers.flat_map(offered => offered.filter(it => card.struck.has(it))).map(wording.choice)
-    expect tab.is_disabled("Undo") == model.pad.past.is_empty()
-    expect tab.is_disabled("Redo") == model.pad.future.is_empty()
+    model.book.expect_buttons_to_agree(tab)
   }
 }
