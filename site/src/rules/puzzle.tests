@@ -1,3 +1,4 @@
+import ../case_id
 import ./model
 import ./sample { small_memories, small_morning, small_office }
 
@@ -38,4 +39,14 @@ test "a case's answer and its memories can be acted out in a model elevator" (
   number: u16,
 ) {
   model.expect_to_act_out(Puzzle(level, number))
+}
+
+test "every case that can be opened passes its check, has every kind of memory, and can be acted out" {
+  set_time_limit(10m)
+  difficulty = each(Level.junior, Level.senior, Level.chief)
+  for number in 1..=case_id.cases_per_level {
+    made = Puzzle(difficulty, number)
+    expect memory.Topic.all.all(topic => made.memories.any(clue => clue.topic() == topic))
+    model.expect_to_act_out(made)
+  }
 }

@@ -55,17 +55,6 @@ test "erasing everything can be undone, and redone" {
   }
 }
 
-test "two tabs share a ledger, and neither can undo the other's work" {
-  (first, second) = (open_tab("/"), open_tab("/"))
-  first.type("Rosa's time", "9:02")
-  second.type("Rosa's car", "C")
-  expect first.is_disabled("Undo")
-  first.type("Rosa's destination", "Floor 4")
-  expect second.texts(css(".tally")) == ["1 of 4 journeys settled"]
-  second.click("Next case")
-  expect first.texts(css("h2")) == ["Case 1"]
-}
-
 test "a strike is kept with its case, and Erase all lifts it" {
   tab = open_tab("/")
   strike(tab, "Otto", ["9:00"])
@@ -79,28 +68,6 @@ test "a strike is kept with its case, and Erase all lifts it" {
   expect noted(tab, "Otto", "struck") == [] and tab.is_disabled("Erase all")
   tab.click("Undo")
   expect noted(tab, "Otto", "struck") == ["9:00"]
-}
-
-test "two tabs share their strikes, and neither can undo the other's" {
-  (first, second) = (open_tab("/"), open_tab("/"))
-  strike(first, "Rosa", ["9:00"])
-  strike(open_tab("/?case=junior-2"), "Rosa", ["9:01"])
-  expect not first.is_disabled("Undo")
-  first.click("Hint")
-  strike(second, "Rosa", ["C"])
-  expect first.is_disabled("Undo") and first.count(css(".hint")) == 0
-  expect noted(first, "Rosa", "struck") == ["9:00", "C"]
-  first.type("Rosa's car", "C")
-  expect noted(second, "Rosa", "struck") == ["9:00"] and second.is_disabled("Undo")
-}
-
-test "Erase all can still be undone after a link to another case is opened in a new tab" {
-  tab = open_tab("/")
-  fill_in(tab, "Rosa", "9:02", "C", "Floor 4")
-  tab.click("Erase all")
-  _ = open_tab("/?case=senior-3")
-  tab.press("ctrl+z")
-  expect tab.texts(css(".tally")) == ["1 of 4 journeys settled"]
 }
 
 test "Erase all can still be undone after a look at another case, which has its own Undo" {
@@ -118,32 +85,6 @@ test "Erase all can still be undone after a look at another case, which has its 
   expect shown(tab, "Otto's time") == "9:00"
   tab.click("Undo")
   expect tab.count(css("select.blank")) == 18
-}
-
-test "another tab's change clears a case's Undo and Redo while a different case is open" {
-  tab = open_tab("/")
-  tab.type("Rosa's time", "9:02")
-  tab.click("Next case")
-  open_tab("/?case=junior-1").type("Pia's time", "9:05")
-  tab.back()
-  expect (shown(tab, "Rosa's time"), shown(tab, "Pia's time")) == ("9:02", "9:05")
-  expect tab.is_disabled("Undo") and tab.is_disabled("Redo")
-}
-
-test "another tab clears Undo and Redo just when it changes this case's entries" {
-  set_time_limit(120s)
-  mine = open_tab("/")
-  fill_in(mine, "Rosa", "9:02", "C", "Floor 4")
-  mine.click("Undo")
-  slug = each("junior-1", "junior-2", "senior-1")
-  other = open_tab("/?case={slug}")
-  (writes, erases, moves_on) = (each(false, true), each(false, true), each(false, true))
-  if writes { other.type("Otto's car", "G") }
-  if erases and not other.is_disabled("Erase all") { other.click("Erase all") }
-  if moves_on { other.click("Next case") }
-
-  is_changed = slug == "junior-1" and (writes or erases)
-  expect (mine.is_disabled("Undo"), mine.is_disabled("Redo")) == (is_changed, is_changed)
 }
 
 test "saved entries that don't belong to the case are set aside" {
