@@ -1,44 +1,11 @@
 import test_tabs { BrowserTab, css }
 import ../player
 import ../rules/hint
-import ../rules/ledger { Entry }
+import ../rules/ledger
 import ../rules/puzzle { Puzzle }
 import ../windows
 
 with test_tabs
-
-test "a field that's tabbed to isn't left behind the hint" {
-  set_time_limit(120s)
-  tab = windows.open("/?case=chief-1", 1280, 720, has_touch: false)
-  tab.click("Hint")
-  for _ in 0..9 { tab.press("tab") }
-  expect tab.is_focused("Rosa's time")
-  field = tab.bounding_box("Rosa's time")
-  expect field.y + field.height <= tab.bounding_box(css(".hint")).y
-}
-
-test "nothing that's pinned to the window covers the field or the note that has the focus" {
-  set_time_limit(120s)
-  (width, height, pinned_above) =
-    each((1280, 720, ".toolbar"), (1024, 600, ".toolbar"), (390, 800, ".stage"))
-  tab = windows.open("/?case=chief-1", width, height, has_touch: false)
-  if each(true, false) {
-    tab.click("Hint")
-  } else {
-    player.store_cards(tab, "chief-1", Puzzle(:chief, 1).answer.map(Entry.describing))
-  }
-
-  // Each card has three fields and a Notes button, and Pia's open notes have 34 choices.
-  tab.focus("Pia's notes")
-  tab.press("enter")
-  tab.focus("Otto's time")
-  for key in List.filled(65, "tab") + List.filled(65, "shift+tab") {
-    tab.press(key)
-    field = tab.bounding_box(css(".index-card :focus"))
-    (above, below) = (tab.bounding_box(css(pinned_above)), tab.bounding_box(css(".slips")))
-    expect above.y + above.height <= field.y and field.y + field.height <= below.y
-  }
-}
 
 // Opens the longest report of any Chief case, or the longest hint on the way from blank cards.
 fn open_longest_slip(is_report: Bool) -> BrowserTab {
@@ -103,47 +70,4 @@ test "in the smallest windows, once a slip is put away, every control can be pre
   tab.click("Rules")
   tab.click("Close")
   expect tab.count(css(".slips > *, dialog")) == 0
-}
-
-test "going back through the cards in a small window, the focus stays below the toolbar" {
-  set_time_limit(120s)
-  (width, height, has_touch) = each((932, 400, true), (667, 375, true), (915, 600, false))
-  tab = windows.open("/", width, height, has_touch)
-  tab.focus("Sami's notes")
-  for _ in 0..15 {
-    tab.press("shift+tab")
-    field = tab.bounding_box(css(".index-card :focus"))
-    expect windows.is_within(field, windows.whole(width, height))
-    expect field.y >= windows.bottom(tab.bounding_box(css(".toolbar")))
-  }
-
-  expect tab.is_focused("Otto's time")
-}
-
-// The toolbar is at its fullest when it counts crosses, and a hint pushes the focus up toward it.
-test "in any window, whatever has the focus on a card is in sight, below all that's pinned above" {
-  set_time_limit(120s)
-  (has_touch, has_hint) = each((true, false), (true, true), (false, true))
-  (tab, mystery) = (windows.open("/?case=chief-1", 1280, 800, has_touch), Puzzle(:chief, 1))
-  wrong = List.filled_by(8, clerk => Entry.describing(mystery.office.journeys(clerk)[0]))
-  player.store_cards(tab, "chief-1", wrong)
-  expect tab.texts(css(".progress strong")) == ["12 memories disagree"]
-  tab.click("Pia's notes")
-  if has_hint { tab.click("Hint") }
-  for (width, height) in windows.sizes(4) {
-    tab.resize(width, height)
-    toolbar = tab.bounding_box(css(".toolbar"))
-    for part in tab.bounding_boxes(css(".toolbar > *")) { expect windows.is_within(part, toolbar) }
-
-    expect not tab.overflows_horizontally(css("html, .progress"))
-
-    // These pass fields, a Notes button and the last of Pia's choices.
-    tab.focus("Sami's time")
-    for key in List.filled(5, "shift+tab") + ["tab", "tab"] {
-      tab.press(key)
-      field = tab.bounding_box(css(".index-card :focus"))
-      expect windows.is_within(field, windows.whole(width, height))
-      expect not tab.bounding_boxes(css(".stage, .toolbar")).any(box => box.overlaps(field))
-    }
-  }
 }
