@@ -1,7 +1,7 @@
 // What the page tests do as a player would.
 import json
 import test_tabs { BrowserTab, css }
-import ./rules/ledger { Entry, Field }
+import ./rules/ledger { Card, Field }
 import ./wording
 
 pub fn fill_in(tab: BrowserTab, name: Str, time: Str, car: Str, destination: Str) {
@@ -22,11 +22,11 @@ pub fn filled_in(tab: BrowserTab, name: Str) -> List<Text> {
 }
 
 // What a field should show for this card.
-pub fn words_for(entry: Entry, field: Field) -> Text {
+pub fn words_for(card: Card, field: Field) -> Text {
   words = match field {
-    :time => entry.boarded.map(tick => wording.time(tick))
-    :car => entry.car.map(car => wording.letter(car))
-    :destination => entry.destination.map(wording.destination)
+    :time => card.boarded.map(tick => wording.time(tick))
+    :car => card.car.map(car => wording.letter(car))
+    :destination => card.destination.map(wording.destination)
   }
 
   words else "?"
@@ -70,6 +70,6 @@ pub fn store(tab: BrowserTab, saved: Str, is_heard: Bool = true) {
 }
 
 // Fills in a case's cards at a stroke, as another tab would, and empties every other case.
-pub fn store_cards(tab: BrowserTab, slug: Str, entries: List<Entry>) {
-  store(tab, json.fill(`{"ledgers":{"SLUG":?}}`, entries).replace("SLUG", slug))
+pub fn store_cards(tab: BrowserTab, slug: Str, cards: List<Card>) {
+  store(tab, json.fill(`{"ledgers":{"SLUG":?}}`, cards).replace("SLUG", slug))
 }

@@ -1,12 +1,12 @@
 import random
-import ./rules/ledger { Entry, Field }
+import ./rules/ledger { Card, Field }
 import ./rules/level { Level }
 import ./rules/model
 import ./rules/puzzle { Puzzle }
 
 test "no two clerks are drawn on top of each other at any tick" (level: Level, number: u8) {
   made = Puzzle(level, number)
-  rides = Rides(made.office, made.answer.map(Entry.describing))
+  rides = Rides(made.office, made.answer.map(Card.describing))
   for tick in 0..=made.office.last_tick() {
     points =
       List.filled_by(level.clerks, clerk => of_clerk(made.office, rides, clerk, F64(tick))[0].at)
@@ -19,29 +19,29 @@ test "no two clerks are drawn on top of each other at any tick" (level: Level, n
 }
 
 // Cards that crowd into one car, with a few strikes. About a third have a destination.
-fn crowded_cards(office: Office, seed: u32) -> List<Entry> {
-  var rng = random.new(seed), entries = ledger.blank(office)
+fn crowded_cards(office: Office, seed: u32) -> List<Card> {
+  var rng = random.new(seed), cards = ledger.blank(office)
   favorite = rng.below(office.shaft.car_count())
-  for clerk, edit entry in entries {
+  for clerk, edit card in cards {
     var rides = office.journeys(clerk)
     if rides.any(it => it.car == favorite) { rides.retain(it => it.car == favorite) }
     ride = rides[rng.below(rides.size)]
     for field in Field.all {
-      if rng.below(12) < (if field == :destination { 4 } else { 11 }) { entry.fill(field, ride) }
+      if rng.below(12) < (if field == :destination { 4 } else { 11 }) { card.fill(field, ride) }
     }
 
     goals = ledger.choices(office, clerk, :destination)
-    for _ in 0..rng.below(6) { entry.toggle_strike(goals[rng.below(goals.size)]) }
+    for _ in 0..rng.below(6) { card.toggle_strike(goals[rng.below(goals.size)]) }
   }
 
-  entries
+  cards
 }
 
 // The ticks of a faint ride, from acting out each remaining journey in the model elevator.
-fn faint_ticks(office: Office, clerk: Int, entry: Entry) -> List<Int> {
-  if entry.boarded is none or entry.car is none or entry.destination is not none { return [] }
+fn faint_ticks(office: Office, clerk: Int, card: Card) -> List<Int> {
+  if card.boarded is none or card.car is none or card.destination is not none { return [] }
   office.journeys(clerk)
-    .filter(ride => entry.allows(ride))
+    .filter(ride => card.allows(ride))
     .flat_map(ride => model.act_out(office.shaft.floors, [ride]).trails[0].map(stop => stop.tick))
 }
 
@@ -55,9 +55,9 @@ test "a faint rider is in their car if it has room, and otherwise waits and has 
   seed: u32,
 ) {
   office = Puzzle(level, number).office
-  entries = crowded_cards(office, seed)
-  (rides, clerks) = (Rides(office, entries), List.filled_by(level.clerks, clerk => clerk))
-  spans = clerks.map(clerk => faint_ticks(office, clerk, entries[clerk]))
+  cards = crowded_cards(office, seed)
+  (rides, clerks) = (Rides(office, cards), List.filled_by(level.clerks, clerk => clerk))
+  spans = clerks.map(clerk => faint_ticks(office, clerk, cards[clerk]))
   for tick in 0..=office.last_tick() {
     time = F64(tick)
     figures = clerks.flat_map(clerk => of_clerk(office, rides, clerk, time)).map(pose => pose.at)
@@ -79,7 +79,7 @@ test "a faint rider is in their car if it has room, and otherwise waits and has 
         continue
       }
 
-      car = scene.car_point(office.shaft, entries[clerk].car else panic("no car"), time)
+      car = scene.car_point(office.shaft, cards[clerk].car else panic("no car"), time)
       (is_aboard, company) =
         (is_near(drawn[0].at, car, 28.0, 0.1), figures.count(at => is_near(at, car, 28.0, 0.1)))
       expect drawn.size == 1 and company <= 2 and (drawn[0].faint_seat is not none) == is_aboard
@@ -100,17 +100,17 @@ test "as the loop turns, a faint rider is at their door or with their car, and m
   seed: u32,
 ) {
   office = Puzzle(level, number).office
-  entries = crowded_cards(office, seed)
-  rides = Rides(office, entries)
-  without = Rides(office, List.filled_by(entries.size, clerk => if rides.faint[clerk] is none {
-    entries[clerk]
+  cards = crowded_cards(office, seed)
+  rides = Rides(office, cards)
+  without = Rides(office, List.filled_by(cards.size, clerk => if rides.faint[clerk] is none {
+    cards[clerk]
   } else {
     ledger.blank(office)[clerk]
   }))
 
   for eighth in 0..=8 * office.last_tick() {
     time = F64(eighth) / 8.0
-    for clerk in 0..entries.size {
+    for clerk in 0..cards.size {
       (drawn, otherwise) =
         (of_clerk(office, rides, clerk, time), of_clerk(office, without, clerk, time))
       ride = rides.faint[clerk] else {
@@ -132,13 +132,13 @@ test "as the loop turns, a faint rider is at their door or with their car, and m
 
 test "six tags on one car leave its riders and each other clear" {
   office = Office { ..Puzzle(:chief, 1).office, homes: List.filled(8, 1) }
-  var entries = ledger.blank(office)
-  for edit entry in entries {
-    entry.write(:time(0))
-    entry.write(:car(0))
+  var cards = ledger.blank(office)
+  for edit card in cards {
+    card.write(:time(0))
+    card.write(:car(0))
   }
 
-  tags = List.filled_by(8, clerk => tag(office, Rides(office, entries), clerk, 0.0))
+  tags = List.filled_by(8, clerk => tag(office, Rides(office, cards), clerk, 0.0))
   expect tags.filter_map(found => found.map(at => (at.x, at.y))) == [
     (-79.0, -108.0), (-41.0, -108.0), (-16.0, -108.0), (-16.0, -93.0), (-16.0, -78.0),
     (-16.0, -63.0),

@@ -7,7 +7,7 @@ import ./notebook { Notebook }
 import ./player
 import ./rules/hint
 import ./rules/journey { Journey }
-import ./rules/ledger { Choice, Entry, Field }
+import ./rules/ledger { Choice, Card, Field }
 import ./rules/notes { Standing }
 import ./rules/puzzle { Puzzle }
 import ./rules/verdict { Verdict }
@@ -43,25 +43,25 @@ fn any_move(mystery: Puzzle, edit rng: Rng) -> Move {
   }
 }
 
-fn play(tab: BrowserTab, mystery: Puzzle, edit book: Notebook<List<Entry>>, move: Move) {
-  var entries = copy book.now
+fn play(tab: BrowserTab, mystery: Puzzle, edit book: Notebook<List<Card>>, move: Move) {
+  var cards = copy book.now
   match move {
-    :guess(clerk, field, ride) => entries[clerk].fill(field, ride)
-    :blank(clerk, field) => entries[clerk].erase(field)
+    :guess(clerk, field, ride) => cards[clerk].fill(field, ride)
+    :blank(clerk, field) => cards[clerk].erase(field)
     :strike(clerk, pressed) => {
-      entries[clerk].toggle_strike(pressed)
+      cards[clerk].toggle_strike(pressed)
       player.strike(tab, cast.name(clerk), [wording.choice(pressed)])
     }
     :take_hint => {
-      found = hint.next(mystery, entries) else return
+      found = hint.next(mystery, cards) else return
       tab.click("Hint")
       if found is :lead(_, _) { tab.click("Tell me") }
       tab.click(if found is :lead(_, _) { "Write it in" } else { "Rub it out" })
-      entries[found.clerk()] = found.followed(mystery, entries)
+      cards[found.clerk()] = found.followed(mystery, cards)
     }
     :erase_all => {
-      entries = ledger.blank(mystery.office)
-      if entries != book.now { tab.click("Erase all") }
+      cards = ledger.blank(mystery.office)
+      if cards != book.now { tab.click("Erase all") }
     }
     :undo => {
       if book.undo() { tab.click("Undo") }
@@ -72,7 +72,7 @@ fn play(tab: BrowserTab, mystery: Puzzle, edit book: Notebook<List<Entry>>, move
       return
     }
     :reload => {
-      book = Notebook { now: entries }
+      book = Notebook { now: cards }
       return tab.reload()
     }
     :visit_next_case => {
@@ -83,29 +83,29 @@ fn play(tab: BrowserTab, mystery: Puzzle, edit book: Notebook<List<Entry>>, move
   }
 
   if move is :guess(clerk, field, _) | :blank(clerk, field) {
-    tab.type("{cast.name(clerk)}'s {field.name}", player.words_for(entries[clerk], field))
+    tab.type("{cast.name(clerk)}'s {field.name}", player.words_for(cards[clerk], field))
   }
 
-  book.write(entries)
+  book.write(cards)
 }
 
-fn expect_to_show(tab: BrowserTab, mystery: Puzzle, book: Notebook<List<Entry>>) {
-  (office, entries) = (mystery.office, book.now)
-  settled = ledger.settled_journeys(office, entries)
-  marks = verdict.marks(office, mystery.memories, entries)
+fn expect_to_show(tab: BrowserTab, mystery: Puzzle, book: Notebook<List<Card>>) {
+  (office, cards) = (mystery.office, book.now)
+  settled = ledger.settled_journeys(office, cards)
+  marks = verdict.marks(office, mystery.memories, cards)
   clerks = [0, 1, 2, 3]
   expect tab.texts(css(".route"))
     == clerks.map(clerk => wording.route(office, clerk, settled[clerk]))
   expect tab.texts(css(".problem")) == clerks.filter_map(
-    clerk => wording.objection(office, clerk, try ledger.problem(office, entries, clerk))
+    clerk => wording.objection(office, clerk, try ledger.problem(office, cards, clerk))
   )
 
-  for clerk, entry in entries {
+  for clerk, card in cards {
     expect player.filled_in(tab, cast.name(clerk))
-      == Field.all.map(field => player.words_for(entry, field))
+      == Field.all.map(field => player.words_for(card, field))
   }
 
-  expect_notes_to_show(tab, mystery, entries)
+  expect_notes_to_show(tab, mystery, cards)
   for mark in Verdict.all {
     var marked = List<Text>()
     for at, clue in mystery.memories {
@@ -118,20 +118,20 @@ fn expect_to_show(tab: BrowserTab, mystery: Puzzle, book: Notebook<List<Entry>>)
   riders = settled.count(ride => ride is not none)
   expect tab.texts(css(".tally")) == ["{riders} of 4 journeys settled"]
   expect tab.count(css(".rider:not(.unsettled)")) == riders
-  expect tab.is_visible("Case closed") == mystery.is_solved_by(entries)
+  expect tab.is_visible("Case closed") == mystery.is_solved_by(cards)
   book.expect_buttons_to_agree(tab)
 }
 
 // A card's notes are open from when it's first struck on, until a reload or a change of case.
-fn expect_notes_to_show(tab: BrowserTab, mystery: Puzzle, entries: [Entry]) {
+fn expect_notes_to_show(tab: BrowserTab, mystery: Puzzle, cards: [Card]) {
   var summaries = List<Text>(), open = List<notes.Note>()
-  for clerk, entry in entries {
+  for clerk, card in cards {
     is_open = tab.attribute("{cast.name(clerk)}'s notes", "aria-expanded") == "true"
     for field in Field.all {
-      shown = notes.for_field(mystery.office, clerk, entry, field)
+      shown = notes.for_field(mystery.office, clerk, card, field)
       if is_open {
         open.extend(shown)
-      } else if not entry.struck.is_empty() and not entry.has(field) {
+      } else if not card.struck.is_empty() and not card.has(field) {
         summaries.push(wording.shortlist(field, having(:remaining, shown)))
       }
     }
@@ -154,7 +154,7 @@ test "the page keeps step with a plain notebook" with test_tabs {
   (tab, mystery) = (open_tab("/"), Puzzle(:junior, 1))
   player.solve_first_case(tab)
   tab.reload()
-  var book = Notebook { now: mystery.answer.map(Entry.describing) }
+  var book = Notebook { now: mystery.answer.map(Card.describing) }
   for _ in 0..50 {
     play(tab, mystery, edit book, any_move(mystery, edit rng))
     expect_to_show(tab, mystery, book)

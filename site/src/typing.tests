@@ -4,7 +4,7 @@ import random { Rng }
 import test_tabs { BrowserTab, open_tab }
 import ./notebook { Notebook }
 import ./player
-import ./rules/ledger { Choice, Entry, Field }
+import ./rules/ledger { Choice, Card, Field }
 import ./rules/puzzle { Puzzle }
 import ./wording
 
@@ -12,7 +12,7 @@ const rosa = 2
 
 // `book` has Rosa's card. While keys are being pressed in a field, `typing` has the book from
 // before the first of them.
-data Model { book: Notebook<Entry>, typing: (Field, Notebook<Entry>)? = none }
+data Model { book: Notebook<Card>, typing: (Field, Notebook<Card>)? = none }
 
 fn Model.pick(edit self, field: Field, choice: Choice?) {
   var card = copy @book.now
@@ -21,7 +21,7 @@ fn Model.pick(edit self, field: Field, choice: Choice?) {
 }
 
 // The list starts with "?", at -1.
-fn position(card: Entry, offered: [Choice]) -> Int {
+fn position(card: Card, offered: [Choice]) -> Int {
   offered.find_where(choice => card.is_written(choice)) else -1
 }
 
@@ -82,11 +82,11 @@ test "keys in one field do just what picking their last choice would have" with 
   var rng = random.new(each(1..=3))
   office = Puzzle(:junior, 1).office
   offers = Field.all.map(field => ledger.choices(office, rosa, field))
-  var entries = ledger.blank(office)
-  for choice in offers.flat_map(offered => offered) { entries[rosa].toggle_strike(choice) }
-  var model = Model { book: Notebook { now: entries[rosa] } }
+  var cards = ledger.blank(office)
+  for choice in offers.flat_map(offered => offered) { cards[rosa].toggle_strike(choice) }
+  var model = Model { book: Notebook { now: cards[rosa] } }
   tab = open_tab("/")
-  player.store_cards(tab, "junior-1", entries)
+  player.store_cards(tab, "junior-1", cards)
   tab.click("Rosa's notes")
 
   for step in 0..60 {

@@ -5,36 +5,36 @@ import random { Rng }
 import sha256
 import ./advice
 import ./rules/hint
-import ./rules/ledger { Entry, Field }
+import ./rules/ledger { Card, Field }
 import ./rules/level { Level }
 import ./rules/puzzle { Puzzle }
 import ./rules/verdict
 import ./wording
 
 // Each field is blank, right, or one time in `odds`, taken from any of the clerk's journeys.
-fn scribbles(mystery: Puzzle, odds: Int, edit rng: Rng) -> List<Entry> {
-  var entries = ledger.blank(mystery.office)
+fn scribbles(mystery: Puzzle, odds: Int, edit rng: Rng) -> List<Card> {
+  var cards = ledger.blank(mystery.office)
   for clerk, truth in mystery.answer {
     rides = mystery.office.journeys(clerk)
     for field in Field.all {
       ride = if rng.below(odds) == 0 { rides[rng.below(rides.size)] } else { truth }
-      if rng.below(3) > 0 { entries[clerk].fill(field, ride) }
+      if rng.below(3) > 0 { cards[clerk].fill(field, ride) }
     }
   }
 
-  entries
+  cards
 }
 
-fn responses(mystery: Puzzle, entries: [Entry]) -> List<Text> {
+fn responses(mystery: Puzzle, cards: [Card]) -> List<Text> {
   office = mystery.office
-  var lines: List<Text> = verdict.marks(office, mystery.memories, entries).map(it => "{it.name}")
-  for clerk in 0..entries.size {
-    if ledger.problem(office, entries, clerk) is some(problem) {
+  var lines: List<Text> = verdict.marks(office, mystery.memories, cards).map(it => "{it.name}")
+  for clerk in 0..cards.size {
+    if ledger.problem(office, cards, clerk) is some(problem) {
       lines.push("{clerk}: {wording.objection(office, clerk, problem)}")
     }
   }
 
-  found = hint.next(mystery, entries)
+  found = hint.next(mystery, cards)
   if found is some(:mistake(clerk, field)) { lines.push("{clerk}'s {field.name} is wrong") }
   if found is some(:lead(step, trail)) {
     lines.push("{step.clerk}'s {step.field.name} follows")

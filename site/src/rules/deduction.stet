@@ -3,7 +3,7 @@
 // A step fills in one field for one clerk, from a few memories and the fields that are known so
 // far. Nothing else is carried from step to step, and nothing is ever supposed and then taken back.
 import ./journey { Journey }
-import ./ledger { Entry, Field }
+import ./ledger { Card, Field }
 import ./memory { Memory }
 import ./office { Office }
 import ./shaft { Shaft }
@@ -33,18 +33,18 @@ pub spec fn bears_out(shaft: Shaft, memories: [Memory], clues: [Int], morning: [
   }
 }
 
-pub fn options_for(office: Office, entries: [Entry]) -> Options {
-  require entries.size == office.clerk_count()
-  claim result.size == entries.size
-  claim every clerk in 0..entries.size {
+pub fn options_for(office: Office, cards: [Card]) -> Options {
+  require cards.size == office.clerk_count()
+  claim result.size == cards.size
+  claim every clerk in 0..cards.size {
     every ride: Journey {
-      result[clerk].has(ride) == (office.permits(clerk, ride) and entries[clerk].allows(ride))
+      result[clerk].has(ride) == (office.permits(clerk, ride) and cards[clerk].allows(ride))
     }
   }
 
   List.filled_by(
-    entries.size,
-    clerk => office.journeys(clerk).filter(ride => entries[clerk].allows(ride)),
+    cards.size,
+    clerk => office.journeys(clerk).filter(ride => cards[clerk].allows(ride)),
   )
 }
 

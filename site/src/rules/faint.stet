@@ -2,35 +2,35 @@
 // answer, and nothing that settles, marks, objects or hints depends on it.
 import ./capacity
 import ./journey { Journey }
-import ./ledger { Entry }
+import ./ledger { Card }
 import ./office { Office }
 import ./shaft { Car, Tick }
 
 // The clerk could be in the car at any tick from `boarded` up to and including `last`.
 pub data FaintRide { boarded: Tick, car: Car, last: Tick }
 
-pub fn ride_for(office: Office, clerk: Int, entry: Entry) -> FaintRide? {
+pub fn ride_for(office: Office, clerk: Int, card: Card) -> FaintRide? {
   require 0 <= clerk < office.clerk_count()
   claim (result is not none)
-    == (entry.has(:time)
-      and entry.has(:car)
-      and not entry.has(:destination)
-      and any ride: Journey { office.permits(clerk, ride) and entry.allows(ride) })
+    == (card.has(:time)
+      and card.has(:car)
+      and not card.has(:destination)
+      and any ride: Journey { office.permits(clerk, ride) and card.allows(ride) })
 
   claim if result is some(found) {
-    entry.boarded == found.boarded
-      and entry.car == found.car
+    card.boarded == found.boarded
+      and card.car == found.car
       and (any ride: Journey {
-        office.permits(clerk, ride) and entry.allows(ride) and ride.left == found.last
+        office.permits(clerk, ride) and card.allows(ride) and ride.left == found.last
       })
       and every ride: Journey {
-        if office.permits(clerk, ride) and entry.allows(ride) { ride.left <= found.last }
+        if office.permits(clerk, ride) and card.allows(ride) { ride.left <= found.last }
       }
   }
 
-  if entry.has(:destination) { return none }
-  (boarded, car) = (try entry.boarded, try entry.car)
-  longest = try office.journeys(clerk).filter(ride => entry.allows(ride)).max_by(ride => ride.left)
+  if card.has(:destination) { return none }
+  (boarded, car) = (try card.boarded, try card.car)
+  longest = try office.journeys(clerk).filter(ride => card.allows(ride)).max_by(ride => ride.left)
   FaintRide { boarded, car, last: longest.left }
 }
 
@@ -40,16 +40,16 @@ pub type Rides { pub readonly settled: List<Journey?>, pub readonly faint: List<
   claim capacity.is_within_capacity(@settled)
   claim every clerk in 0..@settled.size { @settled[clerk] is none or @faint[clerk] is none }
 
-pub fn Rides.new(office: Office, entries: [Entry]) -> Rides {
-  require entries.size == office.clerk_count()
-  claim if ledger.settled_journeys(office, entries) returns settled { result.settled == settled }
-  claim every clerk in 0..entries.size {
-    if ride_for(office, clerk, entries[clerk]) returns ride { result.faint[clerk] == ride }
+pub fn Rides.new(office: Office, cards: [Card]) -> Rides {
+  require cards.size == office.clerk_count()
+  claim if ledger.settled_journeys(office, cards) returns settled { result.settled == settled }
+  claim every clerk in 0..cards.size {
+    if ride_for(office, clerk, cards[clerk]) returns ride { result.faint[clerk] == ride }
   }
 
   Rides {
-    settled: ledger.settled_journeys(office, entries),
-    faint: List.filled_by(entries.size, clerk => ride_for(office, clerk, entries[clerk])),
+    settled: ledger.settled_journeys(office, cards),
+    faint: List.filled_by(cards.size, clerk => ride_for(office, clerk, cards[clerk])),
   }
 }
 

@@ -1,13 +1,6 @@
 import ./journey { Destination }
 import ./ledger { Choice }
-import ./sample { small_morning, small_office }
-
-fn card(written: [Choice], struck: [Choice] = []) -> Entry {
-  var entry = ledger.blank(small_office)[0]
-  for choice in written { entry.write(choice) }
-  for choice in struck { entry.toggle_strike(choice) }
-  entry
-}
+import ./sample { card_with, small_morning, small_office }
 
 fn missed(floor: Int) -> Choice { :destination(Destination { floor, is_missed: true }) }
 
@@ -20,22 +13,22 @@ test "a faint ride lasts as long as the longest remaining journey" {
     ([missed(2), missed(3), missed(4)], 3),
   ]
   for (struck, last) in cases {
-    expect ride_for(small_office, 0, card([:time(0), :car(0)], struck: struck))
+    expect ride_for(small_office, 0, card_with([:time(0), :car(0)], struck: struck))
       == FaintRide { boarded: 0, car: 0, last }
   }
 }
 
 test "there's no faint ride without a time, a car and a remaining journey, or with a destination" {
   everywhere = ledger.choices(small_office, 0, :destination)
-  for entry in [
-    card([:time(0)]),
-    card([:car(0)]),
-    card([:time(0), :car(1)]),
-    card([:time(0), :car(8)]),
-    card([:time(0), :car(0)], struck: everywhere),
-    Entry.describing(small_morning[0]),
+  for card in [
+    card_with([:time(0)]),
+    card_with([:car(0)]),
+    card_with([:time(0), :car(1)]),
+    card_with([:time(0), :car(8)]),
+    card_with([:time(0), :car(0)], struck: everywhere),
+    Card.describing(small_morning[0]),
   ] {
-    expect ride_for(small_office, 0, entry) is none
+    expect ride_for(small_office, 0, card) is none
   }
 }
 
@@ -45,31 +38,31 @@ fn frame(rides: Rides, clerk: Int, tick: Int) -> Text {
 }
 
 // For ticks 0 to 8: F if the clerk's figure is in a car, T if their tag is, and otherwise a dot.
-fn film(office: Office, entries: [Entry]) -> List<Text> {
-  rides = Rides(office, entries)
+fn film(office: Office, cards: [Card]) -> List<Text> {
+  rides = Rides(office, cards)
   List.filled_by(4, clerk => List.filled_by(9, tick => frame(rides, clerk, tick)).join(""))
 }
 
 test "settled clerks keep their places, and a faint rider is aboard whenever there's room" {
-  third = card([:time(2), :car(0), :destination(Destination { floor: 4 })])
-  entries = [card([:time(0), :car(0)]), Entry.describing(small_morning[1]), third, card([])]
-  expect film(small_office, entries) == ["FFTFFFFF.", ".FFFFF...", "..F......", "........."]
+  third = card_with([:time(2), :car(0), :destination(Destination { floor: 4 })])
+  cards = [card_with([:time(0), :car(0)]), Card.describing(small_morning[1]), third, card_with([])]
+  expect film(small_office, cards) == ["FFTFFFFF.", ".FFFFF...", "..F......", "........."]
 }
 
 test "the room goes to whoever stepped in first, and in a tie to the earlier card" {
   office = Office { ..small_office, homes: [2, 2, 1, 4] }
-  entries = [
-    card([:time(1), :car(0)], struck: [missed(3), missed(4)]),
-    card([:time(1), :car(0)]),
-    card([:time(0), :car(0)]),
-    card([:time(5), :car(0)]),
+  cards = [
+    card_with([:time(1), :car(0)], struck: [missed(3), missed(4)]),
+    card_with([:time(1), :car(0)]),
+    card_with([:time(0), :car(0)]),
+    card_with([:time(5), :car(0)]),
   ]
-  expect film(office, entries) == [".FFF.....", ".TTTFFF..", "FFFFFFFF.", ".....TTFF"]
+  expect film(office, cards) == [".FFF.....", ".TTTFFF..", "FFFFFFFF.", ".....TTFF"]
 }
 
 test "three full cards in one car aren't drawn in it, and so leave it to a faint rider" {
-  var entries = small_morning.map(Entry.describing)
-  entries[2] = card([:time(2), :car(0), :destination(Destination { floor: 4 })])
-  entries[3] = card([:time(5), :car(0)])
-  expect film(small_office, entries) == [".........", ".........", ".........", ".....FFFF"]
+  var cards = small_morning.map(Card.describing)
+  cards[2] = card_with([:time(2), :car(0), :destination(Destination { floor: 4 })])
+  cards[3] = card_with([:time(5), :car(0)])
+  expect film(small_office, cards) == [".........", ".........", ".........", ".....FFFF"]
 }

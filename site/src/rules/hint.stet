@@ -1,7 +1,7 @@
 // What to tell a player who's stuck.
 import ./deduction { Step }
 import ./journey { Journey }
-import ./ledger { Choice, Entry, Field }
+import ./ledger { Choice, Card, Field }
 import ./puzzle { Puzzle }
 import ./solver { Solver }
 
@@ -19,51 +19,51 @@ pub fn Hint.clerk(self) -> Int {
   }
 }
 
-spec fn has_mistake(mystery: Puzzle, entries: [Entry]) -> Bool {
-  any clerk, entry in entries {
-    any field: Field { entry.is_wrong(field, mystery.answer[clerk]) }
+spec fn has_mistake(mystery: Puzzle, cards: [Card]) -> Bool {
+  any clerk, card in cards {
+    any field: Field { card.is_wrong(field, mystery.answer[clerk]) }
   }
 }
 
-spec fn has_wrong_strike(mystery: Puzzle, entries: [Entry]) -> Bool {
-  any clerk, entry in entries {
-    any choice in entry.struck { choice.is_used_by(mystery.answer[clerk]) }
+spec fn has_wrong_strike(mystery: Puzzle, cards: [Card]) -> Bool {
+  any clerk, card in cards {
+    any choice in card.struck { choice.is_used_by(mystery.answer[clerk]) }
   }
 }
 
-spec fn agrees_with(mystery: Puzzle, entries: [Entry], clues: [Int], morning: [Journey]) -> Bool {
-  morning.size == entries.size
+spec fn agrees_with(mystery: Puzzle, cards: [Card], clues: [Int], morning: [Journey]) -> Bool {
+  morning.size == cards.size
     and deduction.bears_out(mystery.office.shaft, mystery.memories, clues, morning)
     and every clerk, ride in morning {
-      mystery.office.permits(clerk, ride) and entries[clerk].allows(ride)
+      mystery.office.permits(clerk, ride) and cards[clerk].allows(ride)
     }
 }
 
 // A wrong entry comes first, and then a wrong strike, since anything that's deduced from them would
 // be wrong too.
-pub fn next(mystery: Puzzle, entries: [Entry]) -> Hint? {
-  require entries.size == mystery.answer.size
-  claim (result is some(:mistake(_, _))) == has_mistake(mystery, entries)
+pub fn next(mystery: Puzzle, cards: [Card]) -> Hint? {
+  require cards.size == mystery.answer.size
+  claim (result is some(:mistake(_, _))) == has_mistake(mystery, cards)
   claim if result is some(:mistake(clerk, field)) {
-    0 <= clerk < entries.size and entries[clerk].is_wrong(field, mystery.answer[clerk])
+    0 <= clerk < cards.size and cards[clerk].is_wrong(field, mystery.answer[clerk])
   }
 
   claim (result is some(:wrong_strike(_, _)))
-    == (has_wrong_strike(mystery, entries) and not has_mistake(mystery, entries))
+    == (has_wrong_strike(mystery, cards) and not has_mistake(mystery, cards))
   claim if result is some(:wrong_strike(clerk, field)) {
-    0 <= clerk < entries.size and entries[clerk].struck.has(field.of(mystery.answer[clerk]))
+    0 <= clerk < cards.size and cards[clerk].struck.has(field.of(mystery.answer[clerk]))
   }
 
   claim if result is some(:lead(step, _)) {
-    0 <= step.clerk < entries.size
-      and not entries[step.clerk].has(step.field)
+    0 <= step.clerk < cards.size
+      and not cards[step.clerk].has(step.field)
       and step.clues.size <= mystery.max_clues
   }
 
   // The cards and the memories that it cites are enough, with no need for the rest or a guess.
   claim if result is some(:lead(step, _)) {
     every morning: List<Journey> {
-      if agrees_with(mystery, entries, step.clues, morning) {
+      if agrees_with(mystery, cards, step.clues, morning) {
         step.field.is_same(morning[step.clerk], mystery.answer[step.clerk])
       }
     }
@@ -82,51 +82,51 @@ pub fn next(mystery: Puzzle, entries: [Entry]) -> Hint? {
   // Nothing that's struck is listed as left.
   claim if result is some(:lead(step, trail)) {
     every rides in trail {
-      every ride in rides { entries[step.clerk].allows(ride) }
+      every ride in rides { cards[step.clerk].allows(ride) }
     }
   }
 
-  if first_mistake(mystery, entries) is some(found) { return found }
-  if first_wrong_strike(mystery, entries) is some(found) { return found }
+  if first_mistake(mystery, cards) is some(found) { return found }
+  if first_wrong_strike(mystery, cards) is some(found) { return found }
 
-  search = Solver(mystery.office, mystery.memories, entries, mystery.max_clues)
+  search = Solver(mystery.office, mystery.memories, cards, mystery.max_clues)
   step = try search.easiest_step()
   prove search.leaves_open(step.clues, mystery.answer)
   trail = List.filled_by(step.clues.size, at => search.narrowed(step.clerk, step.clues[..at + 1]))
   :lead(step, trail)
 }
 
-fn first_mistake(mystery: Puzzle, entries: [Entry]) -> Hint? {
-  require entries.size == mystery.answer.size
-  claim (result is none) == not has_mistake(mystery, entries)
+fn first_mistake(mystery: Puzzle, cards: [Card]) -> Hint? {
+  require cards.size == mystery.answer.size
+  claim (result is none) == not has_mistake(mystery, cards)
   claim if result is some(found) {
     found is :mistake(clerk, field)
-      and 0 <= clerk < entries.size
-      and entries[clerk].is_wrong(field, mystery.answer[clerk])
+      and 0 <= clerk < cards.size
+      and cards[clerk].is_wrong(field, mystery.answer[clerk])
   }
 
-  for clerk, entry in entries {
+  for clerk, card in cards {
     for field in Field.all {
       truth = field.of(mystery.answer[clerk])
-      if entry.has(field) and not entry.is_written(truth) { return :mistake(clerk, field) }
+      if card.has(field) and not card.is_written(truth) { return :mistake(clerk, field) }
     }
   }
 
   none
 }
 
-fn first_wrong_strike(mystery: Puzzle, entries: [Entry]) -> Hint? {
-  require entries.size == mystery.answer.size
-  claim (result is none) == not has_wrong_strike(mystery, entries)
+fn first_wrong_strike(mystery: Puzzle, cards: [Card]) -> Hint? {
+  require cards.size == mystery.answer.size
+  claim (result is none) == not has_wrong_strike(mystery, cards)
   claim if result is some(found) {
     found is :wrong_strike(clerk, field)
-      and 0 <= clerk < entries.size
-      and entries[clerk].struck.has(field.of(mystery.answer[clerk]))
+      and 0 <= clerk < cards.size
+      and cards[clerk].struck.has(field.of(mystery.answer[clerk]))
   }
 
-  for clerk, entry in entries {
+  for clerk, card in cards {
     for field in Field.all {
-      if entry.struck.has(field.of(mystery.answer[clerk])) { return :wrong_strike(clerk, field) }
+      if card.struck.has(field.of(mystery.answer[clerk])) { return :wrong_strike(clerk, field) }
     }
   }
 
@@ -135,22 +135,22 @@ fn first_wrong_strike(mystery: Puzzle, entries: [Entry]) -> Hint? {
 
 // Rubs out the mistake, or writes in the deduction, on the card of the clerk whom the hint is
 // about.
-pub fn Hint.followed(self, mystery: Puzzle, entries: [Entry]) -> Entry {
-  var entry = entries[@clerk()]
+pub fn Hint.followed(self, mystery: Puzzle, cards: [Card]) -> Card {
+  var card = cards[@clerk()]
   match self {
-    :mistake(_, field) => entry.erase(field)
-    :wrong_strike(clerk, field) => entry.lift(field.of(mystery.answer[clerk]))
-    :lead(step, _) => entry.fill(step.field, mystery.answer[step.clerk])
+    :mistake(_, field) => card.erase(field)
+    :wrong_strike(clerk, field) => card.lift(field.of(mystery.answer[clerk]))
+    :lead(step, _) => card.fill(step.field, mystery.answer[step.clerk])
   }
 
-  entry
+  card
 }
 
 // Following a hint never writes in a wrong entry or loses a right one, and always gets somewhere.
-pub proof fn hints_do_no_harm(mystery: Puzzle, entries: [Entry]) {
-  require entries.size == mystery.answer.size
-  claim if next(mystery, entries) returns some(found) {
-    (before, after) = (entries[found.clerk()], found.followed(mystery, entries))
+pub proof fn hints_do_no_harm(mystery: Puzzle, cards: [Card]) {
+  require cards.size == mystery.answer.size
+  claim if next(mystery, cards) returns some(found) {
+    (before, after) = (cards[found.clerk()], found.followed(mystery, cards))
     truth = mystery.answer[found.clerk()]
     after != before and every field: Field {
       (if after.is_wrong(field, truth) { before.is_wrong(field, truth) })
@@ -160,16 +160,16 @@ pub proof fn hints_do_no_harm(mystery: Puzzle, entries: [Entry]) {
 }
 
 // Nor does it strike anything off. The only strike that it lifts is a wrong one that it points to.
-pub proof fn hints_keep_right_strikes(mystery: Puzzle, entries: [Entry], choice: Choice) {
-  require entries.size == mystery.answer.size
-  claim if next(mystery, entries) returns some(found) {
-    (before, after) = (entries[found.clerk()], found.followed(mystery, entries))
+pub proof fn hints_keep_right_strikes(mystery: Puzzle, cards: [Card], choice: Choice) {
+  require cards.size == mystery.answer.size
+  claim if next(mystery, cards) returns some(found) {
+    (before, after) = (cards[found.clerk()], found.followed(mystery, cards))
     is_blamed = found == Hint.wrong_strike(found.clerk(), choice.field())
       and choice.is_used_by(mystery.answer[found.clerk()])
     after.struck.has(choice) == (before.struck.has(choice) and not is_blamed)
   }
 }
 
-spec fn is_right(entry: Entry, field: Field, truth: Journey) -> Bool {
-  entry.has(field) and not entry.is_wrong(field, truth)
+spec fn is_right(card: Card, field: Field, truth: Journey) -> Bool {
+  card.has(field) and not card.is_wrong(field, truth)
 }

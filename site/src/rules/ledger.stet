@@ -8,7 +8,7 @@ import ./shaft { Car, Tick }
 pub type Field = time | car | destination
 
 pub fn Field.is_same(self, a: Journey, b: Journey) -> Bool {
-  claim result == not Entry.describing(a).is_wrong(self, b)
+  claim result == not Card.describing(a).is_wrong(self, b)
 
   match self {
     :time => a.boarded == b.boarded
@@ -73,51 +73,51 @@ pub fn choices(office: Office, clerk: Int, field: Field) -> List<Choice> {
   }
 }
 
-// A ledger is a list with an entry for each clerk. `struck` is what the player has struck off in
-// the card's notes.
-pub type Entry {
+// An entry is what's written in one of the three fields, and `struck` is what the player has struck
+// off in the notes.
+pub type Card {
   pub readonly boarded: Tick? = none,
   pub readonly car: Car? = none,
   pub readonly destination: Destination? = none,
   pub readonly struck: List<Choice> = [],
 }
-  // A choice is never both written and struck. A saved entry that breaks this can't be read.
+  // A choice is never both written and struck. A saved card that breaks this can't be read.
   claim if @boarded is some(tick) { not @struck.has(:time(tick)) }
   claim if @car is some(car) { not @struck.has(:car(car)) }
   claim if @destination is some(goal) { not @struck.has(:destination(goal)) }
 
-pub Entry is Json
+pub Card is Json
 
-pub fn blank(office: Office) -> List<Entry> { List.filled(office.clerk_count(), Entry {}) }
+pub fn blank(office: Office) -> List<Card> { List.filled(office.clerk_count(), Card {}) }
 
 // Whether the player could have chosen all of this on the clerk's card.
-pub spec fn is_on_the_card(office: Office, clerk: Int, entry: Entry) -> Bool {
-  (if entry.boarded is some(tick) { is_offered(office, clerk, :time(tick)) })
-    and (if entry.car is some(car) { is_offered(office, clerk, :car(car)) })
-    and (if entry.destination is some(goal) { is_offered(office, clerk, :destination(goal)) })
-    and every choice in entry.struck { is_offered(office, clerk, choice) }
+pub spec fn is_on_the_card(office: Office, clerk: Int, card: Card) -> Bool {
+  (if card.boarded is some(tick) { is_offered(office, clerk, :time(tick)) })
+    and (if card.car is some(car) { is_offered(office, clerk, :car(car)) })
+    and (if card.destination is some(goal) { is_offered(office, clerk, :destination(goal)) })
+    and every choice in card.struck { is_offered(office, clerk, choice) }
 }
 
-// Saved entries may have been written by hand, or for another version's case. They're only used if
-// the player could have chosen them all on this case's cards.
-pub fn restore(office: Office, saved: [Entry]) -> List<Entry> {
+// Saved cards may have been written by hand, or for another version's case. They're only used if
+// the player could have chosen all that's on them in this case.
+pub fn restore(office: Office, saved: [Card]) -> List<Card> {
   claim result.size == office.clerk_count()
 
-  // Every entry passes through here as it's written, so this is also what keeps the player's work.
+  // Every card passes through here as it's written, so this is also what keeps the player's work.
   spec belongs = saved.size == office.homes.size
     and every clerk in 0..saved.size { is_on_the_card(office, clerk, saved[clerk]) }
   claim if belongs {
     result == saved
   } else {
-    every entry in result { entry == Entry {} }
+    every card in result { card == Card {} }
   }
 
   if saved.size != office.clerk_count() { return blank(office) }
-  for clerk, entry in saved {
-    could_be_chosen = (entry.boarded else 0) <= office.last_boarding
-      and (entry.car else 0) < office.shaft.car_count()
-      and (entry.destination.map(it => office.destinations(clerk).has(it)) else true)
-      and entry.struck.all(choice => choices(office, clerk, choice.field()).has(choice))
+  for clerk, card in saved {
+    could_be_chosen = (card.boarded else 0) <= office.last_boarding
+      and (card.car else 0) < office.shaft.car_count()
+      and (card.destination.map(it => office.destinations(clerk).has(it)) else true)
+      and card.struck.all(choice => choices(office, clerk, choice.field()).has(choice))
     if not could_be_chosen { return blank(office) }
   }
 
@@ -125,26 +125,26 @@ pub fn restore(office: Office, saved: [Entry]) -> List<Entry> {
 }
 
 // Whatever is true of a possible journey can be written down, and isn't set aside.
-pub proof fn cards_offer_every_journey(office: Office, clerk: Int, entry: Entry, ride: Journey) {
+pub proof fn cards_offer_every_journey(office: Office, clerk: Int, card: Card, ride: Journey) {
   require 0 <= clerk < office.homes.size
-  claim if office.permits(clerk, ride) and entry.allows(ride) {
-    is_on_the_card(office, clerk, entry)
-      == every choice in entry.struck { is_offered(office, clerk, choice) }
+  claim if office.permits(clerk, ride) and card.allows(ride) {
+    is_on_the_card(office, clerk, card)
+      == every choice in card.struck { is_offered(office, clerk, choice) }
   }
 }
 
-pub fn Entry.describing(journey: Journey) -> Entry {
-  Entry { boarded: journey.boarded, car: journey.car, destination: journey.destination }
+pub fn Card.describing(journey: Journey) -> Card {
+  Card { boarded: journey.boarded, car: journey.car, destination: journey.destination }
 }
 
 // Whether all three fields are filled in with this journey, whatever is struck.
-pub fn Entry.describes(self, journey: Journey) -> Bool {
+pub fn Card.describes(self, journey: Journey) -> Bool {
   claim result == every field: Field { @has(field) and not @is_wrong(field, journey) }
 
   @boarded == journey.boarded and @car == journey.car and @destination == journey.destination
 }
 
-pub fn Entry.has(self, field: Field) -> Bool {
+pub fn Card.has(self, field: Field) -> Bool {
   match field {
     :time => @boarded is not none
     :car => @car is not none
@@ -152,7 +152,7 @@ pub fn Entry.has(self, field: Field) -> Bool {
   }
 }
 
-pub fn Entry.is_written(self, choice: Choice) -> Bool {
+pub fn Card.is_written(self, choice: Choice) -> Bool {
   claim every ride: Journey {
     if choice.is_used_by(ride) {
       result == (@has(choice.field()) and not @is_wrong(choice.field(), ride))
@@ -166,14 +166,14 @@ pub fn Entry.is_written(self, choice: Choice) -> Bool {
   }
 }
 
-pub fn Entry.is_complete(self) -> Bool {
+pub fn Card.is_complete(self) -> Bool {
   claim result == (@boarded is not none and @car is not none and @destination is not none)
 
   Field.all.all(field => @has(field))
 }
 
 // Fills in the choice's field, and lifts that choice's strike and no other.
-pub fn Entry.write(edit self, choice: Choice) {
+pub fn Card.write(edit self, choice: Choice) {
   claim every other: Choice {
     @is_written(other)
       == if other.field() == choice.field() { other == choice } else { old @is_written(other) }
@@ -192,9 +192,9 @@ pub fn Entry.write(edit self, choice: Choice) {
 }
 
 // Copies one field from a journey.
-pub fn Entry.fill(edit self, field: Field, journey: Journey) { @write(field.of(journey)) }
+pub fn Card.fill(edit self, field: Field, journey: Journey) { @write(field.of(journey)) }
 
-pub fn Entry.erase(edit self, field: Field) {
+pub fn Card.erase(edit self, field: Field) {
   match field {
     :time => @boarded = none
     :car => @car = none
@@ -202,11 +202,11 @@ pub fn Entry.erase(edit self, field: Field) {
   }
 }
 
-pub fn Entry.lift(edit self, choice: Choice) { @struck.retain(other => other != choice) }
+pub fn Card.lift(edit self, choice: Choice) { @struck.retain(other => other != choice) }
 
 // Strikes off a choice, or lifts its strike. That fills in no field, and only empties one that has
 // this choice in it.
-pub fn Entry.toggle_strike(edit self, choice: Choice) {
+pub fn Card.toggle_strike(edit self, choice: Choice) {
   claim every other: Choice {
     @struck.has(other) == (old @struck.has(other) != (other == choice))
   }
@@ -221,7 +221,7 @@ pub fn Entry.toggle_strike(edit self, choice: Choice) {
 }
 
 // Whether this field is filled in, with something other than the journey's value.
-pub spec fn Entry.is_wrong(self, field: Field, journey: Journey) -> Bool {
+pub spec fn Card.is_wrong(self, field: Field, journey: Journey) -> Bool {
   match field {
     :time => @boarded is some(tick) and tick != journey.boarded
     :car => @car is some(car) and car != journey.car
@@ -230,7 +230,7 @@ pub spec fn Entry.is_wrong(self, field: Field, journey: Journey) -> Bool {
 }
 
 // Whether all that's been filled in is true of this journey.
-fn Entry.agrees_with(self, journey: Journey) -> Bool {
+fn Card.agrees_with(self, journey: Journey) -> Bool {
   claim result == every field: Field { not @is_wrong(field, journey) }
 
   (@boarded is none or @boarded == journey.boarded)
@@ -239,7 +239,7 @@ fn Entry.agrees_with(self, journey: Journey) -> Bool {
 }
 
 // Whether the journey agrees with what's filled in, and uses nothing that's struck.
-pub fn Entry.allows(self, journey: Journey) -> Bool {
+pub fn Card.allows(self, journey: Journey) -> Bool {
   claim result == every field: Field {
     not @is_wrong(field, journey) and not @struck.has(field.of(journey))
   }
@@ -247,8 +247,8 @@ pub fn Entry.allows(self, journey: Journey) -> Bool {
   @agrees_with(journey) and not @struck.any(choice => choice.is_used_by(journey))
 }
 
-// The journey that the entry describes, if it's complete and the clerk could have made it.
-fn Entry.to_journey(self, office: Office, clerk: Int) -> Journey? {
+// The journey that the card describes, if it's complete and the clerk could have made it.
+fn Card.to_journey(self, office: Office, clerk: Int) -> Journey? {
   require 0 <= clerk < office.clerk_count()
   claim if result is some(ride) { office.permits(clerk, ride) and @describes(ride) }
 
@@ -261,47 +261,45 @@ fn Entry.to_journey(self, office: Office, clerk: Int) -> Journey? {
 }
 
 // Whether `written` has just those journeys that are filled in, and that their clerks could make.
-pub spec fn spells_out(office: Office, entries: [Entry], written: [Journey?]) -> Bool {
-  written.size == entries.size and every clerk in 0..entries.size {
+pub spec fn spells_out(office: Office, cards: [Card], written: [Journey?]) -> Bool {
+  written.size == cards.size and every clerk in 0..cards.size {
     every ride: Journey {
-      (written[clerk] == ride) == (office.permits(clerk, ride) and entries[clerk].describes(ride))
+      (written[clerk] == ride) == (office.permits(clerk, ride) and cards[clerk].describes(ride))
     }
   }
 }
 
-fn written_journeys(office: Office, entries: [Entry]) -> List<Journey?> {
-  require entries.size == office.clerk_count()
-  claim spells_out(office, entries, result)
+fn written_journeys(office: Office, cards: [Card]) -> List<Journey?> {
+  require cards.size == office.clerk_count()
+  claim spells_out(office, cards, result)
 
-  List.filled_by(entries.size, clerk => entries[clerk].to_journey(office, clerk))
+  List.filled_by(cards.size, clerk => cards[clerk].to_journey(office, clerk))
 }
 
 // A journey is settled once it's written out in full and keeps the elevator's rules. It needn't be
 // the right one, or the picture would give the answer away to anyone who guessed.
-pub fn settled_journeys(office: Office, entries: [Entry]) -> List<Journey?> {
-  require entries.size == office.clerk_count()
-  claim result.size == entries.size
+pub fn settled_journeys(office: Office, cards: [Card]) -> List<Journey?> {
+  require cards.size == office.clerk_count()
+  claim result.size == cards.size
   claim capacity.is_within_capacity(result)
-  claim every clerk in 0..entries.size {
-    if result[clerk] is some(ride) {
-      office.permits(clerk, ride) and entries[clerk].describes(ride)
-    }
+  claim every clerk in 0..cards.size {
+    if result[clerk] is some(ride) { office.permits(clerk, ride) and cards[clerk].describes(ride) }
   }
 
   // Only a crowded car keeps a possible journey from being settled.
   claim every written: List<Journey?> {
-    if spells_out(office, entries, written) {
-      every clerk in 0..entries.size {
+    if spells_out(office, cards, written) {
+      every clerk in 0..cards.size {
         result[clerk]
           == if capacity.is_one_of_three(written, clerk) { none } else { written[clerk] }
       }
     }
   }
 
-  capacity.without_crowds(written_journeys(office, entries))
+  capacity.without_crowds(written_journeys(office, cards))
 }
 
-// The ways in which an entry can break the elevator's rules, whatever anyone remembers.
+// The ways in which a card can break the elevator's rules, whatever anyone remembers.
 pub type Problem =
   | car_elsewhere(car: Car, tick: Tick)
   | car_never_comes(car: Car)
@@ -309,19 +307,19 @@ pub type Problem =
   | struck_out
   | crowded
 
-pub fn problem(office: Office, entries: [Entry], clerk: Int) -> Problem? {
-  require 0 <= clerk < entries.size and entries.size == office.clerk_count()
+pub fn problem(office: Office, cards: [Card], clerk: Int) -> Problem? {
+  require 0 <= clerk < cards.size and cards.size == office.clerk_count()
 
   // A full card is either settled or objected to, and never both.
-  claim if settled_journeys(office, entries) returns settled {
-    if entries[clerk].is_complete() { (result is none) == (settled[clerk] is not none) }
+  claim if settled_journeys(office, cards) returns settled {
+    if cards[clerk].is_complete() { (result is none) == (settled[clerk] is not none) }
   }
 
   // While there are blanks, the objection comes as soon as no way of filling them would do.
-  claim if not entries[clerk].is_complete() and written_journeys(office, entries) returns others {
+  claim if not cards[clerk].is_complete() and written_journeys(office, cards) returns others {
     (result is none) == any ride: Journey {
       office.permits(clerk, ride)
-        and entries[clerk].allows(ride)
+        and cards[clerk].allows(ride)
         and not capacity.would_make_three(others, clerk, ride)
     }
   }
@@ -329,44 +327,44 @@ pub fn problem(office: Office, entries: [Entry], clerk: Int) -> Problem? {
   // The notes are blamed just when the fields leave some journey, and the strikes take them all.
   claim (result == Problem.struck_out)
     == ((any ride: Journey {
-      office.permits(clerk, ride) and entries[clerk].agrees_with(ride)
-    }) and not any ride: Journey { office.permits(clerk, ride) and entries[clerk].allows(ride) })
+      office.permits(clerk, ride) and cards[clerk].agrees_with(ride)
+    }) and not any ride: Journey { office.permits(clerk, ride) and cards[clerk].allows(ride) })
 
-  (entry, journeys) = (entries[clerk], office.journeys(clerk))
-  if entry.car is some(car) {
-    if entry.boarded is some(tick) and office.shaft.height(car, tick) != office.homes[clerk] {
+  (card, journeys) = (cards[clerk], office.journeys(clerk))
+  if card.car is some(car) {
+    if card.boarded is some(tick) and office.shaft.height(car, tick) != office.homes[clerk] {
       return :car_elsewhere(car, tick)
     }
 
     if not journeys.any(ride => ride.car == car) { return :car_never_comes(car) }
   }
 
-  if not journeys.any(ride => entry.agrees_with(ride)) { return :wrong_way }
+  if not journeys.any(ride => card.agrees_with(ride)) { return :wrong_way }
 
-  rides = journeys.filter(ride => entry.allows(ride))
+  rides = journeys.filter(ride => card.allows(ride))
   if rides.is_empty() { return :struck_out }
 
-  written = written_journeys(office, entries)
+  written = written_journeys(office, cards)
   if rides.all(ride => capacity.would_be_crowded(written, clerk, ride)) { return :crowded }
   none
 }
 
-// Nothing is objected to while the entries are part of a morning that could have happened.
+// Nothing is objected to while the cards are part of a morning that could have happened.
 pub proof fn possible_mornings_are_never_objected_to(
   office: Office,
-  entries: [Entry],
+  cards: [Card],
   morning: [Journey],
   clerk: Int,
 ) {
-  require 0 <= clerk < entries.size and entries.size == office.homes.size
-  require morning.size == entries.size
-  require every at, ride in morning { office.permits(at, ride) and entries[at].allows(ride) }
+  require 0 <= clerk < cards.size and cards.size == office.homes.size
+  require morning.size == cards.size
+  require every at, ride in morning { office.permits(at, ride) and cards[at].allows(ride) }
   require capacity.is_within_capacity(morning.map(ride => some(ride)))
-  claim if problem(office, entries, clerk) returns found { found is none }
+  claim if problem(office, cards, clerk) returns found { found is none }
 
   spec riders = morning.map(ride => some(ride))
   prove not capacity.is_one_of_three(riders, clerk)
-  prove if written_journeys(office, entries) returns written {
+  prove if written_journeys(office, cards) returns written {
     every at in 0..written.size { written[at] is none or written[at] == riders[at] }
   }
 }

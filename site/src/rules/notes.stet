@@ -1,6 +1,6 @@
 // What a card's notes show. They go by that card alone, so they can't give the answer away.
 import ./journey { Journey }
-import ./ledger { Choice, Entry, Field }
+import ./ledger { Choice, Card, Field }
 import ./office { Office }
 
 pub type Standing = remaining | dimmed | struck
@@ -8,25 +8,25 @@ pub type Standing = remaining | dimmed | struck
 pub data Note { choice: Choice, standing: Standing }
 
 // Each choice that the field offers, and how it stands.
-pub fn for_field(office: Office, clerk: Int, entry: Entry, field: Field) -> List<Note> {
+pub fn for_field(office: Office, clerk: Int, card: Card, field: Field) -> List<Note> {
   require 0 <= clerk < office.clerk_count()
   claim if ledger.choices(office, clerk, field) returns offered {
     result.map(note => note.choice) == offered
   }
 
-  claim every note in result { (note.standing == :struck) == entry.struck.has(note.choice) }
+  claim every note in result { (note.standing == :struck) == card.struck.has(note.choice) }
   claim every note in result {
     (note.standing == :remaining) == any ride: Journey {
-      office.permits(clerk, ride) and entry.allows(ride) and note.choice.is_used_by(ride)
+      office.permits(clerk, ride) and card.allows(ride) and note.choice.is_used_by(ride)
     }
   }
 
-  rides = office.journeys(clerk).filter(ride => entry.allows(ride))
+  rides = office.journeys(clerk).filter(ride => card.allows(ride))
   ledger.choices(office, clerk, field)
-    .map(choice => Note { choice, standing: standing(entry, rides, choice) })
+    .map(choice => Note { choice, standing: standing(card, rides, choice) })
 }
 
-fn standing(entry: Entry, rides: [Journey], choice: Choice) -> Standing {
-  if entry.struck.has(choice) { return :struck }
+fn standing(card: Card, rides: [Journey], choice: Choice) -> Standing {
+  if card.struck.has(choice) { return :struck }
   if rides.any(ride => choice.is_used_by(ride)) { :remaining } else { :dimmed }
 }

@@ -3,7 +3,7 @@ import random
 import ./capacity
 import ./deduction { Step }
 import ./journey { Journey }
-import ./ledger { Entry, Field }
+import ./ledger { Card, Field }
 import ./level { Level }
 import ./memory { Memory }
 import ./notes
@@ -69,17 +69,17 @@ fn is_explanation(office: Office, memories: [Memory], morning: [Journey]) -> Boo
   memories.all(clue => clue.is_true(office.shaft, morning))
 }
 
-pub fn Puzzle.is_solved_by(self, entries: [Entry]) -> Bool {
+pub fn Puzzle.is_solved_by(self, cards: [Card]) -> Bool {
   claim result
-    == (entries.size == @answer.size and every clerk, ride in @answer {
-      entries[clerk].boarded == ride.boarded
-        and entries[clerk].car == ride.car
-        and entries[clerk].destination == ride.destination
+    == (cards.size == @answer.size and every clerk, ride in @answer {
+      cards[clerk].boarded == ride.boarded
+        and cards[clerk].car == ride.car
+        and cards[clerk].destination == ride.destination
     })
 
-  if entries.size != @answer.size { return false }
+  if cards.size != @answer.size { return false }
   for clerk, ride in @answer {
-    if not entries[clerk].describes(ride) { return false }
+    if not cards[clerk].describes(ride) { return false }
   }
 
   true
@@ -90,45 +90,45 @@ pub fn Puzzle.is_solved_by(self, entries: [Entry]) -> Bool {
 pub proof fn closes_on_any_explanation(mystery: Puzzle, morning: [Journey]) {
   require morning.size == mystery.answer.size
   claim if every clerk, ride in morning { mystery.office.permits(clerk, ride) } {
-    mystery.is_solved_by(morning.map(Entry.describing))
+    mystery.is_solved_by(morning.map(Card.describing))
       == deduction.explains(mystery.office, mystery.memories, morning)
   }
 }
 
 // A closed case shows the whole answer in the picture.
-pub proof fn a_closed_case_is_all_settled(mystery: Puzzle, entries: [Entry]) {
-  require entries.size == mystery.answer.size
-  claim if ledger.settled_journeys(mystery.office, entries) returns settled {
-    mystery.is_solved_by(entries) == (settled == mystery.answer.map(ride => some(ride)))
+pub proof fn a_closed_case_is_all_settled(mystery: Puzzle, cards: [Card]) {
+  require cards.size == mystery.answer.size
+  claim if ledger.settled_journeys(mystery.office, cards) returns settled {
+    mystery.is_solved_by(cards) == (settled == mystery.answer.map(ride => some(ride)))
   }
 }
 
 // A player who has written and struck nothing wrong never sees a cross, and a closed case is all
 // ticks.
-pub proof fn right_entries_are_never_crossed(mystery: Puzzle, entries: [Entry]) {
-  require entries.size == mystery.answer.size
-  require every clerk, entry in entries { entry.allows(mystery.answer[clerk]) }
-  claim if verdict.marks(mystery.office, mystery.memories, entries) returns marks {
+pub proof fn right_entries_are_never_crossed(mystery: Puzzle, cards: [Card]) {
+  require cards.size == mystery.answer.size
+  require every clerk, card in cards { card.allows(mystery.answer[clerk]) }
+  claim if verdict.marks(mystery.office, mystery.memories, cards) returns marks {
     every mark in marks {
-      mark != :clashes and if mystery.is_solved_by(entries) { mark == :fits }
+      mark != :clashes and if mystery.is_solved_by(cards) { mark == :fits }
     }
   }
 }
 
 // Nor do they see an objection, however many blanks are left.
-pub proof fn right_entries_are_never_objected_to(mystery: Puzzle, entries: [Entry], clerk: Int) {
-  require 0 <= clerk < entries.size and entries.size == mystery.answer.size
-  require every at, entry in entries { entry.allows(mystery.answer[at]) }
-  claim if ledger.problem(mystery.office, entries, clerk) returns found { found is none }
+pub proof fn right_entries_are_never_objected_to(mystery: Puzzle, cards: [Card], clerk: Int) {
+  require 0 <= clerk < cards.size and cards.size == mystery.answer.size
+  require every at, card in cards { card.allows(mystery.answer[at]) }
+  claim if ledger.problem(mystery.office, cards, clerk) returns found { found is none }
 
-  ledger.possible_mornings_are_never_objected_to(mystery.office, entries, mystery.answer, clerk)
+  ledger.possible_mornings_are_never_objected_to(mystery.office, cards, mystery.answer, clerk)
 }
 
 // And each of the clerk's true choices is in the notes, neither dimmed nor struck.
-pub proof fn true_choices_remain(mystery: Puzzle, entry: Entry, clerk: Int, field: Field) {
+pub proof fn true_choices_remain(mystery: Puzzle, card: Card, clerk: Int, field: Field) {
   require 0 <= clerk < mystery.answer.size
-  require entry.allows(mystery.answer[clerk])
-  claim if notes.for_field(mystery.office, clerk, entry, field) returns shown {
+  require card.allows(mystery.answer[clerk])
+  claim if notes.for_field(mystery.office, clerk, card, field) returns shown {
     spec truth = field.of(mystery.answer[clerk])
     (any note in shown { note.choice == truth }) and every note in shown {
       if note.choice == truth { note.standing == :remaining }

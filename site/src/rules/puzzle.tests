@@ -4,12 +4,12 @@ import ./sample { small_memories, small_morning, small_office }
 
 test "the sample morning makes a case, which only its answer solves" {
   sample_case = Puzzle.checked(small_office, small_memories, small_morning, 2) else panic("refused")
-  var entries = small_morning.map(Entry.describing)
-  expect sample_case.is_solved_by(entries)
-  entries[1].toggle_strike(:car(5))
-  expect sample_case.is_solved_by(entries)
-  entries[1].write(:destination(journey.Destination { floor: 3 }))
-  expect not sample_case.is_solved_by(entries)
+  var cards = small_morning.map(Card.describing)
+  expect sample_case.is_solved_by(cards)
+  cards[1].toggle_strike(:car(5))
+  expect sample_case.is_solved_by(cards)
+  cards[1].write(:destination(journey.Destination { floor: 3 }))
+  expect not sample_case.is_solved_by(cards)
 }
 
 test "a case is refused if it needs a guess, is too hard, or has a false memory" {

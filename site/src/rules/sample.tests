@@ -1,5 +1,6 @@
 // A morning that was worked out by hand, for other tests to share.
 import ./journey { Destination, Journey }
+import ./ledger { Choice, Card }
 import ./memory { Memory }
 import ./office { Office }
 import ./shaft { Shaft }
@@ -29,6 +30,13 @@ pub const small_memories: List<Memory> = [
   Memory { teller: 2, detail: :rode_for(1) },
   Memory { teller: 3, detail: :rode_for(3) },
 ]
+
+pub fn card_with(written: [Choice], struck: [Choice] = []) -> Card {
+  var card = ledger.blank(small_office)[0]
+  for choice in written { card.write(choice) }
+  for choice in struck { card.toggle_strike(choice) }
+  card
+}
 
 test "the sample memories are true" {
   expect small_memories.all(clue => clue.is_true(small_office.shaft, small_morning))

@@ -32,16 +32,16 @@ fn add_until_solvable(
   edit chosen: List<Memory>,
   edit rng: Rng,
 ) {
-  var entries = ledger.blank(office)
+  var cards = ledger.blank(office)
   loop {
-    var attempt = Solver(office, chosen, entries, max_clues)
+    var attempt = Solver(office, chosen, cards, max_clues)
     _ = attempt.run()
     if attempt.is_done() { return }
 
-    entries = attempt.entries
+    cards = attempt.cards
     var untold = List<Memory>()
-    for clerk, entry in entries {
-      if not entry.is_complete() {
+    for clerk, card in cards {
+      if not card.is_complete() {
         untold.append(witnesses.own_memories(office.shaft, morning, clerk))
       }
     }

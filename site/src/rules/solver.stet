@@ -2,7 +2,7 @@
 // whole run isn't, so a case's steps are checked afterward by deduction.stet.
 import ./deduction { Options, Step }
 import ./journey { Journey }
-import ./ledger { Entry, Field }
+import ./ledger { Card, Field }
 import ./memory { Memory }
 import ./office { Office }
 import ./shaft { Shaft }
@@ -13,30 +13,30 @@ pub type Solver {
   memories: List<Memory>,
   max_clues: Int,
   options: Options,
-  pub readonly entries: List<Entry>,
+  pub readonly cards: List<Card>,
 }
 
 // `example` is a journey that has the value which the step arrives at.
 type Finding { step: Step, example: Journey }
 
-pub fn Solver.new(office: Office, memories: [Memory], entries: [Entry], max_clues: Int) -> Solver {
+pub fn Solver.new(office: Office, memories: [Memory], cards: [Card], max_clues: Int) -> Solver {
   Solver {
     shaft: office.shaft,
     memories,
     max_clues,
-    options: deduction.options_for(office, entries),
-    entries,
+    options: deduction.options_for(office, cards),
+    cards,
   }
 }
 
-pub fn Solver.is_done(self) -> Bool { @entries.all(Entry.is_complete) }
+pub fn Solver.is_done(self) -> Bool { @cards.all(Card.is_complete) }
 
 // Fills in all that can be deduced, and returns the steps in order.
 pub fn Solver.run(edit self) -> List<Step> {
   var steps = List<Step>()
   loop {
     count_before = steps.size
-    for clerk in 0..@entries.size {
+    for clerk in 0..@cards.size {
       while @find(clerk) is some(finding) {
         @write_down(finding)
         steps.push(finding.step)
@@ -54,8 +54,8 @@ pub spec fn Solver.leaves_open(self, clues: [Int], morning: [Journey]) -> Bool {
 
 // Whether the step is about a blank field, keeps to the limit on memories, and leaves no choice.
 pub spec fn Solver.can_take(self, step: Step) -> Bool {
-  0 <= step.clerk < @entries.size
-    and not @entries[step.clerk].has(step.field)
+  0 <= step.clerk < @cards.size
+    and not @cards[step.clerk].has(step.field)
     and step.clues.size <= @max_clues
     and @leaves_no_choice(step)
 }
@@ -77,7 +77,7 @@ pub spec fn Solver.leaves_no_choice(self, step: Step) -> Bool {
 pub fn Solver.easiest_step(self) -> Step? {
   claim if result is some(step) { @can_take(step) }
 
-  findings = List.filled_by(@entries.size, clerk => @find(clerk))
+  findings = List.filled_by(@cards.size, clerk => @find(clerk))
   findings.filter_map(finding => finding?.step).min_by(step => step.clues.size)
 }
 
@@ -100,7 +100,7 @@ pub fn Solver.narrowed(self, clerk: Int, clues: [Int]) -> List<Journey> {
 
 fn Solver.write_down(edit self, finding: Finding) {
   (clerk, field) = (finding.step.clerk, finding.step.field)
-  @entries[clerk].fill(field, finding.example)
+  @cards[clerk].fill(field, finding.example)
   @options[clerk].retain(ride => field.is_same(ride, finding.example))
 }
 
@@ -108,7 +108,7 @@ fn Solver.find(self, clerk: Int) -> Finding? {
   require 0 <= clerk < @options.size
   claim if result is some(finding) { @can_take(finding.step) }
 
-  if @entries[clerk].is_complete() { return none }
+  if @cards[clerk].is_complete() { return none }
   relevant = List
     .filled_by(@memories.size, at => at)
     .filter(at => @memories[at].concerns(clerk) and @has_foothold(@memories[at]))
@@ -128,8 +128,8 @@ fn Solver.find(self, clerk: Int) -> Finding? {
 // every pair of journeys. A person needs a car or a time to start from.
 fn Solver.has_foothold(self, clue: Memory) -> Bool {
   if clue.topic() == :own_ride or clue.detail is :let_go(_, _, some(_)) { return true }
-  for clerk, entry in @entries {
-    if clue.concerns(clerk) and (entry.has(:car) or entry.has(:time)) { return true }
+  for clerk, card in @cards {
+    if clue.concerns(clerk) and (card.has(:car) or card.has(:time)) { return true }
   }
 
   false
@@ -147,7 +147,7 @@ fn Solver.find_with(self, clerk: Int, clues: [Int]) -> Finding? {
   }
 
   for field in order {
-    if not @entries[clerk].has(field) and deduction.agreed(field, candidates) is some(example) {
+    if not @cards[clerk].has(field) and deduction.agreed(field, candidates) is some(example) {
       return Finding { step: Step { clerk, field, clues }, example }
     }
   }

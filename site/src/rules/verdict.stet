@@ -2,7 +2,7 @@
 // it.
 import ./deduction { Options }
 import ./journey { Journey }
-import ./ledger { Entry }
+import ./ledger { Card }
 import ./memory { Memory }
 import ./office { Office }
 import ./shaft { Shaft }
@@ -11,21 +11,21 @@ pub type Verdict = open | fits | clashes
 
 // Whether the morning is a way to fill in the blanks of the clerks whom this memory is about. It
 // asks nothing of the others, so an impossible entry on another card doesn't void a claim.
-spec fn fills_in(office: Office, entries: [Entry], clue: Memory, morning: [Journey]) -> Bool {
-  morning.size == entries.size and every clerk, ride in morning {
-    if clue.concerns(clerk) { office.permits(clerk, ride) and entries[clerk].allows(ride) }
+spec fn fills_in(office: Office, cards: [Card], clue: Memory, morning: [Journey]) -> Bool {
+  morning.size == cards.size and every clerk, ride in morning {
+    if clue.concerns(clerk) { office.permits(clerk, ride) and cards[clerk].allows(ride) }
   }
 }
 
 // The mark beside each memory.
-pub fn marks(office: Office, memories: [Memory], entries: [Entry]) -> List<Verdict> {
-  require entries.size == office.clerk_count()
+pub fn marks(office: Office, memories: [Memory], cards: [Card]) -> List<Verdict> {
+  require cards.size == office.clerk_count()
   claim result.size == memories.size
 
   // However the blanks are filled in, a ticked memory will be true, and a crossed one won't.
   claim every at, clue in memories {
     every morning: List<Journey> {
-      if fills_in(office, entries, clue, morning) and result[at] != :open {
+      if fills_in(office, cards, clue, morning) and result[at] != :open {
         clue.holds(office.shaft, morning) == (result[at] == :fits)
       }
     }
@@ -34,16 +34,16 @@ pub fn marks(office: Office, memories: [Memory], entries: [Entry]) -> List<Verdi
   // A memory has its mark by the time that its clerks' cards are full and possible.
   claim every at, clue in memories {
     every morning: List<Journey> {
-      if fills_in(office, entries, clue, morning)
-          and (every clerk, entry in entries {
-            if clue.concerns(clerk) { entry.is_complete() }
+      if fills_in(office, cards, clue, morning)
+          and (every clerk, card in cards {
+            if clue.concerns(clerk) { card.is_complete() }
           }) {
         result[at] != :open
       }
     }
   }
 
-  options = deduction.options_for(office, entries)
+  options = deduction.options_for(office, cards)
   memories.map(clue => judge(office.shaft, options, clue))
 }
 
@@ -53,7 +53,7 @@ spec fn is_among(options: Options, clue: Memory, morning: [Journey]) -> Bool {
   }
 }
 
-// `options` are the journeys that each clerk's entry allows.
+// `options` are the journeys that each clerk's card allows.
 fn judge(shaft: Shaft, options: Options, clue: Memory) -> Verdict {
   claim every morning: List<Journey> {
     if is_among(options, clue, morning) and result != :open {
@@ -74,7 +74,7 @@ fn judge(shaft: Shaft, options: Options, clue: Memory) -> Verdict {
 
   if not clue.has_real_cast(options.size) { return :clashes }
 
-  // An entry that allows no journey at all is reported on its own card.
+  // A card that allows no journey at all has an objection of its own.
   for clerk, rides in options {
     if rides.is_empty() and clue.concerns(clerk) { return :open }
   }

@@ -6,13 +6,13 @@ import storage
 import ../case_id { CaseId }
 import ../rules/deduction
 import ../rules/faint { Rides }
-import ../rules/ledger { Choice, Entry, Field }
+import ../rules/ledger { Choice, Card, Field }
 import ../rules/puzzle { Puzzle }
 import ../rules/verdict
 import ../rules/worksheet { Worksheet }
 
 // Cases are known here by their slugs.
-data Drawer { last_case: Text = "", ledgers: Map<Text, List<Entry>> = Map() }
+data Drawer { last_case: Text = "", ledgers: Map<Text, List<Card>> = Map() }
 Drawer is Json
 
 fn read_drawer(text: Str) -> Drawer? {
@@ -23,13 +23,13 @@ fn read_drawer(text: Str) -> Drawer? {
   var found = Drawer { last_case: saved.at("last_case").as_text() else "" }
   members = saved.at("ledgers").as_object() else return none
   for member in members {
-    found.ledgers[member.name] = member.value.decode<List<Entry>>() catch _ { continue }
+    found.ledgers[member.name] = member.value.decode<List<Card>>() catch _ { continue }
   }
 
   found
 }
 
-// Each case's entries as this tab last left them, and its way back from there.
+// Each case's cards as this tab last left them, and its way back from there.
 var sheets = Map<Text, Worksheet>()
 
 live drawer = storage.slot(
@@ -43,14 +43,14 @@ pub live id = CaseId.parse(router.query("case") else @drawer.value.last_case) el
 pub live mystery = Puzzle(@id.level, @id.number)
 pub live office = @mystery.office
 
-pub live entries = ledger.restore(@office, @drawer.value.ledgers.get(@id.slug()) else [])
-pub live options = deduction.options_for(@office, @entries)
-pub live verdicts = verdict.marks(@office, @mystery.memories, @entries)
-pub live settled = ledger.settled_journeys(@office, @entries)
-pub live rides = Rides(@office, @entries)
+pub live cards = ledger.restore(@office, @drawer.value.ledgers.get(@id.slug()) else [])
+pub live options = deduction.options_for(@office, @cards)
+pub live verdicts = verdict.marks(@office, @mystery.memories, @cards)
+pub live settled = ledger.settled_journeys(@office, @cards)
+pub live rides = Rides(@office, @cards)
 pub live settled_count = @settled.count(ride => ride is not none)
-pub live is_blank = @entries == ledger.blank(@office)
-pub live is_solved = @mystery.is_solved_by(@entries)
+pub live is_blank = @cards == ledger.blank(@office)
+pub live is_solved = @mystery.is_solved_by(@cards)
 pub live can_undo = @sheets.get(@id.slug()) is some(sheet) and sheet.can_undo()
 pub live can_redo = @sheets.get(@id.slug()) is some(sheet) and sheet.can_redo()
 
@@ -69,28 +69,28 @@ task follow_case {
 }
 
 // Changes a clerk's card, as one step of Undo.
-pub fn replace_entry(clerk: Int, entry: Entry) {
-  var changed = copy @entries
-  changed[clerk] = entry
+pub fn replace_card(clerk: Int, card: Card) {
+  var changed = copy @cards
+  changed[clerk] = card
   work_on(it => it.change(changed))
 }
 
 pub fn write(clerk: Int, choices: [Choice]) {
-  var entry = copy @entries[clerk]
-  for choice in choices { entry.write(choice) }
-  replace_entry(clerk, entry)
+  var card = copy @cards[clerk]
+  for choice in choices { card.write(choice) }
+  replace_card(clerk, card)
 }
 
 pub fn erase(clerk: Int, field: Field) {
-  var entry = copy @entries[clerk]
-  entry.erase(field)
-  replace_entry(clerk, entry)
+  var card = copy @cards[clerk]
+  card.erase(field)
+  replace_card(clerk, card)
 }
 
 pub fn toggle_strike(clerk: Int, choice: Choice) {
-  var entry = copy @entries[clerk]
-  entry.toggle_strike(choice)
-  replace_entry(clerk, entry)
+  var card = copy @cards[clerk]
+  card.toggle_strike(choice)
+  replace_card(clerk, card)
 }
 
 // Keys in one field are one entry, until `end_typing` or some other change to the cards.
@@ -121,14 +121,14 @@ pub fn go_forward() {
 // Undo would erase another tab's work on the cases that it changed. The others are in no danger.
 fn clear_stale_histories() {
   saved = @drawer.value.ledgers
-  @sheets.retain((slug, sheet) => saved.get(slug) == sheet.entries)
+  @sheets.retain((slug, sheet) => saved.get(slug) == sheet.cards)
 }
 
 // Every change to the cards is made here, to the open case alone, and saved.
 fn work_on(make_change: fn(edit Worksheet)) {
-  (slug, before) = (@id.slug(), copy @entries)
+  (slug, before) = (@id.slug(), copy @cards)
   edit sheet = @sheets.get_or_insert(slug, Worksheet(before))
   make_change(edit sheet)
-  changed = copy sheet.entries
+  changed = copy sheet.cards
   if changed != before { @drawer.change(it => it.ledgers[slug] = changed) }
 }

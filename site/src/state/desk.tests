@@ -178,19 +178,19 @@ test "there's room to save every case, solved, with every other choice struck" {
   var full = Drawer {}
   for difficulty in Level.all {
     solved = Puzzle(difficulty, 1)
-    var cards = ledger.blank(solved.office)
+    var fullest = ledger.blank(solved.office)
     for clerk, ride in solved.answer {
       for field in Field.all {
         for choice in ledger.choices(solved.office, clerk, field) {
-          cards[clerk].toggle_strike(choice)
+          fullest[clerk].toggle_strike(choice)
         }
 
-        cards[clerk].fill(field, ride)
+        fullest[clerk].fill(field, ride)
       }
     }
 
     for number in 1..=case_id.cases_per_level {
-      full.ledgers[CaseId { level: difficulty, number }.slug()] = cards
+      full.ledgers[CaseId { level: difficulty, number }.slug()] = fullest
     }
   }
 

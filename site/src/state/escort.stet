@@ -30,9 +30,9 @@ pub fn cars_at_the_door(clerk: Int) -> List<Car> {
 
 // The journey that the clerk would have made, if they stepped out now.
 pub fn ride_ending_now(clerk: Int) -> Journey? {
-  entry = desk.entries[clerk]
+  card = desk.cards[clerk]
   desk.office.journeys(clerk).first_where(
-    ride => entry.boarded == ride.boarded and entry.car == ride.car and ride.left == dial.tick
+    ride => card.boarded == ride.boarded and card.car == ride.car and ride.left == dial.tick
   )
 }
 

@@ -6,7 +6,7 @@ import ./desk
 var is_asked = false
 pub var is_revealed = false
 
-pub live advice: Hint? = if @is_asked { hint.next(desk.mystery, desk.entries) } else { none }
+pub live advice: Hint? = if @is_asked { hint.next(desk.mystery, desk.cards) } else { none }
 
 pub fn ask() {
   @is_asked = true
@@ -23,14 +23,14 @@ pub fn dismiss() {
 
 pub fn follow() {
   found = @advice else return
-  (clerk, entry) = (found.clerk(), found.followed(desk.mystery, desk.entries))
+  (clerk, card) = (found.clerk(), found.followed(desk.mystery, desk.cards))
   dismiss()
-  desk.replace_entry(clerk, entry)
+  desk.replace_card(clerk, card)
 }
 
 // Otherwise one hint would be followed by the next, unasked.
 task withdraw {
-  restart on desk.id, desk.entries
+  restart on desk.id, desk.cards
 
   dismiss()
 }

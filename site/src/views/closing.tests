@@ -1,7 +1,7 @@
 import test_tabs { css, open_tab, wait }
 import ../cast { Clerk }
 import ../player { shown, solve_first_case, store_cards, stored }
-import ../rules/ledger { Entry }
+import ../rules/ledger { Card }
 import ../rules/puzzle { Puzzle }
 import ../windows
 
@@ -31,7 +31,7 @@ test "a closed case can be watched from the start, even while it's playing" {
 
 test "a report that was put away comes back when a case next closes, or another closed one opens" {
   tab = open_tab("/")
-  store_cards(tab, "junior-2", Puzzle(:junior, 2).answer.map(Entry.describing))
+  store_cards(tab, "junior-2", Puzzle(:junior, 2).answer.map(Card.describing))
   solve_first_case(tab)
   tab.click("Put the report away")
   expect not tab.is_visible("Case closed") and tab.count(css(".memory.fits")) == 6
@@ -50,9 +50,9 @@ test "on a small phone, the report comes into sight, and can be put away to get 
   set_time_limit(120s)
   (width, height) = each((375, 553), (360, 640), (667, 375))
   tab = windows.open("/?case=chief-1", width, height)
-  var entries = Puzzle(:chief, 1).answer.map(Entry.describing)
-  entries[7].erase(:car)
-  store_cards(tab, "chief-1", entries)
+  var cards = Puzzle(:chief, 1).answer.map(Card.describing)
+  cards[7].erase(:car)
+  store_cards(tab, "chief-1", cards)
   for button in ["Hint", "Tell me", "Write it in"] { tab.click(button) }
   wait(1s)
   stamp = tab.bounding_box(css(".stamp", text: "Case closed"))

@@ -2,10 +2,10 @@
 import ../state/desk
 import ../state/porter
 import ../wording
-import ./card { Card }
 import ./case_bar { CaseBar }
 import ./closing { Closing }
 import ./hint_slip { HintSlip }
+import ./index_card { IndexCard }
 import ./toolbar { Toolbar }
 
 pub view Dossier() {
@@ -21,7 +21,7 @@ pub view Dossier() {
     </p>
     <Toolbar/>
     <div class="cards">
-      for clerk in 0..@clerk_count { <Card clerk={clerk}/> }
+      for clerk in 0..@clerk_count { <IndexCard clerk={clerk}/> }
     </div>
     <div class="slips" tabindex="-1" aria-live="polite">
       if porter.advice is some(found) { <HintSlip found={found}/> }

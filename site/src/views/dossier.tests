@@ -11,14 +11,14 @@ with test_tabs
 fn open_longest_slip(is_report: Bool) -> BrowserTab {
   number = if is_report { 6 } else { 130 }
   (tab, mystery) = (windows.open("/?case=chief-{number}", 1280, 800), Puzzle(:chief, number))
-  var entries = ledger.blank(mystery.office)
+  var cards = ledger.blank(mystery.office)
   for _ in 0..if is_report { 24 } else { 18 } {
-    found = hint.next(mystery, entries) else panic("the case has 24 fields")
-    entry = found.followed(mystery, entries)
-    entries[found.clerk()] = entry
+    found = hint.next(mystery, cards) else panic("the case has 24 fields")
+    card = found.followed(mystery, cards)
+    cards[found.clerk()] = card
   }
 
-  player.store_cards(tab, "chief-{number}", entries)
+  player.store_cards(tab, "chief-{number}", cards)
   if not is_report {
     for button in ["Hint", "Tell me"] { tab.click(button) }
   }

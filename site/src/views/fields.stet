@@ -22,7 +22,7 @@ const unknown = -1
 
 view Picker(clerk: Int, field: Field) {
   live choices = ledger.choices(desk.office, clerk, field)
-  live chosen: Int = @choices.find_where(it => desk.entries[clerk].is_written(it)) else unknown
+  live chosen: Int = @choices.find_where(it => desk.cards[clerk].is_written(it)) else unknown
 
   // The browser reports a change for each choice that the keys pass, just as for one that's picked.
   // If a key opens the list, the field never hears it come up.

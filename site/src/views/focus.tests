@@ -1,7 +1,7 @@
 // Whatever is tabbed to on a card is scrolled clear of what's pinned over the cards.
 import test_tabs { BoundingBox, BrowserTab, css }
 import ../player { store_cards }
-import ../rules/ledger { Entry }
+import ../rules/ledger { Card }
 import ../rules/puzzle { Puzzle }
 import ../windows { bottom }
 
@@ -30,7 +30,7 @@ test "a hint or the report doesn't cover the focus, in a window that has room fo
   route = each(Route.on_from_hint, :past_hint, :past_report)
   tab = windows.open("/?case=chief-1", width, height, has_touch: false)
   if route == :past_report {
-    store_cards(tab, "chief-1", Puzzle(:chief, 1).answer.map(Entry.describing))
+    store_cards(tab, "chief-1", Puzzle(:chief, 1).answer.map(Card.describing))
   } else {
     tab.click("Hint")
   }
@@ -65,7 +65,7 @@ test "at every size, the fullest toolbar keeps to its own space, and off the foc
   store_cards(
     tab,
     "chief-1",
-    List.filled_by(8, clerk => Entry.describing(office.journeys(clerk)[0])),
+    List.filled_by(8, clerk => Card.describing(office.journeys(clerk)[0])),
   )
   expect tab.texts(css(".progress strong")) == ["12 memories disagree"]
   tab.click("Pia's notes")

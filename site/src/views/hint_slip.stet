@@ -42,7 +42,7 @@ pub view HintSlip(found: Hint) {
 view Lead(step: Step, trail: List<List<Journey>>) {
   <h3>"You can work out {cast.name(step.clerk)}'s {step.field.name}."</h3>
   if step.clues.is_empty() {
-    text = if desk.entries[step.clerk].struck.is_empty() {
+    text = if desk.cards[step.clerk].struck.is_empty() {
       "The card has enough on it already. Turn the loop, and watch floor {desk.office.homes[step.clerk]}."
     } else {
       "The card has enough on it already. See what remains in its notes."

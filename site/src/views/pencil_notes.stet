@@ -35,14 +35,14 @@ pub view PencilNotes(clerk: Int, children: view()) {
 }
 
 view Summary(clerk: Int) {
-  entry = desk.entries[clerk]
+  card = desk.cards[clerk]
 
-  if entry.struck.is_empty() or entry.is_complete() { return }
+  if card.struck.is_empty() or card.is_complete() { return }
 
   <p class="summary">
     "Remaining:"
-    for field in Field.all if not entry.has(field) {
-      shown = notes.for_field(desk.office, clerk, entry, field)
+    for field in Field.all if not card.has(field) {
+      shown = notes.for_field(desk.office, clerk, card, field)
       remaining = shown.filter(note => note.standing == :remaining).map(note => note.choice)
       <span>{wording.shortlist(field, remaining)}</span>
     }
@@ -50,7 +50,7 @@ view Summary(clerk: Int) {
 }
 
 view Choices(clerk: Int, field: Field) {
-  live shown = notes.for_field(desk.office, clerk, desk.entries[clerk], field)
+  live shown = notes.for_field(desk.office, clerk, desk.cards[clerk], field)
 
   // Two rows fit a phone, and put each missed floor under its plain one.
   <fieldset>

@@ -9,8 +9,8 @@ import ./figure { Portrait }
 import ./pencil_notes { PencilNotes }
 import ./testimony { Testimony }
 
-pub view Card(clerk: Int) {
-  live problem = ledger.problem(desk.office, desk.entries, clerk)
+pub view IndexCard(clerk: Int) {
+  live problem = ledger.problem(desk.office, desk.cards, clerk)
   live ride = desk.settled[clerk]
 
   who = cast.member(clerk)
