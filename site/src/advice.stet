@@ -1,7 +1,7 @@
 // The porter's words.
 import ./cast { name }
+import ./rules/choice { Field }
 import ./rules/journey { Journey }
-import ./rules/ledger { Field }
 import ./rules/memory { Memory }
 import ./wording { letter, minutes, time }
 

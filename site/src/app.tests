@@ -34,13 +34,13 @@ test "filling in a card settles a journey, and blanking a field unsettles it" {
 test "a journey that the elevator couldn't make is explained, and isn't settled" {
   tab = open_tab("/")
   fill_in(tab, "Sami", "9:03", "A", "Floor 4")
-  expect tab.texts(css(".problem")) == ["At 9:03 the cars at floor 2 are C and G, not A."]
+  expect tab.texts(css(".objection")) == ["At 9:03 the cars at floor 2 are C and G, not A."]
   tab.type("Sami's car", "G")
-  expect tab.has_text(css(".problem"), "going the wrong way")
+  expect tab.has_text(css(".objection"), "going the wrong way")
   expect tab.texts(css(".tally")) == ["0 of 4 journeys settled"]
   tab.type("Sami's car", "C")
   tab.type("Rosa's car", "H")
-  expect tab.texts(css(".problem"))
+  expect tab.texts(css(".objection"))
     == ["Car H doesn't leave floor 1 for another floor between 9:00 and 9:05."]
 }
 
@@ -48,7 +48,7 @@ test "three clerks can't be put in one car" {
   tab = open_tab("/")
   solve_first_case(tab)
   fill_in(tab, "Pia", "9:04", "C", "Floor 4")
-  expect tab.count(css(".problem", text: "That puts more than two clerks in one car.")) == 3
+  expect tab.count(css(".objection", text: "That puts more than two clerks in one car.")) == 3
   expect tab.texts(css(".tally")) == ["1 of 4 journeys settled"]
 }
 

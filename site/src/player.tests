@@ -1,7 +1,8 @@
 // What the page tests do as a player would.
 import json
 import test_tabs { BrowserTab, css }
-import ./rules/ledger { Card, Field }
+import ./rules/card { Card }
+import ./rules/choice { Field }
 import ./wording
 
 pub fn fill_in(tab: BrowserTab, name: Str, time: Str, car: Str, destination: Str) {

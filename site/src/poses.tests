@@ -1,5 +1,7 @@
 import random
-import ./rules/ledger { Card, Field }
+import ./rules/card { Card }
+import ./rules/choice { Field }
+import ./rules/ledger
 import ./rules/level { Level }
 import ./rules/model
 import ./rules/puzzle { Puzzle }
@@ -30,7 +32,7 @@ fn crowded_cards(office: Office, seed: u32) -> List<Card> {
       if rng.below(12) < (if field == :destination { 4 } else { 11 }) { card.fill(field, ride) }
     }
 
-    goals = ledger.choices(office, clerk, :destination)
+    goals = Field.destination.choices(office, clerk)
     for _ in 0..rng.below(6) { card.toggle_strike(goals[rng.below(goals.size)]) }
   }
 

@@ -5,11 +5,15 @@ import test_tabs { BrowserTab, css, open_tab }
 import ./cast
 import ./notebook { Notebook }
 import ./player
+import ./rules/card { Card }
+import ./rules/choice { Choice, Field }
 import ./rules/hint
 import ./rules/journey { Journey }
-import ./rules/ledger { Choice, Card, Field }
+import ./rules/ledger
 import ./rules/notes { Standing }
+import ./rules/objection
 import ./rules/puzzle { Puzzle }
+import ./rules/settling
 import ./rules/verdict { Verdict }
 import ./wording
 
@@ -28,7 +32,7 @@ type Move =
 fn any_move(mystery: Puzzle, edit rng: Rng) -> Move {
   (clerk, field) = (rng.below(4), Field.all[rng.below(3)])
   rides = mystery.office.journeys(clerk)
-  offered = ledger.choices(mystery.office, clerk, field)
+  offered = field.choices(mystery.office, clerk)
   match rng.below(42) {
     0..=5 => :guess(clerk, field, rides[rng.below(rides.size)])
     6..=7 => :blank(clerk, field)
@@ -91,13 +95,13 @@ fn play(tab: BrowserTab, mystery: Puzzle, edit book: Notebook<List<Card>>, move:
 
 fn expect_to_show(tab: BrowserTab, mystery: Puzzle, book: Notebook<List<Card>>) {
   (office, cards) = (mystery.office, book.now)
-  settled = ledger.settled_journeys(office, cards)
+  settled = settling.settled_journeys(office, cards)
   marks = verdict.marks(office, mystery.memories, cards)
   clerks = [0, 1, 2, 3]
   expect tab.texts(css(".route"))
     == clerks.map(clerk => wording.route(office, clerk, settled[clerk]))
-  expect tab.texts(css(".problem")) == clerks.filter_map(
-    clerk => wording.objection(office, clerk, try ledger.problem(office, cards, clerk))
+  expect tab.texts(css(".objection")) == clerks.filter_map(
+    clerk => wording.objection(office, clerk, try objection.to_card(office, cards, clerk))
   )
 
   for clerk, card in cards {

@@ -4,7 +4,9 @@ import random { Rng }
 import test_tabs { BrowserTab, open_tab }
 import ./notebook { Notebook }
 import ./player
-import ./rules/ledger { Choice, Card, Field }
+import ./rules/card { Card }
+import ./rules/choice { Choice, Field }
+import ./rules/ledger
 import ./rules/puzzle { Puzzle }
 import ./wording
 
@@ -81,7 +83,7 @@ test "keys in one field do just what picking their last choice would have" with 
   set_time_limit(120s)
   var rng = random.new(each(1..=3))
   office = Puzzle(:junior, 1).office
-  offers = Field.all.map(field => ledger.choices(office, rosa, field))
+  offers = Field.all.map(field => field.choices(office, rosa))
   var cards = ledger.blank(office)
   for choice in offers.flat_map(offered => offered) { cards[rosa].toggle_strike(choice) }
   var model = Model { book: Notebook { now: cards[rosa] } }

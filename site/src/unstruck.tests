@@ -4,9 +4,12 @@ import codec
 import random { Rng }
 import sha256
 import ./advice
+import ./rules/card { Card }
+import ./rules/choice { Field }
 import ./rules/hint
-import ./rules/ledger { Card, Field }
+import ./rules/ledger
 import ./rules/level { Level }
+import ./rules/objection
 import ./rules/puzzle { Puzzle }
 import ./rules/verdict
 import ./wording
@@ -29,8 +32,8 @@ fn responses(mystery: Puzzle, cards: [Card]) -> List<Text> {
   office = mystery.office
   var lines: List<Text> = verdict.marks(office, mystery.memories, cards).map(it => "{it.name}")
   for clerk in 0..cards.size {
-    if ledger.problem(office, cards, clerk) is some(problem) {
-      lines.push("{clerk}: {wording.objection(office, clerk, problem)}")
+    if objection.to_card(office, cards, clerk) is some(objected) {
+      lines.push("{clerk}: {wording.objection(office, clerk, objected)}")
     }
   }
 

@@ -1,8 +1,9 @@
 // Puts the rules' values into English.
 import ./cast { name }
+import ./rules/choice { Choice, Field }
 import ./rules/journey { Destination, Journey }
-import ./rules/ledger { Choice, Field, Problem }
 import ./rules/memory { Memory }
+import ./rules/objection { Objection }
 import ./rules/office { Office }
 
 pub fn time(tick: Int) -> Text { "9:{tick.zero_pad(2)}" }
@@ -82,9 +83,9 @@ pub fn route(office: Office, clerk: Int, settled: Journey?) -> Text {
   "Floor {home}{detour} to {ride.destination.floor}, out at {time(ride.left)}"
 }
 
-pub fn objection(office: Office, clerk: Int, problem: Problem) -> Text {
+pub fn objection(office: Office, clerk: Int, found: Objection) -> Text {
   home = office.homes[clerk]
-  match problem {
+  match found {
     :car_elsewhere(car, tick) => {
       rising = letter(office.shaft.car_at(home, tick, true))
       falling = letter(office.shaft.car_at(home, tick, false))

@@ -2,8 +2,9 @@
 //
 // A step fills in one field for one clerk, from a few memories and the fields that are known so
 // far. Nothing else is carried from step to step, and nothing is ever supposed and then taken back.
+import ./card { Card }
+import ./choice { Field }
 import ./journey { Journey }
-import ./ledger { Card, Field }
 import ./memory { Memory }
 import ./office { Office }
 import ./shaft { Shaft }

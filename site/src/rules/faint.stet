@@ -1,9 +1,10 @@
 // The clerks who have stepped into a car, but have no destination yet. Nothing here is given the
 // answer, and nothing that settles, marks, objects or hints depends on it.
 import ./capacity
+import ./card { Card }
 import ./journey { Journey }
-import ./ledger { Card }
 import ./office { Office }
+import ./settling
 import ./shaft { Car, Tick }
 
 // The clerk could be in the car at any tick from `boarded` up to and including `last`.
@@ -42,13 +43,13 @@ pub type Rides { pub readonly settled: List<Journey?>, pub readonly faint: List<
 
 pub fn Rides.new(office: Office, cards: [Card]) -> Rides {
   require cards.size == office.clerk_count()
-  claim if ledger.settled_journeys(office, cards) returns settled { result.settled == settled }
+  claim if settling.settled_journeys(office, cards) returns settled { result.settled == settled }
   claim every clerk in 0..cards.size {
     if ride_for(office, clerk, cards[clerk]) returns ride { result.faint[clerk] == ride }
   }
 
   Rides {
-    settled: ledger.settled_journeys(office, cards),
+    settled: settling.settled_journeys(office, cards),
     faint: List.filled_by(cards.size, clerk => ride_for(office, clerk, cards[clerk])),
   }
 }

@@ -1,5 +1,5 @@
+import ./choice { Choice, Field }
 import ./journey { Destination }
-import ./ledger { Choice }
 import ./sample { card_with, small_morning, small_office }
 
 fn missed(floor: Int) -> Choice { :destination(Destination { floor, is_missed: true }) }
@@ -19,7 +19,7 @@ test "a faint ride lasts as long as the longest remaining journey" {
 }
 
 test "there's no faint ride without a time, a car and a remaining journey, or with a destination" {
-  everywhere = ledger.choices(small_office, 0, :destination)
+  everywhere = Field.destination.choices(small_office, 0)
   for card in [
     card_with([:time(0)]),
     card_with([:car(0)]),

@@ -1,7 +1,8 @@
 // What to tell a player who's stuck.
+import ./card { Card }
+import ./choice { Choice, Field }
 import ./deduction { Step }
 import ./journey { Journey }
-import ./ledger { Choice, Card, Field }
 import ./puzzle { Puzzle }
 import ./solver { Solver }
 

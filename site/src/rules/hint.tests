@@ -1,5 +1,6 @@
 import random
 import ../case_id
+import ./ledger
 import ./level { Level }
 import ./memory
 
@@ -57,7 +58,7 @@ test "a wrong entry on any card comes before a wrong strike, which is lifted alo
   mystery = Puzzle(:junior, 1)
   field = each(Field.time, Field.car, Field.destination)
   var cards = ledger.blank(mystery.office)
-  offered = ledger.choices(mystery.office, 0, field)
+  offered = field.choices(mystery.office, 0)
   for choice in offered { cards[0].toggle_strike(choice) }
   cards[3].write(:car(0))
   expect next(mystery, cards) == Hint.mistake(3, :car)
@@ -79,7 +80,7 @@ test "hints finish a case from any entries and strikes, and keep just the right 
   var cards = ledger.blank(mystery.office), rng = random.new(seed)
   for _ in 0..rng.below(30 * level.clerks) {
     clerk = rng.below(level.clerks)
-    offered = ledger.choices(mystery.office, clerk, Field.all[rng.below(3)])
+    offered = Field.all[rng.below(3)].choices(mystery.office, clerk)
     choice = offered[rng.below(offered.size)]
     if rng.below(12) == 0 { cards[clerk].write(choice) } else { cards[clerk].toggle_strike(choice) }
   }

@@ -1,6 +1,7 @@
 // What a card's notes show. They go by that card alone, so they can't give the answer away.
+import ./card { Card }
+import ./choice { Choice, Field }
 import ./journey { Journey }
-import ./ledger { Choice, Card, Field }
 import ./office { Office }
 
 pub type Standing = remaining | dimmed | struck
@@ -10,7 +11,7 @@ pub data Note { choice: Choice, standing: Standing }
 // Each choice that the field offers, and how it stands.
 pub fn for_field(office: Office, clerk: Int, card: Card, field: Field) -> List<Note> {
   require 0 <= clerk < office.clerk_count()
-  claim if ledger.choices(office, clerk, field) returns offered {
+  claim if field.choices(office, clerk) returns offered {
     result.map(note => note.choice) == offered
   }
 
@@ -22,7 +23,7 @@ pub fn for_field(office: Office, clerk: Int, card: Card, field: Field) -> List<N
   }
 
   rides = office.journeys(clerk).filter(ride => card.allows(ride))
-  ledger.choices(office, clerk, field)
+  field.choices(office, clerk)
     .map(choice => Note { choice, standing: standing(card, rides, choice) })
 }
 

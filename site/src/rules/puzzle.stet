@@ -1,15 +1,19 @@
 // A case for the player to solve.
 import random
 import ./capacity
+import ./card { Card }
+import ./choice { Field }
 import ./deduction { Step }
 import ./journey { Journey }
-import ./ledger { Card, Field }
+import ./ledger
 import ./level { Level }
 import ./memory { Memory }
 import ./notes
+import ./objection
 import ./office { Office }
 import ./rush
 import ./selection
+import ./settling
 import ./shaft { Shaft }
 import ./solver { Solver }
 import ./verdict
@@ -98,7 +102,7 @@ pub proof fn closes_on_any_explanation(mystery: Puzzle, morning: [Journey]) {
 // A closed case shows the whole answer in the picture.
 pub proof fn a_closed_case_is_all_settled(mystery: Puzzle, cards: [Card]) {
   require cards.size == mystery.answer.size
-  claim if ledger.settled_journeys(mystery.office, cards) returns settled {
+  claim if settling.settled_journeys(mystery.office, cards) returns settled {
     mystery.is_solved_by(cards) == (settled == mystery.answer.map(ride => some(ride)))
   }
 }
@@ -119,9 +123,9 @@ pub proof fn right_entries_are_never_crossed(mystery: Puzzle, cards: [Card]) {
 pub proof fn right_entries_are_never_objected_to(mystery: Puzzle, cards: [Card], clerk: Int) {
   require 0 <= clerk < cards.size and cards.size == mystery.answer.size
   require every at, card in cards { card.allows(mystery.answer[at]) }
-  claim if ledger.problem(mystery.office, cards, clerk) returns found { found is none }
+  claim if objection.to_card(mystery.office, cards, clerk) returns found { found is none }
 
-  ledger.possible_mornings_are_never_objected_to(mystery.office, cards, mystery.answer, clerk)
+  objection.possible_mornings_are_never_objected_to(mystery.office, cards, mystery.answer, clerk)
 }
 
 // And each of the clerk's true choices is in the notes, neither dimmed nor struck.

@@ -1,8 +1,10 @@
 // A morning that was worked out by hand, for other tests to share.
+import ./card { Card }
+import ./choice { Choice }
 import ./journey { Destination, Journey }
-import ./ledger { Choice, Card }
 import ./memory { Memory }
 import ./office { Office }
+import ./settling
 import ./shaft { Shaft }
 
 pub const small_office = Office {
@@ -32,10 +34,21 @@ pub const small_memories: List<Memory> = [
 ]
 
 pub fn card_with(written: [Choice], struck: [Choice] = []) -> Card {
-  var card = ledger.blank(small_office)[0]
+  var card = Card.blank()
   for choice in written { card.write(choice) }
   for choice in struck { card.toggle_strike(choice) }
   card
+}
+
+// The cards of the sample morning, with one put in the place of this clerk's.
+pub fn solved_but_for(clerk: Int, card: Card) -> List<Card> {
+  var cards = small_morning.map(Card.describing)
+  cards[clerk] = card
+  cards
+}
+
+pub fn settled_clerks(cards: [Card]) -> List<Bool> {
+  settling.settled_journeys(small_office, cards).map(ride => ride is not none)
 }
 
 test "the sample memories are true" {

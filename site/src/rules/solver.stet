@@ -1,8 +1,9 @@
 // Looks for deductions, both to set cases and to give hints. A single step is proved sound, but a
 // whole run isn't, so a case's steps are checked afterward by deduction.stet.
+import ./card { Card }
+import ./choice { Field }
 import ./deduction { Options, Step }
 import ./journey { Journey }
-import ./ledger { Card, Field }
 import ./memory { Memory }
 import ./office { Office }
 import ./shaft { Shaft }

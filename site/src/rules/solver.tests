@@ -1,3 +1,4 @@
+import ./ledger
 import ./sample { small_memories, small_morning, small_office }
 
 fn fresh(memories: [Memory], max_clues: Int = 2) -> Solver {

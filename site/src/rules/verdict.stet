@@ -1,8 +1,8 @@
 // Compares a memory with what the player has written. It never sees the answer, so it can't leak
 // it.
+import ./card { Card }
 import ./deduction { Options }
 import ./journey { Journey }
-import ./ledger { Card }
 import ./memory { Memory }
 import ./office { Office }
 import ./shaft { Shaft }

@@ -1,4 +1,4 @@
-import ./ledger { Field }
+import ./choice { Field }
 import ./model
 import ./sample { small_memories, small_morning, small_office }
 
@@ -45,7 +45,7 @@ test "a memory is marked as soon as the blanks can make no difference to it" (
 
   // A card with no journey left has a test of its own, below.
   for (clerk, field, pick) in strikes {
-    offered = ledger.choices(small_office, clerk, field).filter(it => it != field.of(kept[clerk]))
+    offered = field.choices(small_office, clerk).filter(it => it != field.of(kept[clerk]))
     cards[clerk].toggle_strike(offered[pick % offered.size])
   }
 

@@ -1,6 +1,7 @@
 // One case's cards, with the steps that Undo and Redo go through.
 import extra/undo { History }
-import ./ledger { Choice, Card, Field }
+import ./card { Card }
+import ./choice { Choice, Field }
 
 // The keys that are being pressed in a field. `before` has the cards from before the first.
 data Typing { clerk: Int, field: Field, before: List<Card> }

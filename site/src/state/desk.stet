@@ -4,10 +4,13 @@ import json { Json }
 import router
 import storage
 import ../case_id { CaseId }
+import ../rules/card { Card }
+import ../rules/choice { Choice, Field }
 import ../rules/deduction
 import ../rules/faint { Rides }
-import ../rules/ledger { Choice, Card, Field }
+import ../rules/ledger
 import ../rules/puzzle { Puzzle }
+import ../rules/settling
 import ../rules/verdict
 import ../rules/worksheet { Worksheet }
 
@@ -46,7 +49,7 @@ pub live office = @mystery.office
 pub live cards = ledger.restore(@office, @drawer.value.ledgers.get(@id.slug()) else [])
 pub live options = deduction.options_for(@office, @cards)
 pub live verdicts = verdict.marks(@office, @mystery.memories, @cards)
-pub live settled = ledger.settled_journeys(@office, @cards)
+pub live settled = settling.settled_journeys(@office, @cards)
 pub live rides = Rides(@office, @cards)
 pub live settled_count = @settled.count(ride => ride is not none)
 pub live is_blank = @cards == ledger.blank(@office)

@@ -1,6 +1,6 @@
 import test_tabs { css, open_tab }
-import ../rules/level { Level }
 import ../player { fill_in, noted, shown, solve_first_case, store, strike, turn_to }
+import ../rules/level { Level }
 
 with test_tabs
 
@@ -181,9 +181,7 @@ test "there's room to save every case, solved, with every other choice struck" {
     var fullest = ledger.blank(solved.office)
     for clerk, ride in solved.answer {
       for field in Field.all {
-        for choice in ledger.choices(solved.office, clerk, field) {
-          fullest[clerk].toggle_strike(choice)
-        }
+        for choice in field.choices(solved.office, clerk) { fullest[clerk].toggle_strike(choice) }
 
         fullest[clerk].fill(field, ride)
       }

@@ -1,7 +1,7 @@
 import test_tabs { css, open_tab, wait }
 import ../cast { Clerk }
 import ../player { shown, solve_first_case, store_cards, stored }
-import ../rules/ledger { Card }
+import ../rules/card { Card }
 import ../rules/puzzle { Puzzle }
 import ../windows
 

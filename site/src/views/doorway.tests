@@ -45,7 +45,7 @@ test "stepping into another car keeps the destination, even one that the car is 
   turn_to(tab, 4)
   tab.click("Into H ▼")
   expect filled_in(tab, "Sami") == ["9:04", "H", "Floor 4, missed"]
-  expect tab.texts(css("#card-sami .problem"))
+  expect tab.texts(css("#card-sami .objection"))
     == ["That car is going the wrong way. Clerks set off toward their floor."]
   tab.click("Undo")
   expect tab.texts(css("#card-sami .route")) == ["Floor 2 over the top to 4, out at 9:07"]

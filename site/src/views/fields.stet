@@ -1,6 +1,6 @@
 // The boarding time, car and destination on a clerk's card.
 import ../cast
-import ../rules/ledger { Choice, Field }
+import ../rules/choice { Choice, Field }
 import ../state/desk
 import ../state/dial
 import ../wording
@@ -21,7 +21,7 @@ pub table title(field: Field) -> Str {
 const unknown = -1
 
 view Picker(clerk: Int, field: Field) {
-  live choices = ledger.choices(desk.office, clerk, field)
+  live choices = field.choices(desk.office, clerk)
   live chosen: Int = @choices.find_where(it => desk.cards[clerk].is_written(it)) else unknown
 
   // The browser reports a change for each choice that the keys pass, just as for one that's picked.

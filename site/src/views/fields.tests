@@ -117,7 +117,7 @@ test "keys that pass the answer close the case and open it again, and are still 
   expect shown(tab, "Otto's car") == "G" and tab.is_visible("Case closed")
   tab.press("down")
   expect shown(tab, "Otto's car") == "H" and not tab.is_visible("Case closed")
-  expect tab.texts(css("#card-otto .problem"))
+  expect tab.texts(css("#card-otto .objection"))
     == ["At 9:01 the cars at floor 4 are I and G, not H."]
   tab.click("Undo")
   expect shown(tab, "Otto's car") == "F"

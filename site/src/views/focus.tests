@@ -1,7 +1,7 @@
 // Whatever is tabbed to on a card is scrolled clear of what's pinned over the cards.
 import test_tabs { BoundingBox, BrowserTab, css }
 import ../player { store_cards }
-import ../rules/ledger { Card }
+import ../rules/card { Card }
 import ../rules/puzzle { Puzzle }
 import ../windows { bottom }
 

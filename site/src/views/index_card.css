@@ -24,5 +24,5 @@ header { display: flex; align-items: center; gap: 0.65rem; padding-bottom: 0.5re
 h3 { font: 700 1.3rem/1.1 var(--font-heading); color: var(--coat) }
 .route { font-size: 0.8rem; line-height: 1.3; color: var(--faded) }
 ul { margin: 0.3rem 0 0.5rem; padding: 0; list-style: none }
-.problem { font-size: 0.85rem; line-height: 1.3; color: var(--red-ink) }
+.objection { font-size: 0.85rem; line-height: 1.3; color: var(--red-ink) }
 .picked { outline: 2px solid var(--coat) }

@@ -1,6 +1,6 @@
 // A clerk's index card, with their memories, the three fields to fill in and the player's notes.
 import ../cast
-import ../rules/ledger
+import ../rules/objection
 import ../state/desk
 import ../state/escort
 import ../wording
@@ -10,7 +10,7 @@ import ./pencil_notes { PencilNotes }
 import ./testimony { Testimony }
 
 pub view IndexCard(clerk: Int) {
-  live problem = ledger.problem(desk.office, desk.cards, clerk)
+  live objected = objection.to_card(desk.office, desk.cards, clerk)
   live ride = desk.settled[clerk]
 
   who = cast.member(clerk)
@@ -39,8 +39,8 @@ pub view IndexCard(clerk: Int) {
     <Fields clerk={clerk}/>
     <PencilNotes key={desk.id.slug()} clerk={clerk}>
       <div role="status">
-        if @problem is some(problem) {
-          <p class="problem">{wording.objection(desk.office, clerk, problem)}</p>
+        if @objected is some(found) {
+          <p class="objection">{wording.objection(desk.office, clerk, found)}</p>
         }
       </div>
     </PencilNotes>

@@ -1,7 +1,7 @@
 // The foot of a clerk's card, where the player strikes off what the clerk can't have done.
 import icons { Icon }
 import ../cast
-import ../rules/ledger { Field }
+import ../rules/choice { Field }
 import ../rules/notes { Note }
 import ../state/desk
 import ../wording

@@ -69,10 +69,10 @@ test "strikes can cross a memory, and tick it" {
 test "notes that leave a clerk no journey are objected to, and mark no memory" {
   tab = open_tab("/")
   strike(tab, "Rosa", ["A", "B", "C", "D", "E", "F"])
-  expect tab.texts(css(".problem")) == ["Rosa's notes leave no journey. Lift a strike."]
+  expect tab.texts(css(".objection")) == ["Rosa's notes leave no journey. Lift a strike."]
   expect tab.count(css(".memory.open")) == 6
   strike(tab, "Rosa", ["C"])
-  expect tab.count(css(".problem")) == 0
+  expect tab.count(css(".objection")) == 0
 }
 
 test "notes that leave only a full car are objected to, and unsettle nobody" {
@@ -80,10 +80,10 @@ test "notes that leave only a full car are objected to, and unsettle nobody" {
   fill_in(tab, "Rosa", "9:02", "C", "Floor 4")
   fill_in(tab, "Sami", "9:03", "C", "Floor 4, missed")
   tab.type("Pia's time", "9:04")
-  expect tab.count(css(".problem")) == 0
+  expect tab.count(css(".objection")) == 0
   strike(tab, "Pia", ["I"])
-  expect tab.texts(css("#card-pia .problem")) == ["That puts more than two clerks in one car."]
-  expect tab.count(css(".problem")) == 1
+  expect tab.texts(css("#card-pia .objection")) == ["That puts more than two clerks in one car."]
+  expect tab.count(css(".objection")) == 1
   expect tab.texts(css(".tally")) == ["2 of 4 journeys settled"]
 }
 
@@ -134,6 +134,6 @@ test "an objection doesn't move the choice that brought it" {
   strike(tab, "Rosa", ["A", "B", "C", "D", "E"])
   depth = tab.bounding_box("Strike Rosa's car F").y - tab.bounding_box(css("#card-rosa")).y
   strike(tab, "Rosa", ["F"])
-  expect tab.count(css(".problem")) == 1
+  expect tab.count(css(".objection")) == 1
   expect tab.bounding_box("Strike Rosa's car F").y - tab.bounding_box(css("#card-rosa")).y == depth
 }

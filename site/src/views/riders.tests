@@ -155,7 +155,7 @@ test "of three faint riders in one car, the last in has only a tag, and no card 
     fill_in(tab, name, time, "C", "?")
   }
 
-  expect tab.count(css(".problem")) == 0
+  expect tab.count(css(".objection")) == 0
   expect tab.texts(css(".tally")) == ["0 of 4 journeys settled"]
   for tick in 0..=12 {
     turn_to(tab, tick)

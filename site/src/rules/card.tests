@@ -1,0 +1,17 @@
+import ./sample { small_morning }
+
+test "striking what's written empties that field, and writing it again lifts just that strike" {
+  (field, truth) = (each(Field.time, Field.car, Field.destination), small_morning[1])
+  var card = Card { ..Card.describing(truth), struck: [:time(0), :car(1)] }
+  card.toggle_strike(field.of(truth))
+  expect Field.all.filter(it => not card.has(it)) == [field]
+  expect card.struck == [:time(0), :car(1), field.of(truth)]
+  card.write(field.of(truth))
+  expect card.describes(truth) and card.struck == [:time(0), :car(1)]
+}
+
+test "a second press lifts a strike, and doesn't write back what it emptied" {
+  var card = Card { boarded: 1, car: 0 }
+  for _ in 0..2 { card.toggle_strike(:car(0)) }
+  expect card == Card { boarded: 1 }
+}
