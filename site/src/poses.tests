@@ -39,7 +39,8 @@ fn crowded_cards(office: Office, seed: u32) -> List<Card> {
   cards
 }
 
-// The ticks of a faint ride, from acting out each remaining journey in the model elevator.
+// The ticks of a faint ride, from acting out each remaining journey in the model elevator. It
+// finds them for itself, and not by `Card.remaining_journeys`, which the picture goes by.
 fn faint_ticks(office: Office, clerk: Int, card: Card) -> List<Int> {
   if card.boarded is none or card.car is none or card.destination is not none { return [] }
   office.journeys(clerk)

@@ -2,6 +2,7 @@
 import json { Json }
 import ./choice { Choice, Field }
 import ./journey { Destination, Journey }
+import ./office { Office }
 import ./shaft { Car, Tick }
 
 // An entry is what's written in one of the three fields, and `struck` is what the player has struck
@@ -138,4 +139,15 @@ pub fn Card.allows(self, journey: Journey) -> Bool {
   }
 
   @agrees_with(journey) and not @struck.any(choice => choice.is_used_by(journey))
+}
+
+// The journeys that the elevator allows, that agree with the entries and that use nothing struck.
+// Memories, other cards and the answer play no part.
+pub fn Card.remaining_journeys(self, office: Office, clerk: Int) -> List<Journey> {
+  require 0 <= clerk < office.clerk_count()
+  claim every ride: Journey {
+    result.has(ride) == (office.permits(clerk, ride) and @allows(ride))
+  }
+
+  office.journeys(clerk).filter(ride => @allows(ride))
 }

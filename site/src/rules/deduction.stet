@@ -34,6 +34,7 @@ pub spec fn bears_out(shaft: Shaft, memories: [Memory], clues: [Int], morning: [
   }
 }
 
+// Each clerk's remaining journeys.
 pub fn options_for(office: Office, cards: [Card]) -> Options {
   require cards.size == office.clerk_count()
   claim result.size == cards.size
@@ -43,10 +44,7 @@ pub fn options_for(office: Office, cards: [Card]) -> Options {
     }
   }
 
-  List.filled_by(
-    cards.size,
-    clerk => office.journeys(clerk).filter(ride => cards[clerk].allows(ride)),
-  )
+  List.filled_by(cards.size, clerk => cards[clerk].remaining_journeys(office, clerk))
 }
 
 // Whether the memory could be true if its teller made this journey.

@@ -31,7 +31,7 @@ pub fn ride_for(office: Office, clerk: Int, card: Card) -> FaintRide? {
 
   if card.has(:destination) { return none }
   (boarded, car) = (try card.boarded, try card.car)
-  longest = try office.journeys(clerk).filter(ride => card.allows(ride)).max_by(ride => ride.left)
+  longest = try card.remaining_journeys(office, clerk).max_by(ride => ride.left)
   FaintRide { boarded, car, last: longest.left }
 }
 

@@ -22,7 +22,7 @@ pub fn for_field(office: Office, clerk: Int, card: Card, field: Field) -> List<N
     }
   }
 
-  rides = office.journeys(clerk).filter(ride => card.allows(ride))
+  rides = card.remaining_journeys(office, clerk)
   field.choices(office, clerk)
     .map(choice => Note { choice, standing: standing(card, rides, choice) })
 }

@@ -36,23 +36,27 @@ pub fn to_card(office: Office, cards: [Card], clerk: Int) -> Objection? {
       office.permits(clerk, ride) and cards[clerk].agrees_with(ride)
     }) and not any ride: Journey { office.permits(clerk, ride) and cards[clerk].allows(ride) })
 
-  (card, journeys) = (cards[clerk], office.journeys(clerk))
-  if card.car is some(car) {
-    if card.boarded is some(tick) and office.shaft.height(car, tick) != office.homes[clerk] {
-      return :car_elsewhere(car, tick)
-    }
-
-    if not journeys.any(ride => ride.car == car) { return :car_never_comes(car) }
-  }
-
-  if not journeys.any(ride => card.agrees_with(ride)) { return :wrong_way }
-
-  rides = journeys.filter(ride => card.allows(ride))
-  if rides.is_empty() { return :struck_out }
+  rides = cards[clerk].remaining_journeys(office, clerk)
+  if rides.is_empty() { return why_none_remain(office, clerk, cards[clerk]) }
 
   written = written_journeys(office, cards)
   if rides.all(ride => capacity.would_be_crowded(written, clerk, ride)) { return :crowded }
   none
+}
+
+fn why_none_remain(office: Office, clerk: Int, card: Card) -> Objection {
+  require 0 <= clerk < office.clerk_count()
+
+  if (card.car, card.boarded) is (some(car), some(tick)) {
+    if office.shaft.height(car, tick) != office.homes[clerk] { return :car_elsewhere(car, tick) }
+  }
+
+  journeys = office.journeys(clerk)
+  if card.car is some(car) and not journeys.any(ride => ride.car == car) {
+    return :car_never_comes(car)
+  }
+
+  if journeys.any(ride => card.agrees_with(ride)) { :struck_out } else { :wrong_way }
 }
 
 // Nothing is objected to while the cards are part of a morning that could have happened.
