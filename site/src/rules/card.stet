@@ -91,6 +91,11 @@ pub fn Card.erase(edit self, field: Field) {
   }
 }
 
+// Gives a field its new entry, which is none for a blank.
+pub fn Card.enter(edit self, field: Field, entry: Choice?) {
+  if entry is some(choice) { @write(choice) } else { @erase(field) }
+}
+
 pub fn Card.lift(edit self, choice: Choice) { @struck.retain(other => other != choice) }
 
 // Strikes off a choice, or lifts its strike. That fills in no field, and only empties one that has

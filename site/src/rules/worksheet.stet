@@ -38,15 +38,16 @@ pub fn Worksheet.change(edit self, changed: [Card]) {
   @history.change(edit @cards, it => it = changed)
 }
 
+// It's none unless this is the field that's being typed in.
+fn Worksheet.typing_in(self, clerk: Int, field: Field) -> read Typing? {
+  if @typing is some(keys) and keys.clerk == clerk and keys.field == field { keys } else { none }
+}
+
 // The cards that the next key in this field starts from.
 fn Worksheet.before_keys(self, clerk: Int, field: Field) -> List<Card> {
   claim if @typing is none { result == @cards }
 
-  if @typing is some(keys) and keys.clerk == clerk and keys.field == field {
-    keys.before
-  } else {
-    @cards
-  }
+  if @typing_in(clerk, field) is some(keys) { keys.before } else { @cards }
 }
 
 // A key has taken the field to this choice, or to none for a blank. That takes the place of
@@ -66,10 +67,10 @@ pub fn Worksheet.key_in(edit self, clerk: Int, field: Field, reached: Choice?) {
     @cards[clerk].struck.has(choice) == (before[clerk].struck.has(choice) and reached != choice)
   }
 
-  if not (@typing is some(keys) and keys.clerk == clerk and keys.field == field) { @end_typing() }
+  if @typing_in(clerk, field) is none { @end_typing() }
   var changed = @before_keys(clerk, field)
   @typing = Typing { clerk, field, before: changed }
-  if reached is some(choice) { changed[clerk].write(choice) } else { changed[clerk].erase(field) }
+  changed[clerk].enter(field, reached)
   @cards = changed
 }
 

@@ -84,9 +84,9 @@ pub fn write(clerk: Int, choices: [Choice]) {
   replace_card(clerk, card)
 }
 
-pub fn erase(clerk: Int, field: Field) {
+pub fn enter(clerk: Int, field: Field, entry: Choice?) {
   var card = copy @cards[clerk]
-  card.erase(field)
+  card.enter(field, entry)
   replace_card(clerk, card)
 }
 

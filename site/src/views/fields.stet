@@ -32,10 +32,8 @@ view Picker(clerk: Int, field: Field) {
     reached: Choice? = if at == unknown { none } else { @choices[at] }
     if @is_key_down {
       desk.key_in(clerk, field, reached)
-    } else if reached is some(choice) {
-      desk.write(clerk, [choice])
     } else {
-      desk.erase(clerk, field)
+      desk.enter(clerk, field, reached)
     }
 
     // The loop turns to the chosen time, to show which two cars are at the door.
