@@ -1,7 +1,7 @@
 // The keyboard's shortcuts, and the help that lists them.
 import widgets/shortcuts { Command }
-import ./desk
 import ./dial
+import ./edits
 import ./porter
 
 pub type Action = earlier | later | play | hint | undo | redo
@@ -28,7 +28,7 @@ pub fn run(command: Action) {
     :later => dial.turn_to(dial.tick + 1)
     :play => dial.play_or_pause()
     :hint => porter.ask()
-    :undo => desk.go_back()
-    :redo => desk.go_forward()
+    :undo => edits.undo()
+    :redo => edits.redo()
   }
 }

@@ -1,4 +1,5 @@
 // How far the loop has been turned.
+import ./address
 import ./desk
 
 const ticks_a_second = 0.9
@@ -25,7 +26,7 @@ pub fn replay() {
 }
 
 task rewind {
-  restart on desk.id
+  restart on address.id
 
   turn_to(0)
   @time = 0.0

@@ -1,8 +1,10 @@
 // Lets the player pick a clerk and walk them through a ride, which fills in their card.
 import ../rules/journey { Journey }
 import ../rules/shaft { Car }
+import ./address
 import ./desk
 import ./dial
+import ./edits
 
 var choice: Int? = none
 
@@ -16,7 +18,7 @@ pub live picked: Int? = if @choice is some(clerk) and clerk < desk.office.clerk_
 pub fn pick(clerk: Int) { @choice = clerk }
 
 task let_go {
-  restart on desk.id
+  restart on address.id
 
   @choice = none
 }
@@ -36,8 +38,8 @@ pub fn ride_ending_now(clerk: Int) -> Journey? {
   )
 }
 
-pub fn step_in(clerk: Int, car: Car) { desk.write(clerk, [:time(dial.tick), :car(car)]) }
+pub fn step_in(clerk: Int, car: Car) { edits.write(clerk, [:time(dial.tick), :car(car)]) }
 
 pub fn step_out(clerk: Int) {
-  if ride_ending_now(clerk) is some(ride) { desk.write(clerk, [:destination(ride.destination)]) }
+  if ride_ending_now(clerk) is some(ride) { edits.write(clerk, [:destination(ride.destination)]) }
 }

@@ -1,7 +1,9 @@
 // The porter gives hints: first where to look, and only when asked again, the answer.
 import ../cast
 import ../rules/hint { Hint }
+import ./address
 import ./desk
+import ./edits
 
 var is_asked = false
 pub var is_revealed = false
@@ -25,12 +27,12 @@ pub fn follow() {
   found = @advice else return
   (clerk, card) = (found.clerk(), found.followed(desk.mystery, desk.cards))
   dismiss()
-  desk.replace_card(clerk, card)
+  edits.replace_card(clerk, card)
 }
 
 // Otherwise one hint would be followed by the next, unasked.
 task withdraw {
-  restart on desk.id, desk.cards
+  restart on address.id, desk.cards
 
   dismiss()
 }

@@ -2,24 +2,28 @@
 import icons { Icon }
 import ../case_id { CaseId }
 import ../rules/level { Level }
-import ../state/desk
+import ../state/address
 
 pub view CaseBar() {
   <header class="case-bar">
     <div class="pager">
-      <button class="icon ghost" aria-label="Previous case" on.click={desk.open(desk.id.plus(-1))}>
+      <button
+        class="icon ghost"
+        aria-label="Previous case"
+        on.click={address.open(address.id.plus(-1))}
+      >
         <Icon name={icons.chevron_left}/>
       </button>
-      <h2>"Case {desk.id.number}"</h2>
-      <button class="icon ghost" aria-label="Next case" on.click={desk.open(desk.id.plus(1))}>
+      <h2>"Case {address.id.number}"</h2>
+      <button class="icon ghost" aria-label="Next case" on.click={address.open(address.id.plus(1))}>
         <Icon name={icons.chevron_right}/>
       </button>
     </div>
     <div class="segmented" role="group" aria-label="Difficulty">
       for choice in Level.all {
         <button
-          aria-pressed={choice == desk.id.level}
-          on.click={desk.open(CaseId { ..desk.id, level: choice })}
+          aria-pressed={choice == address.id.level}
+          on.click={address.open(CaseId { ..address.id, level: choice })}
         >
           {choice.title}
         </button>

@@ -1,5 +1,6 @@
 // The report that closes a case.
 import icons { Icon }
+import ../state/address
 import ../state/desk
 import ../state/dial
 import ../wording
@@ -16,7 +17,9 @@ pub view Closing() {
       <p><WithNames text={wording.findings(desk.office, desk.mystery.answer)}/></p>
       <div class="row">
         <button on.click={dial.replay()}>"Watch the morning"</button>
-        <button class="primary" on.click={desk.open(desk.id.plus(1))}>"Open the next case"</button>
+        <button class="primary" on.click={address.open(address.id.plus(1))}>
+          "Open the next case"
+        </button>
       </div>
     </div>
     <button class="icon ghost away" aria-label="Put the report away" on.click={@is_put_away = true}>

@@ -1,4 +1,5 @@
 // The case's papers: what happened, how far the player has got, and a card for each clerk.
+import ../state/address
 import ../state/desk
 import ../state/porter
 import ../wording
@@ -25,7 +26,7 @@ pub view Dossier() {
     </div>
     <div class="slips" tabindex="-1" aria-live="polite">
       if porter.advice is some(found) { <HintSlip found={found}/> }
-      if desk.is_solved { <Closing key={desk.id.slug()}/> }
+      if desk.is_solved { <Closing key={address.id.slug()}/> }
     </div>
   </section>
 }

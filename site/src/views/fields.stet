@@ -3,6 +3,7 @@ import ../cast
 import ../rules/choice { Choice, Field }
 import ../state/desk
 import ../state/dial
+import ../state/edits
 import ../wording
 
 pub view Fields(clerk: Int) {
@@ -31,9 +32,9 @@ view Picker(clerk: Int, field: Field) {
   fn choose(at: Int) {
     reached: Choice? = if at == unknown { none } else { @choices[at] }
     if @is_key_down {
-      desk.key_in(clerk, field, reached)
+      edits.key_in(clerk, field, reached)
     } else {
-      desk.enter(clerk, field, reached)
+      edits.enter(clerk, field, reached)
     }
 
     // The loop turns to the chosen time, to show which two cars are at the door.
@@ -42,7 +43,7 @@ view Picker(clerk: Int, field: Field) {
 
   fn leave() {
     @is_key_down = false
-    desk.end_typing()
+    edits.end_typing()
   }
 
   <label>

@@ -1,6 +1,7 @@
 // A clerk's index card, with their memories, the three fields to fill in and the player's notes.
 import ../cast
 import ../rules/objection
+import ../state/address
 import ../state/desk
 import ../state/escort
 import ../wording
@@ -37,7 +38,7 @@ pub view IndexCard(clerk: Int) {
       }
     </ul>
     <Fields clerk={clerk}/>
-    <PencilNotes key={desk.id.slug()} clerk={clerk}>
+    <PencilNotes key={address.id.slug()} clerk={clerk}>
       <div role="status">
         if @objected is some(found) {
           <p class="objection">{wording.objection(desk.office, clerk, found)}</p>

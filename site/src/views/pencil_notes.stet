@@ -4,6 +4,7 @@ import ../cast
 import ../rules/choice { Field }
 import ../rules/notes { Note }
 import ../state/desk
+import ../state/edits
 import ../wording
 import ./fields
 
@@ -71,7 +72,7 @@ view ChoiceButton(clerk: Int, note: Note) {
     class="choice {note.standing.name}"
     aria-label="Strike {cast.name(clerk)}'s {note.choice.field().name} {words}{remark}"
     aria-pressed={note.standing == :struck}
-    on.click={desk.toggle_strike(clerk, note.choice)}
+    on.click={edits.toggle_strike(clerk, note.choice)}
   >
     {words}
   </button>

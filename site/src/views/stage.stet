@@ -1,6 +1,7 @@
 // The elevator and the controls that turn it.
 import icons { Icon }
 import widgets/tabs
+import ../state/address
 import ../state/desk
 import ../state/dial
 import ../wording
@@ -32,7 +33,7 @@ pub view Stage() {
     <tabs.Panel id="pictures" class="picture">
       match @picture {
         :building => <Elevator/>
-        :timetable => <Timetable key={desk.id.slug()}/>
+        :timetable => <Timetable key={address.id.slug()}/>
       }
     </tabs.Panel>
     <Doorway/>

@@ -2,6 +2,7 @@
 import icons { Icon }
 import ../state/commands
 import ../state/desk
+import ../state/edits
 import ../state/porter
 
 pub view Toolbar() {
@@ -20,8 +21,8 @@ pub view Toolbar() {
       class="icon ghost"
       aria-label="Undo"
       data-tip="Undo"
-      disabled={not desk.can_undo}
-      on.click={desk.go_back()}
+      disabled={not edits.can_undo}
+      on.click={edits.undo()}
     >
       <Icon name={icons.undo_2}/>
     </button>
@@ -29,8 +30,8 @@ pub view Toolbar() {
       class="icon ghost"
       aria-label="Redo"
       data-tip="Redo"
-      disabled={not desk.can_redo}
-      on.click={desk.go_forward()}
+      disabled={not edits.can_redo}
+      on.click={edits.redo()}
     >
       <Icon name={icons.redo_2}/>
     </button>
@@ -39,7 +40,7 @@ pub view Toolbar() {
       aria-label="Erase all"
       data-tip="Erase all"
       disabled={desk.is_blank}
-      on.click={desk.erase_all()}
+      on.click={edits.erase_all()}
     >
       <Icon name={icons.eraser}/>
     </button>

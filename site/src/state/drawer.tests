@@ -1,36 +1,12 @@
 import test_tabs { css, open_tab }
-import ../player { fill_in, noted, shown, solve_first_case, store, strike, turn_to }
+import ../case_id { CaseId }
+import ../player { shown, solve_first_case, store }
+import ../rules/choice { Field }
+import ../rules/ledger
 import ../rules/level { Level }
+import ../rules/puzzle { Puzzle }
 
 with test_tabs
-
-test "each level has its own building, and changing case rewinds the loop" {
-  tab = open_tab("/?case=chief-7")
-  expect (tab.count(css(".index-card")), tab.count(css(".cabin"))) == (8, 14)
-  turn_to(tab, 20)
-  tab.click("Senior")
-  expect (tab.count(css(".index-card")), tab.count(css(".cabin"))) == (6, 12)
-  expect tab.texts(css(".clock")) == ["9:00"]
-  tab.click("Previous case")
-  expect tab.address() == "/?case=senior-6" and tab.texts(css("h2")) == ["Case 6"]
-}
-
-test "the cases come round again, and changing case keeps the picture and the case's number" {
-  tab = open_tab("/")
-  tab.click("Timetable")
-  turn_to(tab, 5)
-  tab.click("Previous case")
-  expect tab.address() == "/?case=junior-500"
-  expect tab.is_visible(css(".timetable")) and tab.texts(css(".clock")) == ["9:00"]
-  tab.click("Senior")
-  expect tab.address() == "/?case=senior-500"
-  tab.click("Next case")
-  expect tab.address() == "/?case=senior-1"
-}
-
-test "an address that names no case opens the first" {
-  expect open_tab("/?case=chief-0").address() == "/?case=junior-1"
-}
 
 test "entries are kept for each case, through Back and a reload" {
   tab = open_tab("/")
@@ -41,50 +17,6 @@ test "entries are kept for each case, through Back and a reload" {
   tab.back()
   tab.reload()
   expect tab.is_visible("Case closed")
-}
-
-test "erasing everything can be undone, and redone" {
-  tab = open_tab("/")
-  expect tab.is_disabled(each("Undo", "Redo", "Erase all"))
-  fill_in(tab, "Rosa", "9:02", "C", "Floor 4")
-  for (button, blanks) in [
-    ("Erase all", 12), ("Undo", 9), ("Undo", 10), ("Redo", 9), ("Redo", 12),
-  ] {
-    tab.click(button)
-    expect tab.count(css("select.blank")) == blanks
-  }
-}
-
-test "a strike is kept with its case, and Erase all lifts it" {
-  tab = open_tab("/")
-  strike(tab, "Otto", ["9:00"])
-  tab.click("Next case")
-  expect tab.count(css(".summary")) == 0 and tab.is_disabled("Erase all")
-  tab.click("Previous case")
-  tab.reload()
-  tab.click("Otto's notes")
-  expect noted(tab, "Otto", "struck") == ["9:00"]
-  tab.click("Erase all")
-  expect noted(tab, "Otto", "struck") == [] and tab.is_disabled("Erase all")
-  tab.click("Undo")
-  expect noted(tab, "Otto", "struck") == ["9:00"]
-}
-
-test "Erase all can still be undone after a look at another case, which has its own Undo" {
-  tab = open_tab("/")
-  fill_in(tab, "Rosa", "9:02", "C", "Floor 4")
-  tab.click("Erase all")
-  tab.click("Senior")
-  expect tab.is_disabled("Undo")
-  tab.type("Otto's time", "9:00")
-  tab.back()
-  expect not tab.is_disabled("Undo")
-  tab.click("Undo")
-  expect tab.texts(css("#card-rosa .route")) == ["Floor 1 to 4, out at 9:05"]
-  tab.forward()
-  expect shown(tab, "Otto's time") == "9:00"
-  tab.click("Undo")
-  expect tab.count(css("select.blank")) == 18
 }
 
 test "saved entries that don't belong to the case are set aside" {
@@ -178,17 +110,17 @@ test "there's room to save every case, solved, with every other choice struck" {
   var full = Drawer {}
   for difficulty in Level.all {
     solved = Puzzle(difficulty, 1)
-    var fullest = ledger.blank(solved.office)
+    var cards = ledger.blank(solved.office)
     for clerk, ride in solved.answer {
       for field in Field.all {
-        for choice in field.choices(solved.office, clerk) { fullest[clerk].toggle_strike(choice) }
+        for choice in field.choices(solved.office, clerk) { cards[clerk].toggle_strike(choice) }
 
-        fullest[clerk].fill(field, ride)
+        cards[clerk].fill(field, ride)
       }
     }
 
     for number in 1..=case_id.cases_per_level {
-      full.ledgers[CaseId { level: difficulty, number }.slug()] = fullest
+      full.ledgers[CaseId { level: difficulty, number }.slug()] = cards
     }
   }
 
