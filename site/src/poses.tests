@@ -5,6 +5,7 @@ import ./rules/ledger
 import ./rules/level { Level }
 import ./rules/model
 import ./rules/puzzle { Puzzle }
+import ./tags
 
 test "no two clerks are drawn on top of each other at any tick" (level: Level, number: u8) {
   made = Puzzle(level, number)
@@ -64,28 +65,30 @@ test "a faint rider is in their car if it has room, and otherwise waits and has 
   for tick in 0..=office.last_tick() {
     time = F64(tick)
     figures = clerks.flat_map(clerk => of_clerk(office, rides, clerk, time)).map(pose => pose.at)
-    tags = clerks.filter_map(clerk => tag(office, rides, clerk, time))
+    tag_points = clerks.filter_map(clerk => tags.of_clerk(office, rides, clerk, time))
     for at in figures {
       expect figures.count(other => is_near(other, at, 13.0, 40.0)) == 1
-      expect not tags.any(it => is_near(it, Point { x: at.x, y: at.y - 20.0 }, 20.0, 27.0))
+      expect not tag_points.any(it => is_near(it, Point { x: at.x, y: at.y - 20.0 }, 20.0, 27.0))
     }
 
-    for at in tags {
-      expect tags.count(other => is_near(other, at, 22.0, 15.0)) == 1
+    for at in tag_points {
+      expect tag_points.count(other => is_near(other, at, 22.0, 15.0)) == 1
     }
 
     for clerk in clerks {
-      (drawn, has_tag) =
-        (of_clerk(office, rides, clerk, time), tag(office, rides, clerk, time) is not none)
+      (drawn, has_tag) = (
+        of_clerk(office, rides, clerk, time),
+        tags.of_clerk(office, rides, clerk, time) is not none,
+      )
       if spans[clerk].is_empty() {
-        expect not has_tag and drawn.all(pose => pose.faint_seat is none)
+        expect not has_tag and drawn.all(pose => not pose.is_riding_faintly())
         continue
       }
 
       car = scene.car_point(office.shaft, cards[clerk].car else panic("no car"), time)
       (is_aboard, company) =
         (is_near(drawn[0].at, car, 28.0, 0.1), figures.count(at => is_near(at, car, 28.0, 0.1)))
-      expect drawn.size == 1 and company <= 2 and (drawn[0].faint_seat is not none) == is_aboard
+      expect drawn.size == 1 and company <= 2 and drawn[0].is_riding_faintly() == is_aboard
       expect has_tag == (spans[clerk].has(tick) and not is_aboard)
       if has_tag { expect company == 2 }
       if is_aboard {
@@ -121,29 +124,14 @@ test "as the loop turns, a faint rider is at their door or with their car, and m
         continue
       }
 
-      expect drawn.size == 1 and not drawn[0].is_alarmed
-      if drawn[0].faint_seat is none {
+      expect drawn.size == 1 and drawn[0].manner != :alarmed
+      if not drawn[0].is_riding_faintly() {
         expect otherwise.has(drawn[0])
       } else {
-        expect tag(office, rides, clerk, time) is none
+        expect tags.of_clerk(office, rides, clerk, time) is none
         expect time < F64(ride.boarded)
           or is_near(drawn[0].at, scene.car_point(office.shaft, ride.car, time), 13.0, 0.1)
       }
     }
   }
-}
-
-test "six tags on one car leave its riders and each other clear" {
-  office = Office { ..Puzzle(:chief, 1).office, homes: List.filled(8, 1) }
-  var cards = ledger.blank(office)
-  for edit card in cards {
-    card.write(:time(0))
-    card.write(:car(0))
-  }
-
-  tags = List.filled_by(8, clerk => tag(office, Rides(office, cards), clerk, 0.0))
-  expect tags.filter_map(found => found.map(at => (at.x, at.y))) == [
-    (-79.0, -108.0), (-41.0, -108.0), (-16.0, -108.0), (-16.0, -93.0), (-16.0, -78.0),
-    (-16.0, -63.0),
-  ]
 }

@@ -13,6 +13,8 @@ const quarter_turn = 1.5707963267948966
 
 pub fn floor_y(height: Int) -> F64 { -storey * F64(height) }
 
+pub fn nearest_tick(time: F64) -> Int { time.round().to_int_clamped(0, 59) }
+
 // The middle of a car's floor.
 pub fn car_point(shaft: Shaft, car: Int, time: F64) -> Point {
   tick = time.floor().to_int_clamped(0, 59)

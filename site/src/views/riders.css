@@ -7,8 +7,8 @@
 .question circle { fill: white; stroke-width: 1.2 }
 .question text { font: 700 12px var(--font-sans); fill: var(--ink); text-anchor: middle }
 
-.ticket rect { stroke: white; stroke-width: 1 }
-.ticket text { font: 700 11px var(--font-sans); fill: white; text-anchor: middle }
+.tag rect { stroke: white; stroke-width: 1 }
+.tag text { font: 700 11px var(--font-sans); fill: white; text-anchor: middle }
 .spotlight { fill: white; stroke: var(--ink); stroke-width: 1 }
 
 /* The picture is small on a phone, so the question mark grows as the cars' letters do. */

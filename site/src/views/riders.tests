@@ -62,7 +62,7 @@ test "a clerk rides faintly as soon as they've stepped in, and that settles noth
 
   for tick in 0..=12 {
     turn_to(tab, tick)
-    expect tab.count(css(".ticket")) == 0 and tab.count(css(".elevator .gasp")) == 0
+    expect tab.count(css(".tag")) == 0 and tab.count(css(".elevator .gasp")) == 0
   }
 
   expect tab.texts(css(".tally")) == ["0 of 4 journeys settled"]
@@ -127,7 +127,7 @@ test "a card with no car or no remaining journey gets neither a ride nor a tag" 
   strike(tab, "Sami", ["Floor 3", "Floor 4", "Floor 3, missed", "Floor 4, missed"])
   for tick in 0..=12 {
     expect seen(tab, "rosa", tick) == "waiting (-108.0 -60.0)"
-    expect tab.count(css(".faint-rider, .ticket")) == 0
+    expect tab.count(css(".faint-rider, .tag")) == 0
     for (name, y) in [("pia", -180), ("sami", -120)] {
       for x in [-108, 108] {
         expect tab.count(css(".rider-{name}[transform='translate({x}.0 {y}.0)']")) == 1
@@ -143,10 +143,10 @@ test "a tag stands in for a faint rider, who waits, for just as long as their ca
   fill_in(tab, "Sami", "9:03", "C", "Floor 4, missed")
   fill_in(tab, "Pia", "9:04", "C", "?")
   expect seen(tab, "pia", 4) == "waiting (-108.0 -180.0)"
-  expect tab.texts(css(".ticket")) == ["P?"]
-  expect tab.attribute(css(".ticket"), "transform") == "translate(-79.0 -228.0)"
+  expect tab.texts(css(".tag")) == ["P?"]
+  expect tab.attribute(css(".tag"), "transform") == "translate(-79.0 -228.0)"
   expect seen(tab, "pia", 6).starts_with("riding")
-  expect tab.count(css(".ticket")) == 0
+  expect tab.count(css(".tag")) == 0
 }
 
 test "of three faint riders in one car, the last in has only a tag, and no card is objected to" {
@@ -161,7 +161,7 @@ test "of three faint riders in one car, the last in has only a tag, and no card 
     turn_to(tab, tick)
     expect ["rosa", "sami", "pia"].map(name => tab.count(css(".rider-{name}.faint-rider")) == 1)
       == [2 <= tick <= 9, 3 <= tick <= 8, false]
-    expect tab.texts(css(".ticket")).join(" ") == if 4 <= tick <= 7 { "P?" } else { "" }
+    expect tab.texts(css(".tag")).join(" ") == if 4 <= tick <= 7 { "P?" } else { "" }
   }
 }
 

@@ -1,10 +1,10 @@
 // The whole morning at once. Time runs across and floors run up, so each car is a zigzag.
 import ../cast
-import ../poses
 import ../rules/journey { Journey }
 import ../rules/office { Office }
 import ../rules/shaft { pit }
 import ../scene { Point }
+import ../seats
 import ../state/desk
 import ../state/dial
 import ../wording
@@ -97,19 +97,15 @@ view Cursor() {
   />
 }
 
-// Two clerks in one car are drawn side by side.
-fn side(settled: [Journey?], clerk: Int) -> F64 {
-  if poses.stands_on_the_left(settled, clerk) { -1.0 } else { 1.0 }
-}
-
+// Two clerks in one car are drawn side by side, as they stand.
 view Ribbon(clerk: Int, ride: Journey) {
-  who = cast.member(clerk)
+  (who, seat) = (cast.member(clerk), seats.of_settled(desk.settled, clerk))
 
   <polyline
     class="ribbon"
     id="ribbon-{who.name}"
     stroke={who.coat}
-    transform="translate({3.0 * side(desk.settled, clerk)} 0)"
+    transform="translate({3.0 * seat.side} 0)"
     points={track(desk.office, ride.car, ride.boarded, ride.left)}
   />
 }
@@ -120,7 +116,7 @@ data Visit { car: Int, tick: Int, clerks: List<Int> = [] }
 fn visits(settled: [Journey?]) -> List<Visit> {
   var found = Map<(Int, Int), Visit>()
   clerks = List.filled_by(settled.size, clerk => clerk)
-  for clerk in clerks.sorted_by(it => not poses.stands_on_the_left(settled, it)) {
+  for clerk in clerks.sorted_by(it => seats.of_settled(settled, it).side) {
     ride = settled[clerk] else continue
     for tick in ride.boarded..=ride.left {
       found.get_or_insert((ride.car, tick), Visit { car: ride.car, tick }).clerks.push(clerk)
@@ -168,7 +164,7 @@ fn badges(office: Office, settled: [Journey?]) -> List<Badge> {
   }
 
   // Those that would overlap move along the line.
-  found.sort_by(it => (it.at.y, it.at.x, side(settled, it.clerk)))
+  found.sort_by(it => (it.at.y, it.at.x, seats.of_settled(settled, it.clerk).side))
   for next in 1..found.size {
     before = copy found[next - 1].at
     if before.y == found[next].at.y {
