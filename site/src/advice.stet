@@ -6,9 +6,9 @@ import ./rules/memory { Memory }
 import ./wording { letter, minutes, time }
 
 // What a memory is good for.
-pub fn gloss(clue: Memory) -> Text {
-  teller = name(clue.teller)
-  match clue.detail {
+pub fn gloss(memory: Memory) -> Text {
+  teller = name(memory.teller)
+  match memory.detail {
     :boarded_at(tick) => "{teller} took one of the two cars that were at the door at {time(tick)}."
     :left_at(tick) => "At {time(tick)}, {teller}'s car was level with the destination."
     :took_car(car) => "{teller} stepped in as car {letter(car)} came by."

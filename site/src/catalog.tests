@@ -12,18 +12,18 @@ import ./wording
 
 // All that makes a case what it is. It has words of its own, so that the types can be renamed and
 // the clerks' English can be polished.
-fn transcript(made: Puzzle) -> List<Text> {
-  (floors, last_boarding) = (made.office.shaft.floors, made.office.last_boarding)
-  var lines: List<Text> = ["{floors} floors, in by {last_boarding}, {made.max_clues} at a time"]
-  for clerk, ride in made.answer {
+fn transcript(puzzle: Puzzle) -> List<Text> {
+  (floors, last_boarding) = (puzzle.office.shaft.floors, puzzle.office.last_boarding)
+  var lines: List<Text> = ["{floors} floors, in by {last_boarding}, {puzzle.max_cited} at a time"]
+  for clerk, ride in puzzle.answer {
     missed = if ride.destination.is_missed { " missed" } else { "" }
     lines.push(
-      "{clerk}: floor {made.office.homes[clerk]} at {ride.boarded}, car {ride.car}, "
+      "{clerk}: floor {puzzle.office.homes[clerk]} at {ride.boarded}, car {ride.car}, "
         + "floor {ride.destination.floor}{missed} at {ride.left}"
     )
   }
 
-  lines + made.memories.map(clue => "{clue.teller} says {shorthand(clue.detail)}")
+  lines + puzzle.memories.map(memory => "{memory.teller} says {shorthand(memory.detail)}")
 }
 
 fn shorthand(detail: Detail) -> Text {
@@ -94,12 +94,12 @@ test "an address opens the published case in the browser" with test_tabs {
   set_time_limit(120s)
   (name, difficulty) = each(("junior", Level.junior), ("senior", :senior), ("chief", :chief))
   number = each(1, 256, 500)
-  made = Puzzle(difficulty, number)
+  puzzle = Puzzle(difficulty, number)
   tab = open_tab("/?case={name}-{number}")
-  expect tab.texts(css(".route")) == made.office.homes.map(floor => "Steps in at floor {floor}")
+  expect tab.texts(css(".route")) == puzzle.office.homes.map(floor => "Steps in at floor {floor}")
   for clerk in 0..difficulty.clerks {
     expect tab.texts(css("#card-{cast.member(clerk).name} .memory"))
-      == made.memories.filter(clue => clue.teller == clerk).map(wording.testimony)
+      == puzzle.memories.filter(memory => memory.teller == clerk).map(wording.testimony)
   }
 }
 

@@ -10,11 +10,11 @@ import ./rules/choice { Choice, Field }
 import ./rules/hint
 import ./rules/journey { Journey }
 import ./rules/ledger
+import ./rules/marking { Mark }
 import ./rules/notes { Standing }
 import ./rules/objection
 import ./rules/puzzle { Puzzle }
 import ./rules/settling
-import ./rules/verdict { Verdict }
 import ./wording
 
 type Move =
@@ -29,10 +29,10 @@ type Move =
   | visit_next_case
 
 // Hints come often, so that a session gets back to a closed case now and then.
-fn any_move(mystery: Puzzle, edit rng: Rng) -> Move {
+fn any_move(puzzle: Puzzle, edit rng: Rng) -> Move {
   (clerk, field) = (rng.below(4), Field.all[rng.below(3)])
-  rides = mystery.office.journeys(clerk)
-  offered = field.choices(mystery.office, clerk)
+  rides = puzzle.office.journeys(clerk)
+  offered = field.choices(puzzle.office, clerk)
   match rng.below(42) {
     0..=5 => :guess(clerk, field, rides[rng.below(rides.size)])
     6..=7 => :blank(clerk, field)
@@ -42,12 +42,12 @@ fn any_move(mystery: Puzzle, edit rng: Rng) -> Move {
     17 => :reload
     18 => :visit_next_case
     19..=24 => :strike(clerk, offered[rng.below(offered.size)])
-    25..=27 => :strike(clerk, field.of(mystery.answer[clerk]))
+    25..=27 => :strike(clerk, field.of(puzzle.answer[clerk]))
     else => :take_hint
   }
 }
 
-fn play(tab: BrowserTab, mystery: Puzzle, edit book: Notebook<List<Card>>, move: Move) {
+fn play(tab: BrowserTab, puzzle: Puzzle, edit book: Notebook<List<Card>>, move: Move) {
   var cards = copy book.now
   match move {
     :guess(clerk, field, ride) => cards[clerk].fill(field, ride)
@@ -57,14 +57,14 @@ fn play(tab: BrowserTab, mystery: Puzzle, edit book: Notebook<List<Card>>, move:
       player.strike(tab, cast.name(clerk), [wording.choice(pressed)])
     }
     :take_hint => {
-      found = hint.next(mystery, cards) else return
+      found = hint.next(puzzle, cards) else return
       tab.click("Hint")
       if found is :lead(_, _) { tab.click("Tell me") }
       tab.click(if found is :lead(_, _) { "Write it in" } else { "Rub it out" })
-      cards[found.clerk()] = found.followed(mystery, cards)
+      cards[found.clerk()] = found.followed(puzzle, cards)
     }
     :erase_all => {
-      cards = ledger.blank(mystery.office)
+      cards = ledger.blank(puzzle.office)
       if cards != book.now { tab.click("Erase all") }
     }
     :undo => {
@@ -93,10 +93,10 @@ fn play(tab: BrowserTab, mystery: Puzzle, edit book: Notebook<List<Card>>, move:
   book.write(cards)
 }
 
-fn expect_to_show(tab: BrowserTab, mystery: Puzzle, book: Notebook<List<Card>>) {
-  (office, cards) = (mystery.office, book.now)
+fn expect_to_show(tab: BrowserTab, puzzle: Puzzle, book: Notebook<List<Card>>) {
+  (office, cards) = (puzzle.office, book.now)
   settled = settling.settled_journeys(office, cards)
-  marks = verdict.marks(office, mystery.memories, cards)
+  marks = marking.marks(office, puzzle.memories, cards)
   clerks = [0, 1, 2, 3]
   expect tab.texts(css(".route"))
     == clerks.map(clerk => wording.route(office, clerk, settled[clerk]))
@@ -109,11 +109,11 @@ fn expect_to_show(tab: BrowserTab, mystery: Puzzle, book: Notebook<List<Card>>) 
       == Field.all.map(field => player.words_for(card, field))
   }
 
-  expect_notes_to_show(tab, mystery, cards)
-  for mark in Verdict.all {
+  expect_notes_to_show(tab, puzzle, cards)
+  for mark in Mark.all {
     var marked = List<Text>()
-    for at, clue in mystery.memories {
-      if marks[at] == mark { marked.push(wording.testimony(clue)) }
+    for at, memory in puzzle.memories {
+      if marks[at] == mark { marked.push(wording.testimony(memory)) }
     }
 
     expect tab.texts(css(".memory.{mark.name} q")) == marked
@@ -122,17 +122,17 @@ fn expect_to_show(tab: BrowserTab, mystery: Puzzle, book: Notebook<List<Card>>) 
   riders = settled.count(ride => ride is not none)
   expect tab.texts(css(".tally")) == ["{riders} of 4 journeys settled"]
   expect tab.count(css(".rider:not(.unsettled)")) == riders
-  expect tab.is_visible("Case closed") == mystery.is_solved_by(cards)
+  expect tab.is_visible("Case closed") == puzzle.is_solved_by(cards)
   book.expect_buttons_to_agree(tab)
 }
 
 // A card's notes are open from when it's first struck on, until a reload or a change of case.
-fn expect_notes_to_show(tab: BrowserTab, mystery: Puzzle, cards: [Card]) {
+fn expect_notes_to_show(tab: BrowserTab, puzzle: Puzzle, cards: [Card]) {
   var summaries = List<Text>(), open = List<notes.Note>()
   for clerk, card in cards {
     is_open = tab.attribute("{cast.name(clerk)}'s notes", "aria-expanded") == "true"
     for field in Field.all {
-      shown = notes.for_field(mystery.office, clerk, card, field)
+      shown = notes.for_field(puzzle.office, clerk, card, field)
       if is_open {
         open.extend(shown)
       } else if not card.struck.is_empty() and not card.has(field) {
@@ -155,12 +155,12 @@ fn having(standing: Standing, shown: [notes.Note]) -> List<Choice> {
 test "the page keeps step with a plain notebook" with test_tabs {
   set_time_limit(120s)
   var rng = random.new(each(1..=8))
-  (tab, mystery) = (open_tab("/"), Puzzle(:junior, 1))
+  (tab, puzzle) = (open_tab("/"), Puzzle(:junior, 1))
   player.solve_first_case(tab)
   tab.reload()
-  var book = Notebook { now: mystery.answer.map(Card.describing) }
+  var book = Notebook { now: puzzle.answer.map(Card.describing) }
   for _ in 0..50 {
-    play(tab, mystery, edit book, any_move(mystery, edit rng))
-    expect_to_show(tab, mystery, book)
+    play(tab, puzzle, edit book, any_move(puzzle, edit rng))
+    expect_to_show(tab, puzzle, book)
   }
 }

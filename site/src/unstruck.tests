@@ -9,16 +9,16 @@ import ./rules/choice { Field }
 import ./rules/hint
 import ./rules/ledger
 import ./rules/level { Level }
+import ./rules/marking
 import ./rules/objection
 import ./rules/puzzle { Puzzle }
-import ./rules/verdict
 import ./wording
 
 // Each field is blank, right, or one time in `odds`, taken from any of the clerk's journeys.
-fn scribbles(mystery: Puzzle, odds: Int, edit rng: Rng) -> List<Card> {
-  var cards = ledger.blank(mystery.office)
-  for clerk, truth in mystery.answer {
-    rides = mystery.office.journeys(clerk)
+fn scribbles(puzzle: Puzzle, odds: Int, edit rng: Rng) -> List<Card> {
+  var cards = ledger.blank(puzzle.office)
+  for clerk, truth in puzzle.answer {
+    rides = puzzle.office.journeys(clerk)
     for field in Field.all {
       ride = if rng.below(odds) == 0 { rides[rng.below(rides.size)] } else { truth }
       if rng.below(3) > 0 { cards[clerk].fill(field, ride) }
@@ -28,21 +28,21 @@ fn scribbles(mystery: Puzzle, odds: Int, edit rng: Rng) -> List<Card> {
   cards
 }
 
-fn responses(mystery: Puzzle, cards: [Card]) -> List<Text> {
-  office = mystery.office
-  var lines: List<Text> = verdict.marks(office, mystery.memories, cards).map(it => "{it.name}")
+fn responses(puzzle: Puzzle, cards: [Card]) -> List<Text> {
+  office = puzzle.office
+  var lines: List<Text> = marking.marks(office, puzzle.memories, cards).map(it => "{it.name}")
   for clerk in 0..cards.size {
     if objection.to_card(office, cards, clerk) is some(objected) {
       lines.push("{clerk}: {wording.objection(office, clerk, objected)}")
     }
   }
 
-  found = hint.next(mystery, cards)
+  found = hint.next(puzzle, cards)
   if found is some(:mistake(clerk, field)) { lines.push("{clerk}'s {field.name} is wrong") }
   if found is some(:lead(step, trail)) {
     lines.push("{step.clerk}'s {step.field.name} follows")
-    for at, clue in step.clues {
-      lines.push("{clue}: {advice.remaining(step.field, trail[at])}")
+    for at, position in step.cited {
+      lines.push("{position}: {advice.remaining(step.field, trail[at])}")
     }
   }
 
@@ -52,9 +52,9 @@ fn responses(mystery: Puzzle, cards: [Card]) -> List<Text> {
 fn fingerprint(difficulty: Level) -> Text {
   var hash = sha256.Sha256(), rng = random.new(1)
   for number in 1..=50 {
-    mystery = Puzzle(difficulty, number)
+    puzzle = Puzzle(difficulty, number)
     for odds in [1, 2, 4, 8, 16, 1000, 1000, 1000] {
-      hash.add(responses(mystery, scribbles(mystery, odds, edit rng)).join("\n") + "\n\n")
+      hash.add(responses(puzzle, scribbles(puzzle, odds, edit rng)).join("\n") + "\n\n")
     }
   }
 

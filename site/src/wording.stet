@@ -41,8 +41,8 @@ pub fn shortlist(field: Field, remaining: [Choice]) -> Text {
 pub fn minutes(ticks: Int) -> Text { ticks.with_noun("minute", "minutes") }
 
 // The memory in its teller's own words.
-pub fn testimony(clue: Memory) -> Text {
-  match clue.detail {
+pub fn testimony(memory: Memory) -> Text {
+  match memory.detail {
     :boarded_at(tick) => "The clock said {time(tick)} as I stepped in."
     :left_at(tick) => "It was {time(tick)} when I stepped out."
     :took_car(car) => "I took car {letter(car)}. My umbrella is still in it."

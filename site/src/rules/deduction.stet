@@ -12,14 +12,14 @@ import ./shaft { Shaft }
 // For each clerk, the journeys that fit the fields that are known.
 pub type Options = List<List<Journey>>
 
-// `clues` are positions in the case's list of memories.
-pub data Step { clerk: Int, field: Field, clues: List<Int> }
+// `cited` has positions in the case's list of memories.
+pub data Step { clerk: Int, field: Field, cited: List<Int> }
 
 // Whether this could be what happened. Crowded cars aren't ruled out, since no step relies on that.
 pub spec fn explains(office: Office, memories: [Memory], morning: [Journey]) -> Bool {
   morning.size == office.homes.size
     and (every clerk in 0..morning.size { office.permits(clerk, morning[clerk]) })
-    and (every clue in memories { clue.holds(office.shaft, morning) })
+    and (every memory in memories { memory.holds(office.shaft, morning) })
 }
 
 pub spec fn covers(options: Options, morning: [Journey]) -> Bool {
@@ -28,9 +28,9 @@ pub spec fn covers(options: Options, morning: [Journey]) -> Bool {
 }
 
 // Whether the memories at these positions are true of the morning. The others needn't be.
-pub spec fn bears_out(shaft: Shaft, memories: [Memory], clues: [Int], morning: [Journey]) -> Bool {
-  every position, clue in memories {
-    if clues.has(position) { clue.holds(shaft, morning) }
+pub spec fn bears_out(shaft: Shaft, memories: [Memory], cited: [Int], morning: [Journey]) -> Bool {
+  every position, memory in memories {
+    if cited.has(position) { memory.holds(shaft, morning) }
   }
 }
 
@@ -48,17 +48,17 @@ pub fn options_for(office: Office, cards: [Card]) -> Options {
 }
 
 // Whether the memory could be true if its teller made this journey.
-pub fn can_tell(shaft: Shaft, options: Options, clue: Memory, mine: Journey) -> Bool {
+pub fn can_tell(shaft: Shaft, options: Options, memory: Memory, mine: Journey) -> Bool {
   claim result
-    == (clue.suits(shaft, mine) and every clerk in 0..options.size {
-      if clue.involves(clerk) {
-        any theirs in options[clerk] { clue.links(shaft, mine, theirs) }
+    == (memory.suits(shaft, mine) and every clerk in 0..options.size {
+      if memory.involves(clerk) {
+        any theirs in options[clerk] { memory.links(shaft, mine, theirs) }
       }
     })
 
-  if not clue.suits(shaft, mine) { return false }
+  if not memory.suits(shaft, mine) { return false }
   for clerk, rides in options {
-    if clue.involves(clerk) and not rides.any(theirs => clue.links(shaft, mine, theirs)) {
+    if memory.involves(clerk) and not rides.any(theirs => memory.links(shaft, mine, theirs)) {
       return false
     }
   }
@@ -70,25 +70,25 @@ pub fn can_tell(shaft: Shaft, options: Options, clue: Memory, mine: Journey) -> 
 pub fn narrow(
   shaft: Shaft,
   options: Options,
-  clue: Memory,
+  memory: Memory,
   clerk: Int,
   candidates: [Journey],
 ) -> List<Journey> {
   // What really happened is never ruled out.
   claim every morning: List<Journey> {
-    if covers(options, morning) and clue.holds(shaft, morning) and 0 <= clerk < morning.size {
+    if covers(options, morning) and memory.holds(shaft, morning) and 0 <= clerk < morning.size {
       if candidates.has(morning[clerk]) { result.has(morning[clerk]) }
     }
   }
 
-  if clerk == clue.teller {
-    return candidates.filter(mine => can_tell(shaft, options, clue, mine))
+  if clerk == memory.teller {
+    return candidates.filter(mine => can_tell(shaft, options, memory, mine))
   }
 
-  if not clue.involves(clerk) { return candidates }
+  if not memory.involves(clerk) { return candidates }
 
-  tellers = options[clue.teller].filter(mine => can_tell(shaft, options, clue, mine))
-  candidates.filter(theirs => tellers.any(mine => clue.links(shaft, mine, theirs)))
+  tellers = options[memory.teller].filter(mine => can_tell(shaft, options, memory, mine))
+  candidates.filter(theirs => tellers.any(mine => memory.links(shaft, mine, theirs)))
 }
 
 // Returns one of the candidates, if they all have the same value for this field.
@@ -105,15 +105,15 @@ pub fn agreed(field: Field, candidates: [Journey]) -> Journey? {
 fn conclusion(shaft: Shaft, options: Options, memories: [Memory], step: Step) -> Journey? {
   require 0 <= step.clerk < options.size
   claim every morning: List<Journey> {
-    if covers(options, morning) and bears_out(shaft, memories, step.clues, morning) {
+    if covers(options, morning) and bears_out(shaft, memories, step.cited, morning) {
       if result is some(found) { step.field.is_same(morning[step.clerk], found) }
     }
   }
 
   var candidates = options[step.clerk]
-  for position in step.clues {
+  for position in step.cited {
     invariant every morning: List<Journey> {
-      if covers(options, morning) and bears_out(shaft, memories, step.clues, morning) {
+      if covers(options, morning) and bears_out(shaft, memories, step.cited, morning) {
         candidates.has(morning[step.clerk])
       }
     }

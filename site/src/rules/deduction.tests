@@ -1,14 +1,14 @@
 import ./sample { small_memories, small_morning, small_office }
 
 const by_hand: List<Step> = [
-  Step { clerk: 0, field: :time, clues: [0] },
-  Step { clerk: 0, field: :destination, clues: [1, 4] },
-  Step { clerk: 1, field: :car, clues: [1] },
-  Step { clerk: 1, field: :destination, clues: [5] },
-  Step { clerk: 2, field: :car, clues: [2] },
-  Step { clerk: 2, field: :destination, clues: [6] },
-  Step { clerk: 3, field: :car, clues: [3] },
-  Step { clerk: 3, field: :destination, clues: [7] },
+  Step { clerk: 0, field: :time, cited: [0] },
+  Step { clerk: 0, field: :destination, cited: [1, 4] },
+  Step { clerk: 1, field: :car, cited: [1] },
+  Step { clerk: 1, field: :destination, cited: [5] },
+  Step { clerk: 2, field: :car, cited: [2] },
+  Step { clerk: 2, field: :destination, cited: [6] },
+  Step { clerk: 3, field: :car, cited: [3] },
+  Step { clerk: 3, field: :destination, cited: [7] },
 ]
 
 fn is_accepted(steps: [Step]) -> Bool {
@@ -21,7 +21,7 @@ test "a chain that stops short is refused" { expect not is_accepted(by_hand[..ea
 
 test "a lucky guess is refused" {
   var steps = by_hand
-  steps[each(0..8)].clues = []
+  steps[each(0..8)].cited = []
   expect not is_accepted(steps)
 }
 

@@ -20,64 +20,64 @@ pub fn Hint.clerk(self) -> Int {
   }
 }
 
-spec fn has_mistake(mystery: Puzzle, cards: [Card]) -> Bool {
+spec fn has_mistake(puzzle: Puzzle, cards: [Card]) -> Bool {
   any clerk, card in cards {
-    any field: Field { card.is_wrong(field, mystery.answer[clerk]) }
+    any field: Field { card.is_wrong(field, puzzle.answer[clerk]) }
   }
 }
 
-spec fn has_wrong_strike(mystery: Puzzle, cards: [Card]) -> Bool {
+spec fn has_wrong_strike(puzzle: Puzzle, cards: [Card]) -> Bool {
   any clerk, card in cards {
-    any choice in card.struck { choice.is_used_by(mystery.answer[clerk]) }
+    any choice in card.struck { choice.is_used_by(puzzle.answer[clerk]) }
   }
 }
 
-spec fn agrees_with(mystery: Puzzle, cards: [Card], clues: [Int], morning: [Journey]) -> Bool {
+spec fn agrees_with(puzzle: Puzzle, cards: [Card], cited: [Int], morning: [Journey]) -> Bool {
   morning.size == cards.size
-    and deduction.bears_out(mystery.office.shaft, mystery.memories, clues, morning)
+    and deduction.bears_out(puzzle.office.shaft, puzzle.memories, cited, morning)
     and every clerk, ride in morning {
-      mystery.office.permits(clerk, ride) and cards[clerk].allows(ride)
+      puzzle.office.permits(clerk, ride) and cards[clerk].allows(ride)
     }
 }
 
 // A wrong entry comes first, and then a wrong strike, since anything that's deduced from them would
 // be wrong too.
-pub fn next(mystery: Puzzle, cards: [Card]) -> Hint? {
-  require cards.size == mystery.answer.size
-  claim (result is some(:mistake(_, _))) == has_mistake(mystery, cards)
+pub fn next(puzzle: Puzzle, cards: [Card]) -> Hint? {
+  require cards.size == puzzle.answer.size
+  claim (result is some(:mistake(_, _))) == has_mistake(puzzle, cards)
   claim if result is some(:mistake(clerk, field)) {
-    0 <= clerk < cards.size and cards[clerk].is_wrong(field, mystery.answer[clerk])
+    0 <= clerk < cards.size and cards[clerk].is_wrong(field, puzzle.answer[clerk])
   }
 
   claim (result is some(:wrong_strike(_, _)))
-    == (has_wrong_strike(mystery, cards) and not has_mistake(mystery, cards))
+    == (has_wrong_strike(puzzle, cards) and not has_mistake(puzzle, cards))
   claim if result is some(:wrong_strike(clerk, field)) {
-    0 <= clerk < cards.size and cards[clerk].struck.has(field.of(mystery.answer[clerk]))
+    0 <= clerk < cards.size and cards[clerk].struck.has(field.of(puzzle.answer[clerk]))
   }
 
   claim if result is some(:lead(step, _)) {
     0 <= step.clerk < cards.size
       and not cards[step.clerk].has(step.field)
-      and step.clues.size <= mystery.max_clues
+      and step.cited.size <= puzzle.max_cited
   }
 
   // The cards and the memories that it cites are enough, with no need for the rest or a guess.
   claim if result is some(:lead(step, _)) {
     every morning: List<Journey> {
-      if agrees_with(mystery, cards, step.clues, morning) {
-        step.field.is_same(morning[step.clerk], mystery.answer[step.clerk])
+      if agrees_with(puzzle, cards, step.cited, morning) {
+        step.field.is_same(morning[step.clerk], puzzle.answer[step.clerk])
       }
     }
   }
 
   // The hint's reasoning never rules out what really happened.
   claim if result is some(:lead(step, trail)) {
-    trail.size == step.clues.size and every rides in trail { rides.has(mystery.answer[step.clerk]) }
+    trail.size == step.cited.size and every rides in trail { rides.has(puzzle.answer[step.clerk]) }
   }
 
   // And it ends with just the right value.
   claim if result is some(:lead(step, trail)) and trail.last() is some(rides) {
-    every ride in rides { step.field.is_same(ride, mystery.answer[step.clerk]) }
+    every ride in rides { step.field.is_same(ride, puzzle.answer[step.clerk]) }
   }
 
   // Nothing that's struck is listed as left.
@@ -87,28 +87,28 @@ pub fn next(mystery: Puzzle, cards: [Card]) -> Hint? {
     }
   }
 
-  if first_mistake(mystery, cards) is some(found) { return found }
-  if first_wrong_strike(mystery, cards) is some(found) { return found }
+  if first_mistake(puzzle, cards) is some(found) { return found }
+  if first_wrong_strike(puzzle, cards) is some(found) { return found }
 
-  search = Solver(mystery.office, mystery.memories, cards, mystery.max_clues)
+  search = Solver(puzzle.office, puzzle.memories, cards, puzzle.max_cited)
   step = try search.easiest_step()
-  prove search.leaves_open(step.clues, mystery.answer)
-  trail = List.filled_by(step.clues.size, at => search.narrowed(step.clerk, step.clues[..at + 1]))
+  prove search.leaves_open(step.cited, puzzle.answer)
+  trail = List.filled_by(step.cited.size, at => search.narrowed(step.clerk, step.cited[..at + 1]))
   :lead(step, trail)
 }
 
-fn first_mistake(mystery: Puzzle, cards: [Card]) -> Hint? {
-  require cards.size == mystery.answer.size
-  claim (result is none) == not has_mistake(mystery, cards)
+fn first_mistake(puzzle: Puzzle, cards: [Card]) -> Hint? {
+  require cards.size == puzzle.answer.size
+  claim (result is none) == not has_mistake(puzzle, cards)
   claim if result is some(found) {
     found is :mistake(clerk, field)
       and 0 <= clerk < cards.size
-      and cards[clerk].is_wrong(field, mystery.answer[clerk])
+      and cards[clerk].is_wrong(field, puzzle.answer[clerk])
   }
 
   for clerk, card in cards {
     for field in Field.all {
-      truth = field.of(mystery.answer[clerk])
+      truth = field.of(puzzle.answer[clerk])
       if card.has(field) and not card.is_written(truth) { return :mistake(clerk, field) }
     }
   }
@@ -116,18 +116,18 @@ fn first_mistake(mystery: Puzzle, cards: [Card]) -> Hint? {
   none
 }
 
-fn first_wrong_strike(mystery: Puzzle, cards: [Card]) -> Hint? {
-  require cards.size == mystery.answer.size
-  claim (result is none) == not has_wrong_strike(mystery, cards)
+fn first_wrong_strike(puzzle: Puzzle, cards: [Card]) -> Hint? {
+  require cards.size == puzzle.answer.size
+  claim (result is none) == not has_wrong_strike(puzzle, cards)
   claim if result is some(found) {
     found is :wrong_strike(clerk, field)
       and 0 <= clerk < cards.size
-      and cards[clerk].struck.has(field.of(mystery.answer[clerk]))
+      and cards[clerk].struck.has(field.of(puzzle.answer[clerk]))
   }
 
   for clerk, card in cards {
     for field in Field.all {
-      if card.struck.has(field.of(mystery.answer[clerk])) { return :wrong_strike(clerk, field) }
+      if card.struck.has(field.of(puzzle.answer[clerk])) { return :wrong_strike(clerk, field) }
     }
   }
 
@@ -136,23 +136,23 @@ fn first_wrong_strike(mystery: Puzzle, cards: [Card]) -> Hint? {
 
 // Rubs out the mistake, or writes in the deduction, on the card of the clerk whom the hint is
 // about.
-pub fn Hint.followed(self, mystery: Puzzle, cards: [Card]) -> Card {
+pub fn Hint.followed(self, puzzle: Puzzle, cards: [Card]) -> Card {
   var card = cards[@clerk()]
   match self {
     :mistake(_, field) => card.erase(field)
-    :wrong_strike(clerk, field) => card.lift(field.of(mystery.answer[clerk]))
-    :lead(step, _) => card.fill(step.field, mystery.answer[step.clerk])
+    :wrong_strike(clerk, field) => card.lift(field.of(puzzle.answer[clerk]))
+    :lead(step, _) => card.fill(step.field, puzzle.answer[step.clerk])
   }
 
   card
 }
 
 // Following a hint never writes in a wrong entry or loses a right one, and always gets somewhere.
-pub proof fn hints_do_no_harm(mystery: Puzzle, cards: [Card]) {
-  require cards.size == mystery.answer.size
-  claim if next(mystery, cards) returns some(found) {
-    (before, after) = (cards[found.clerk()], found.followed(mystery, cards))
-    truth = mystery.answer[found.clerk()]
+pub proof fn hints_do_no_harm(puzzle: Puzzle, cards: [Card]) {
+  require cards.size == puzzle.answer.size
+  claim if next(puzzle, cards) returns some(found) {
+    (before, after) = (cards[found.clerk()], found.followed(puzzle, cards))
+    truth = puzzle.answer[found.clerk()]
     after != before and every field: Field {
       (if after.is_wrong(field, truth) { before.is_wrong(field, truth) })
         and (if is_right(before, field, truth) { is_right(after, field, truth) })
@@ -161,12 +161,12 @@ pub proof fn hints_do_no_harm(mystery: Puzzle, cards: [Card]) {
 }
 
 // Nor does it strike anything off. The only strike that it lifts is a wrong one that it points to.
-pub proof fn hints_keep_right_strikes(mystery: Puzzle, cards: [Card], choice: Choice) {
-  require cards.size == mystery.answer.size
-  claim if next(mystery, cards) returns some(found) {
-    (before, after) = (cards[found.clerk()], found.followed(mystery, cards))
+pub proof fn hints_keep_right_strikes(puzzle: Puzzle, cards: [Card], choice: Choice) {
+  require cards.size == puzzle.answer.size
+  claim if next(puzzle, cards) returns some(found) {
+    (before, after) = (cards[found.clerk()], found.followed(puzzle, cards))
     is_blamed = found == Hint.wrong_strike(found.clerk(), choice.field())
-      and choice.is_used_by(mystery.answer[found.clerk()])
+      and choice.is_used_by(puzzle.answer[found.clerk()])
     after.struck.has(choice) == (before.struck.has(choice) and not is_blamed)
   }
 }

@@ -95,8 +95,8 @@ fn disputed(building: Shaft, morning: [Journey], details: [Detail]) -> List<Memo
   var found = List<Memory>()
   for teller in 0..morning.size {
     for detail in details {
-      clue = Memory { teller, detail }
-      if clue.is_true(building, morning) != film.shows(clue) { found.push(clue) }
+      memory = Memory { teller, detail }
+      if memory.is_true(building, morning) != film.shows(memory) { found.push(memory) }
     }
   }
 

@@ -80,11 +80,11 @@ fn turned(cars: [Stop]) -> List<Stop> {
 }
 
 // Whether the teller really saw this.
-pub fn Film.shows(self, clue: Memory) -> Bool {
-  me = clue.teller
+pub fn Film.shows(self, memory: Memory) -> Bool {
+  me = memory.teller
   trail = @trails.get(me) else return false
   (first, last) = (trail[0], trail[trail.size - 1])
-  match clue.detail {
+  match memory.detail {
     :boarded_at(tick) => first.tick == tick
     :left_at(tick) => last.tick == tick
     :took_car(car) => first.car == car
@@ -126,22 +126,22 @@ fn are_opposite(mine: [Stop], theirs: [Stop], floor: Int) -> Bool {
   )
 }
 
-pub fn expect_to_act_out(made: Puzzle) {
-  film = act_out(made.office.shaft.floors, made.answer)
-  expect film.trails.map(trail => trail[0].height) == made.office.homes
+pub fn expect_to_act_out(puzzle: Puzzle) {
+  film = act_out(puzzle.office.shaft.floors, puzzle.answer)
+  expect film.trails.map(trail => trail[0].height) == puzzle.office.homes
   expect film.trails.map(trail => trail[trail.size - 1].tick)
-    == made.answer.map(ride => Int(ride.left))
-  expect film.stops.all(stop => stop.riders.size <= 2 and stop.tick <= made.office.last_tick())
+    == puzzle.answer.map(ride => Int(ride.left))
+  expect film.stops.all(stop => stop.riders.size <= 2 and stop.tick <= puzzle.office.last_tick())
 
   // The closing report counts on this.
   expect film.stops.any(stop => stop.side == :loft and not stop.riders.is_empty())
 
-  for clue in made.memories {
-    expect film.shows(clue)
+  for memory in puzzle.memories {
+    expect film.shows(memory)
 
     // A player who doesn't count stepping in or out as passing by has to find it true as well.
-    if clue.detail is :passed(other, floor) {
-      (mine, theirs) = (film.trails[clue.teller], film.trails[other])
+    if memory.detail is :passed(other, floor) {
+      (mine, theirs) = (film.trails[memory.teller], film.trails[other])
       expect are_opposite(mine[1..mine.size - 1], theirs[1..theirs.size - 1], floor)
     }
   }

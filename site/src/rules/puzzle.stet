@@ -7,6 +7,7 @@ import ./deduction { Step }
 import ./journey { Journey }
 import ./ledger
 import ./level { Level }
+import ./marking
 import ./memory { Memory }
 import ./notes
 import ./objection
@@ -16,13 +17,12 @@ import ./selection
 import ./settling
 import ./shaft { Shaft }
 import ./solver { Solver }
-import ./verdict
 
 pub type Puzzle {
   pub readonly office: Office,
   pub readonly memories: List<Memory>,
   pub readonly answer: List<Journey>,
-  pub readonly max_clues: Int,
+  pub readonly max_cited: Int,
 }
   // The answer keeps the elevator's rules, and nobody misremembers it.
   claim deduction.explains(@office, @memories, @answer)
@@ -39,27 +39,27 @@ pub fn Puzzle.new(level: Level, number: Int) -> Puzzle {
   answer = rush.invent(level, edit rng)
   homes = answer.map(ride => shaft.height(ride.car, ride.boarded))
   office = Office { shaft, homes, last_boarding: level.last_boarding }
-  memories = selection.choose(office, answer, level.max_clues, edit rng)
-  Puzzle.checked(office, memories, answer, level.max_clues) else panic("the case isn't fair")
+  memories = selection.choose(office, answer, level.max_cited, edit rng)
+  Puzzle.checked(office, memories, answer, level.max_cited) else panic("the case isn't fair")
 }
 
-// It's none unless the answer is true, and can be deduced from `max_clues` memories at a time.
+// It's none unless the answer is true, and can be deduced from `max_cited` memories at a time.
 pub fn Puzzle.checked(
   office: Office,
   memories: [Memory],
   answer: [Journey],
-  max_clues: Int,
+  max_cited: Int,
 ) -> Puzzle? {
   if not is_explanation(office, memories, answer) { return none }
 
   riders = answer.map(ride => some(ride))
   if capacity.without_crowds(riders) != riders { return none }
 
-  var attempt = Solver(office, memories, ledger.blank(office), max_clues)
+  var attempt = Solver(office, memories, ledger.blank(office), max_cited)
   steps = attempt.run()
-  if steps.any(step => step.clues.size > max_clues) { return none }
+  if steps.any(step => step.cited.size > max_cited) { return none }
   if not deduction.leads_to(office, memories, steps, answer) { return none }
-  Puzzle { office, memories, answer, max_clues }
+  Puzzle { office, memories, answer, max_cited }
 }
 
 fn is_explanation(office: Office, memories: [Memory], morning: [Journey]) -> Bool {
@@ -70,7 +70,7 @@ fn is_explanation(office: Office, memories: [Memory], morning: [Journey]) -> Boo
     if not office.permits(clerk, ride) { return false }
   }
 
-  memories.all(clue => clue.is_true(office.shaft, morning))
+  memories.all(memory => memory.is_true(office.shaft, morning))
 }
 
 pub fn Puzzle.is_solved_by(self, cards: [Card]) -> Bool {
@@ -91,49 +91,49 @@ pub fn Puzzle.is_solved_by(self, cards: [Card]) -> Bool {
 
 // The player can only go by the rules and the memories, so the case closes on just those mornings
 // that fit them all.
-pub proof fn closes_on_any_explanation(mystery: Puzzle, morning: [Journey]) {
-  require morning.size == mystery.answer.size
-  claim if every clerk, ride in morning { mystery.office.permits(clerk, ride) } {
-    mystery.is_solved_by(morning.map(Card.describing))
-      == deduction.explains(mystery.office, mystery.memories, morning)
+pub proof fn closes_on_any_explanation(puzzle: Puzzle, morning: [Journey]) {
+  require morning.size == puzzle.answer.size
+  claim if every clerk, ride in morning { puzzle.office.permits(clerk, ride) } {
+    puzzle.is_solved_by(morning.map(Card.describing))
+      == deduction.explains(puzzle.office, puzzle.memories, morning)
   }
 }
 
 // A closed case shows the whole answer in the picture.
-pub proof fn a_closed_case_is_all_settled(mystery: Puzzle, cards: [Card]) {
-  require cards.size == mystery.answer.size
-  claim if settling.settled_journeys(mystery.office, cards) returns settled {
-    mystery.is_solved_by(cards) == (settled == mystery.answer.map(ride => some(ride)))
+pub proof fn a_closed_case_is_all_settled(puzzle: Puzzle, cards: [Card]) {
+  require cards.size == puzzle.answer.size
+  claim if settling.settled_journeys(puzzle.office, cards) returns settled {
+    puzzle.is_solved_by(cards) == (settled == puzzle.answer.map(ride => some(ride)))
   }
 }
 
 // A player who has written and struck nothing wrong never sees a cross, and a closed case is all
 // ticks.
-pub proof fn right_entries_are_never_crossed(mystery: Puzzle, cards: [Card]) {
-  require cards.size == mystery.answer.size
-  require every clerk, card in cards { card.allows(mystery.answer[clerk]) }
-  claim if verdict.marks(mystery.office, mystery.memories, cards) returns marks {
+pub proof fn right_entries_are_never_crossed(puzzle: Puzzle, cards: [Card]) {
+  require cards.size == puzzle.answer.size
+  require every clerk, card in cards { card.allows(puzzle.answer[clerk]) }
+  claim if marking.marks(puzzle.office, puzzle.memories, cards) returns marks {
     every mark in marks {
-      mark != :clashes and if mystery.is_solved_by(cards) { mark == :fits }
+      mark != :clashes and if puzzle.is_solved_by(cards) { mark == :fits }
     }
   }
 }
 
 // Nor do they see an objection, however many blanks are left.
-pub proof fn right_entries_are_never_objected_to(mystery: Puzzle, cards: [Card], clerk: Int) {
-  require 0 <= clerk < cards.size and cards.size == mystery.answer.size
-  require every at, card in cards { card.allows(mystery.answer[at]) }
-  claim if objection.to_card(mystery.office, cards, clerk) returns found { found is none }
+pub proof fn right_entries_are_never_objected_to(puzzle: Puzzle, cards: [Card], clerk: Int) {
+  require 0 <= clerk < cards.size and cards.size == puzzle.answer.size
+  require every at, card in cards { card.allows(puzzle.answer[at]) }
+  claim if objection.to_card(puzzle.office, cards, clerk) returns found { found is none }
 
-  objection.possible_mornings_are_never_objected_to(mystery.office, cards, mystery.answer, clerk)
+  objection.possible_mornings_are_never_objected_to(puzzle.office, cards, puzzle.answer, clerk)
 }
 
 // And each of the clerk's true choices is in the notes, neither dimmed nor struck.
-pub proof fn true_choices_remain(mystery: Puzzle, card: Card, clerk: Int, field: Field) {
-  require 0 <= clerk < mystery.answer.size
-  require card.allows(mystery.answer[clerk])
-  claim if notes.for_field(mystery.office, clerk, card, field) returns shown {
-    spec truth = field.of(mystery.answer[clerk])
+pub proof fn true_choices_remain(puzzle: Puzzle, card: Card, clerk: Int, field: Field) {
+  require 0 <= clerk < puzzle.answer.size
+  require card.allows(puzzle.answer[clerk])
+  claim if notes.for_field(puzzle.office, clerk, card, field) returns shown {
+    spec truth = field.of(puzzle.answer[clerk])
     (any note in shown { note.choice == truth }) and every note in shown {
       if note.choice == truth { note.standing == :remaining }
     }

@@ -1,4 +1,5 @@
 import ../case_id
+import ./memory { Topic }
 import ./model
 import ./sample { small_memories, small_morning, small_office }
 
@@ -30,8 +31,8 @@ test "a case is refused if a memory names a stranger, its own teller, or one cle
 
 test "every clerk speaks, and every case has every kind of memory" (level: Level, number: u16) {
   memories = Puzzle(level, number).memories
-  expect Set.of(memories.map(clue => clue.teller)).size == level.clerks
-  expect memory.Topic.all.all(topic => memories.any(clue => clue.topic() == topic))
+  expect Set.of(memories.map(memory => memory.teller)).size == level.clerks
+  expect Topic.all.all(topic => memories.any(memory => memory.topic() == topic))
 }
 
 test "a case's answer and its memories can be acted out in a model elevator" (
@@ -45,8 +46,8 @@ test "every case that can be opened passes its check, has every kind of memory, 
   set_time_limit(10m)
   difficulty = each(Level.junior, Level.senior, Level.chief)
   for number in 1..=case_id.cases_per_level {
-    made = Puzzle(difficulty, number)
-    expect memory.Topic.all.all(topic => made.memories.any(clue => clue.topic() == topic))
-    model.expect_to_act_out(made)
+    puzzle = Puzzle(difficulty, number)
+    expect Topic.all.all(topic => puzzle.memories.any(memory => memory.topic() == topic))
+    model.expect_to_act_out(puzzle)
   }
 }

@@ -52,7 +52,7 @@ pub fn settled_clerks(cards: [Card]) -> List<Bool> {
 }
 
 test "the sample memories are true" {
-  expect small_memories.all(clue => clue.is_true(small_office.shaft, small_morning))
+  expect small_memories.all(memory => memory.is_true(small_office.shaft, small_morning))
 }
 
 test "the sample morning keeps the rules" {

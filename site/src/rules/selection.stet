@@ -7,7 +7,7 @@ import ./office { Office }
 import ./solver { Solver }
 import ./witnesses
 
-pub fn choose(office: Office, morning: [Journey], max_clues: Int, edit rng: Rng) -> List<Memory> {
+pub fn choose(office: Office, morning: [Journey], max_cited: Int, edit rng: Rng) -> List<Memory> {
   var chosen = List<Memory>()
   for tellings in witnesses.encounters(office.shaft, morning) {
     chosen.push(tellings[rng.below(tellings.size)])
@@ -18,9 +18,9 @@ pub fn choose(office: Office, morning: [Journey], max_clues: Int, edit rng: Rng)
     chosen.push(pick(witnesses.own_memories(office.shaft, morning, clerk), edit rng))
   }
 
-  add_until_solvable(office, morning, max_clues, edit chosen, edit rng)
-  remove_spares(office, max_clues, edit chosen)
-  chosen.sorted_by(clue => (clue.teller, Int(clue.topic())))
+  add_until_solvable(office, morning, max_cited, edit chosen, edit rng)
+  remove_spares(office, max_cited, edit chosen)
+  chosen.sorted_by(memory => (memory.teller, Int(memory.topic())))
 }
 
 // Whenever the solver is stuck, a clerk whom it's stuck on remembers something of their own ride.
@@ -28,13 +28,13 @@ pub fn choose(office: Office, morning: [Journey], max_clues: Int, edit rng: Rng)
 fn add_until_solvable(
   office: Office,
   morning: [Journey],
-  max_clues: Int,
+  max_cited: Int,
   edit chosen: List<Memory>,
   edit rng: Rng,
 ) {
   var cards = ledger.blank(office)
   loop {
-    var attempt = Solver(office, chosen, cards, max_clues)
+    var attempt = Solver(office, chosen, cards, max_cited)
     _ = attempt.run()
     if attempt.is_done() { return }
 
@@ -46,12 +46,13 @@ fn add_until_solvable(
       }
     }
 
-    chosen.push(pick(untold.filter(clue => not chosen.has(clue)), edit rng))
+    chosen.push(pick(untold.filter(memory => not chosen.has(memory)), edit rng))
   }
 }
 
 fn pick(memories: [Memory], edit rng: Rng) -> Memory {
-  at = rng.weighted(memories.map(clue => appeal(clue.detail))) else panic("nothing is left to tell")
+  at = rng.weighted(memories.map(memory => appeal(memory.detail)))
+    else panic("nothing is left to tell")
   memories[at]
 }
 
@@ -65,18 +66,18 @@ table appeal(detail: Detail) -> F64 {
 
 // The clerks' own memories were added last and are tried first, so a case leans on their meetings.
 // Each clerk keeps something to say, and so that every case has some of each, so does each topic.
-fn remove_spares(office: Office, max_clues: Int, edit chosen: List<Memory>) {
+fn remove_spares(office: Office, max_cited: Int, edit chosen: List<Memory>) {
   for at in reverse 0..chosen.size {
     spare = chosen.remove(at)
-    can_go = chosen.any(clue => clue.topic() == spare.topic())
-      and chosen.any(clue => clue.teller == spare.teller)
-      and is_solvable(office, chosen, max_clues)
+    can_go = chosen.any(memory => memory.topic() == spare.topic())
+      and chosen.any(memory => memory.teller == spare.teller)
+      and is_solvable(office, chosen, max_cited)
     if not can_go { chosen.insert(at, spare) }
   }
 }
 
-fn is_solvable(office: Office, memories: [Memory], max_clues: Int) -> Bool {
-  var attempt = Solver(office, memories, ledger.blank(office), max_clues)
+fn is_solvable(office: Office, memories: [Memory], max_cited: Int) -> Bool {
+  var attempt = Solver(office, memories, ledger.blank(office), max_cited)
   _ = attempt.run()
   attempt.is_done()
 }

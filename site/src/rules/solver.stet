@@ -8,11 +8,11 @@ import ./memory { Memory }
 import ./office { Office }
 import ./shaft { Shaft }
 
-// `max_clues` is how many memories one step may combine.
+// `max_cited` is how many memories one step may combine.
 pub type Solver {
   shaft: Shaft,
   memories: List<Memory>,
-  max_clues: Int,
+  max_cited: Int,
   options: Options,
   pub readonly cards: List<Card>,
 }
@@ -20,11 +20,11 @@ pub type Solver {
 // `example` is a journey that has the value which the step arrives at.
 type Finding { step: Step, example: Journey }
 
-pub fn Solver.new(office: Office, memories: [Memory], cards: [Card], max_clues: Int) -> Solver {
+pub fn Solver.new(office: Office, memories: [Memory], cards: [Card], max_cited: Int) -> Solver {
   Solver {
     shaft: office.shaft,
     memories,
-    max_clues,
+    max_cited,
     options: deduction.options_for(office, cards),
     cards,
   }
@@ -49,27 +49,27 @@ pub fn Solver.run(edit self) -> List<Step> {
 }
 
 // Whether this morning fits the fields so far, and the memories at these positions.
-pub spec fn Solver.leaves_open(self, clues: [Int], morning: [Journey]) -> Bool {
-  deduction.covers(@options, morning) and deduction.bears_out(@shaft, @memories, clues, morning)
+pub spec fn Solver.leaves_open(self, cited: [Int], morning: [Journey]) -> Bool {
+  deduction.covers(@options, morning) and deduction.bears_out(@shaft, @memories, cited, morning)
 }
 
 // Whether the step is about a blank field, keeps to the limit on memories, and leaves no choice.
 pub spec fn Solver.can_take(self, step: Step) -> Bool {
   0 <= step.clerk < @cards.size
     and not @cards[step.clerk].has(step.field)
-    and step.clues.size <= @max_clues
+    and step.cited.size <= @max_cited
     and @leaves_no_choice(step)
 }
 
 // That's so among the mornings that could have happened, and among the journeys that a hint lists.
 pub spec fn Solver.leaves_no_choice(self, step: Step) -> Bool {
-  Step { clerk, field, clues } = step
+  Step { clerk, field, cited } = step
   (every a: List<Journey> {
     every b: List<Journey> {
-      if @leaves_open(clues, a) and @leaves_open(clues, b) { field.is_same(a[clerk], b[clerk]) }
+      if @leaves_open(cited, a) and @leaves_open(cited, b) { field.is_same(a[clerk], b[clerk]) }
     }
   })
-    and if @narrowed(clerk, clues) returns rides {
+    and if @narrowed(clerk, cited) returns rides {
       every ride in rides { field.is_same(ride, rides[0]) }
     }
 }
@@ -79,20 +79,20 @@ pub fn Solver.easiest_step(self) -> Step? {
   claim if result is some(step) { @can_take(step) }
 
   findings = List.filled_by(@cards.size, clerk => @find(clerk))
-  findings.filter_map(finding => finding?.step).min_by(step => step.clues.size)
+  findings.filter_map(finding => finding?.step).min_by(step => step.cited.size)
 }
 
 // The clerk's journeys that are left once these memories have been taken into account.
-pub fn Solver.narrowed(self, clerk: Int, clues: [Int]) -> List<Journey> {
+pub fn Solver.narrowed(self, clerk: Int, cited: [Int]) -> List<Journey> {
   require 0 <= clerk < @options.size
   claim every morning: List<Journey> {
-    if @leaves_open(clues, morning) { result.has(morning[clerk]) }
+    if @leaves_open(cited, morning) { result.has(morning[clerk]) }
   }
 
   claim every ride in result { @options[clerk].has(ride) }
 
   var candidates = @options[clerk]
-  for position in clues {
+  for position in cited {
     candidates = deduction.narrow(@shaft, @options, @memories[position], clerk, candidates)
   }
 
@@ -116,9 +116,9 @@ fn Solver.find(self, clerk: Int) -> Finding? {
 
   // Usually not even all of the memories together are enough, which saves trying each few.
   if @find_with(clerk, relevant) is none { return none }
-  for count in 0..=@max_clues {
-    for clues in combinations(relevant, count) {
-      if @find_with(clerk, clues) is some(finding) { return finding }
+  for count in 0..=@max_cited {
+    for cited in combinations(relevant, count) {
+      if @find_with(clerk, cited) is some(finding) { return finding }
     }
   }
 
@@ -127,20 +127,20 @@ fn Solver.find(self, clerk: Int) -> Finding? {
 
 // A program could get something from a meeting of two clerks who might each be anywhere, by trying
 // every pair of journeys. A person needs a car or a time to start from.
-fn Solver.has_foothold(self, clue: Memory) -> Bool {
-  if clue.topic() == :own_ride or clue.detail is :let_go(_, _, some(_)) { return true }
+fn Solver.has_foothold(self, memory: Memory) -> Bool {
+  if memory.topic() == :own_ride or memory.detail is :let_go(_, _, some(_)) { return true }
   for clerk, card in @cards {
-    if clue.concerns(clerk) and (card.has(:car) or card.has(:time)) { return true }
+    if memory.concerns(clerk) and (card.has(:car) or card.has(:time)) { return true }
   }
 
   false
 }
 
-fn Solver.find_with(self, clerk: Int, clues: [Int]) -> Finding? {
-  candidates = @narrowed(clerk, clues)
+fn Solver.find_with(self, clerk: Int, cited: [Int]) -> Finding? {
+  candidates = @narrowed(clerk, cited)
 
   // When both follow, a person finds the car first, unless they're told the time outright.
-  is_timed = clues.any(at => @memories[at].detail is :boarded_at(_))
+  is_timed = cited.any(at => @memories[at].detail is :boarded_at(_))
   order: List<Field> = if is_timed {
     [:time, :car, :destination]
   } else {
@@ -149,7 +149,7 @@ fn Solver.find_with(self, clerk: Int, clues: [Int]) -> Finding? {
 
   for field in order {
     if not @cards[clerk].has(field) and deduction.agreed(field, candidates) is some(example) {
-      return Finding { step: Step { clerk, field, clues }, example }
+      return Finding { step: Step { clerk, field, cited }, example }
     }
   }
 

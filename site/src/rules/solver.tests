@@ -1,8 +1,8 @@
 import ./ledger
 import ./sample { small_memories, small_morning, small_office }
 
-fn fresh(memories: [Memory], max_clues: Int = 2) -> Solver {
-  Solver(small_office, memories, ledger.blank(small_office), max_clues)
+fn fresh(memories: [Memory], max_cited: Int = 2) -> Solver {
+  Solver(small_office, memories, ledger.blank(small_office), max_cited)
 }
 
 expect combinations([1, 2, 3], 2) == [[1, 2], [1, 3], [2, 3]]
@@ -22,12 +22,12 @@ test "the solver stops short sooner than guess" {
 }
 
 test "the solver combines no more memories than it's allowed" {
-  var solver = fresh(small_memories, max_clues: 1)
-  expect solver.run().all(step => step.clues.size <= 1)
+  var solver = fresh(small_memories, max_cited: 1)
+  expect solver.run().all(step => step.cited.size <= 1)
   expect solver.cards[0] is Card { boarded: some(0), car: some(0), destination: none, struck: [] }
 }
 
-expect fresh(small_memories).easiest_step() == Step { clerk: 0, field: :time, clues: [0] }
+expect fresh(small_memories).easiest_step() == Step { clerk: 0, field: :time, cited: [0] }
 
 test "a meeting is no use until there's a car or a time for someone in it" {
   var solver = fresh([small_memories[1], small_memories[4]])

@@ -80,5 +80,5 @@ fn full_car(shaft: Shaft, morning: [Journey], teller: Int) -> List<Memory> {
 }
 
 fn true_ones(shaft: Shaft, morning: [Journey], teller: Int, details: [Detail]) -> List<Memory> {
-  details.map(detail => Memory { teller, detail }).filter(clue => clue.is_true(shaft, morning))
+  details.map(detail => Memory { teller, detail }).filter(memory => memory.is_true(shaft, morning))
 }

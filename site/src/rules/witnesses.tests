@@ -5,7 +5,7 @@ test "a clerk can remember each thing about their own ride" {
     :boarded_at(1), :left_at(6), :took_car(0), :set_off(true), :bound_for(3), :rode_for(5),
     :went_round(true),
   ]
-  expect own_memories(small_office.shaft, small_morning, 1).map(clue => clue.detail) == expected
+  expect own_memories(small_office.shaft, small_morning, 1).map(memory => memory.detail) == expected
 }
 
 test "the sample morning has a shared ride, a full car and two passings" {

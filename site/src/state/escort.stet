@@ -6,21 +6,21 @@ import ./desk
 import ./dial
 import ./edits
 
-var choice: Int? = none
+var last_picked: Int? = none
 
 // A smaller case may be drawn before `let_go` has run.
-pub live picked: Int? = if @choice is some(clerk) and clerk < desk.office.clerk_count() {
+pub live picked: Int? = if @last_picked is some(clerk) and clerk < desk.office.clerk_count() {
   clerk
 } else {
   none
 }
 
-pub fn pick(clerk: Int) { @choice = clerk }
+pub fn pick(clerk: Int) { @last_picked = clerk }
 
 task let_go {
   restart on address.id
 
-  @choice = none
+  @last_picked = none
 }
 
 // The cars that the clerk could step into now, with the rising one first.

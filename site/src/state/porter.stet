@@ -8,7 +8,7 @@ import ./edits
 var is_asked = false
 pub var is_revealed = false
 
-pub live advice: Hint? = if @is_asked { hint.next(desk.mystery, desk.cards) } else { none }
+pub live advice: Hint? = if @is_asked { hint.next(desk.puzzle, desk.cards) } else { none }
 
 pub fn ask() {
   @is_asked = true
@@ -25,7 +25,7 @@ pub fn dismiss() {
 
 pub fn follow() {
   found = @advice else return
-  (clerk, card) = (found.clerk(), found.followed(desk.mystery, desk.cards))
+  (clerk, card) = (found.clerk(), found.followed(desk.puzzle, desk.cards))
   dismiss()
   edits.replace_card(clerk, card)
 }

@@ -20,12 +20,12 @@ pub view CaseBar() {
       </button>
     </div>
     <div class="segmented" role="group" aria-label="Difficulty">
-      for choice in Level.all {
+      for level in Level.all {
         <button
-          aria-pressed={choice == address.id.level}
-          on.click={address.open(CaseId { ..address.id, level: choice })}
+          aria-pressed={level == address.id.level}
+          on.click={address.open(CaseId { ..address.id, level: level })}
         >
-          {choice.title}
+          {level.title}
         </button>
       }
     </div>

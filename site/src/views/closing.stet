@@ -14,7 +14,7 @@ pub view Closing() {
   <div class="closing">
     <strong class="stamp">"Case closed"</strong>
     <div class="report">
-      <p><WithNames text={wording.findings(desk.office, desk.mystery.answer)}/></p>
+      <p><WithNames text={wording.findings(desk.office, desk.puzzle.answer)}/></p>
       <div class="row">
         <button on.click={dial.replay()}>"Watch the morning"</button>
         <button class="primary" on.click={address.open(address.id.plus(1))}>

@@ -10,11 +10,11 @@ with test_tabs
 // Opens the longest report of any Chief case, or the longest hint on the way from blank cards.
 fn open_longest_slip(is_report: Bool) -> BrowserTab {
   number = if is_report { 6 } else { 130 }
-  (tab, mystery) = (windows.open("/?case=chief-{number}", 1280, 800), Puzzle(:chief, number))
-  var cards = ledger.blank(mystery.office)
+  (tab, puzzle) = (windows.open("/?case=chief-{number}", 1280, 800), Puzzle(:chief, number))
+  var cards = ledger.blank(puzzle.office)
   for _ in 0..if is_report { 24 } else { 18 } {
-    found = hint.next(mystery, cards) else panic("the case has 24 fields")
-    card = found.followed(mystery, cards)
+    found = hint.next(puzzle, cards) else panic("the case has 24 fields")
+    card = found.followed(puzzle, cards)
     cards[found.clerk()] = card
   }
 

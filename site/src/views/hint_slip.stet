@@ -41,7 +41,7 @@ pub view HintSlip(found: Hint) {
 
 view Lead(step: Step, trail: List<List<Journey>>) {
   <h3>"You can work out {cast.name(step.clerk)}'s {step.field.name}."</h3>
-  if step.clues.is_empty() {
+  if step.cited.is_empty() {
     text = if desk.cards[step.clerk].struck.is_empty() {
       "The card has enough on it already. Turn the loop, and watch floor {desk.office.homes[step.clerk]}."
     } else {
@@ -50,9 +50,9 @@ view Lead(step: Step, trail: List<List<Journey>>) {
 
     <Reason text={text} outcome={advice.remaining(step.field, desk.options[step.clerk])}/>
   }
-  for at, position in step.clues key at {
+  for at, position in step.cited key at {
     <Reason
-      text={advice.gloss(desk.mystery.memories[position])}
+      text={advice.gloss(desk.puzzle.memories[position])}
       outcome={advice.remaining(step.field, trail[at])}
     />
   }

@@ -33,8 +33,8 @@ pub view IndexCard(clerk: Int) {
       </div>
     </header>
     <ul>
-      for at, clue in desk.mystery.memories if clue.teller == clerk key at {
-        <Testimony clue={clue} position={at}/>
+      for at, memory in desk.puzzle.memories if memory.teller == clerk key at {
+        <Testimony memory={memory} position={at}/>
       }
     </ul>
     <Fields clerk={clerk}/>

@@ -27,7 +27,7 @@ pub view Stage() {
         selected={@picture}
         on.select={@picture = value}
       >
-        view label(choice) { {choice.title} }
+        view label(item) { {item.title} }
       </tabs.Tabs>
     </header>
     <tabs.Panel id="pictures" class="picture">

@@ -1,16 +1,16 @@
 // One memory on a clerk's card, marked by how it compares with the player's entries.
 import icons { Icon }
 import ../cast { Clerk }
+import ../rules/marking { Mark }
 import ../rules/memory { Memory }
-import ../rules/verdict
 import ../state/desk
 import ../state/porter
 import ../wording
 
 // `position` is the memory's place in the case's list.
-pub view Testimony(clue: Memory, position: Int) {
-  live is_cited = porter.advice is some(:lead(step, _)) and step.clues.has(position)
-  live mark = desk.verdicts[position]
+pub view Testimony(memory: Memory, position: Int) {
+  live is_cited = porter.advice is some(:lead(step, _)) and step.cited.has(position)
+  live mark = desk.marks[position]
 
   <li class="memory {@mark.name}" class.cited={@is_cited}>
     <span class="mark" role="img" aria-label={description(@mark)}>
@@ -20,11 +20,11 @@ pub view Testimony(clue: Memory, position: Int) {
         :clashes => <Icon name={icons.x}/>
       }
     </span>
-    <q><WithNames text={wording.testimony(clue)}/></q>
+    <q><WithNames text={wording.testimony(memory)}/></q>
   </li>
 }
 
-table description(mark: verdict.Verdict) -> Str {
+table description(mark: Mark) -> Str {
   :open    => "Not yet accounted for"
   :fits    => "Fits your entries"
   :clashes => "Contradicts your entries"

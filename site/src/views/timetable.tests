@@ -97,8 +97,8 @@ test "no initial covers a letter or another initial, in any case's answer" {
   set_time_limit(10m)
   difficulty = each(Level.junior, Level.senior, Level.chief)
   for number in 1..=case_id.cases_per_level {
-    mystery = Puzzle(difficulty, number)
-    expect_initials_to_be_clear(mystery.office, mystery.answer.map(ride => some(ride)))
+    puzzle = Puzzle(difficulty, number)
+    expect_initials_to_be_clear(puzzle.office, puzzle.answer.map(ride => some(ride)))
   }
 }
 

@@ -6,7 +6,7 @@ import ../state/edits
 import ../state/porter
 
 pub view Toolbar() {
-  live clashes = desk.verdicts.count(mark => mark == :clashes)
+  live clashes = desk.marks.count(mark => mark == :clashes)
 
   <div class="toolbar">
     <p class="progress" role="status">

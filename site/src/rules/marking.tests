@@ -23,9 +23,9 @@ fn mornings(cards: [Card]) -> List<List<Journey>> {
   found
 }
 
-fn mark_in_the_model(films: [model.Film], clue: Memory) -> Verdict {
-  if films.all(film => film.shows(clue)) { return :fits }
-  if films.any(film => film.shows(clue)) { :open } else { :clashes }
+fn mark_in_the_model(films: [model.Film], memory: Memory) -> Mark {
+  if films.all(film => film.shows(memory)) { return :fits }
+  if films.any(film => film.shows(memory)) { :open } else { :clashes }
 }
 
 type ClerkNumber = Int where 0 <= it < 4
@@ -49,9 +49,10 @@ test "a memory is marked as soon as the blanks can make no difference to it" (
     cards[clerk].toggle_strike(offered[pick % offered.size])
   }
 
-  clues = small_memories + [Memory { teller: 2, detail: :rode_alone }]
+  memories = small_memories + [Memory { teller: 2, detail: :rode_alone }]
   films = mornings(cards).map(morning => model.act_out(4, morning))
-  expect marks(small_office, clues, cards) == clues.map(clue => mark_in_the_model(films, clue))
+  expect marks(small_office, memories, cards)
+    == memories.map(memory => mark_in_the_model(films, memory))
 }
 
 test "an impossible entry leaves open just the memories that are about its clerk" {
@@ -70,6 +71,6 @@ test "strikes that leave a clerk no journey leave open just the memories about t
 }
 
 test "a memory of a stranger is never ticked" {
-  clue = Memory { teller: 0, detail: :rode_with(9) }
-  expect marks(small_office, [clue], small_morning.map(Card.describing)) == [:clashes]
+  memory = Memory { teller: 0, detail: :rode_with(9) }
+  expect marks(small_office, [memory], small_morning.map(Card.describing)) == [:clashes]
 }
