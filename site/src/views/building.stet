@@ -19,20 +19,23 @@ pub view Building(shaft: Shaft) {
   }
 }
 
+// The room on the right is a mirror image with the next set of furniture, so that no two rooms side
+// by side, or one above the other, look alike.
 view Storey(floor: Int) {
   <rect class="well" x="-92" y={-storey} width="184" height={storey}/>
-  <Room floor={floor}/>
-  <g transform="scale(-1 1)"><Room floor={floor + 1}/></g>
+  <Room furniture={floor}/>
+  <g transform="scale(-1 1)"><Room furniture={floor + 1}/></g>
   <text class="department" x="-102" y="-47" text-anchor="end">"▲"</text>
   <text class="department" x="-223" y="-47">{departments[floor - 1]}</text>
   <text class="department" x="102" y="-47">"▼"</text>
 }
 
-view Room(floor: Int) {
+// There are three sets of furniture, taken in turn: filing cabinets, a desk and a plant.
+view Room(furniture: Int) {
   <rect class="wall" x="-230" y={-storey} width="138" height={storey}/>
   <rect class="wainscot" x="-230" y="-17" width="138" height="17"/>
   <g class="furniture" transform="translate(-223 -2)">
-    match floor % 3 {
+    match furniture % 3 {
       0 => <path d="M0 0v-34h18v34zM0 -23h18M0 -12h18M7 -29h4M7 -18h4M7 -7h4M18 0v-23h18v23zM18 -12h18M25 -18h4M25 -7h4"/>
       1 => <path d="M0 -20h40v4h-40zM3 -16v16M24 -16h13v16h-13zM8 -20l2 -6h12l2 6zM12 -26v-7h8v7"/>
       else => <path d="M10 0l-2 -12h16l-2 12zM16 -12q-14 -4 -14 -16q12 2 14 16q-7 -14 0 -26q7 12 0 26q2 -14 14 -16q0 12 -14 16"/>

@@ -23,6 +23,9 @@
 
 @media (max-width: 48rem) and (orientation: landscape) {
   .toolbar { justify-content: space-between }
+
+  /* The toolbar's height is fixed, so the tally can't wrap, and shrinks with the window. At 1.85vw,
+     "8 of 8 journeys settled 12 memories disagree" just fits in the narrowest, of 568 pixels. */
   .progress { flex-basis: 100%; font-size: min(0.75rem, 1.85vw); line-height: 1.1rem; white-space: nowrap }
   .progress strong { display: inline }
 }
