@@ -1,213 +1,188 @@
 # Clerks on the Endless Elevator
 
-A logic puzzle in a web page. One morning some clerks rode a paternoster, a loop of open cars that
-never stops. From what they remember, work out when each one stepped in, which car they took and
-where they were going, including those who missed their floor and went over the top.
+This is a logic puzzle in a web page. One morning some clerks rode a paternoster, a loop of open
+cars that rises on one side and descends on the other without stopping. A car holds two. Each
+clerk rode once, and some missed their floor and went over the top. You're told where each one
+started, the span of time in which they all stepped in, and what they remember. From that, you work
+out each clerk's time, car and destination.
 
-    stet run --watch    # serves the page, and prints its address
-    stet test           # runs the tests
-    stet prove          # proves the claims
-    stet release        # writes the site to site/dist
+There are 500 cases at each of three levels. A Junior case has four clerks, a Senior six and a Chief
+eight.
 
-It's written in Stet, whose pages are experimental.
+## Start the page and solve a case
 
-## How to play
+The page is written in Stet, whose pages are experimental. Run `stet run --watch`, and open the
+address that it prints. Your first visit opens junior-1, which you can begin like this:
 
-Fill in the time, car and destination on each clerk's card, or pick a clerk and step them into a car
-and out again. The slider turns the loop, and everyone who has stepped in rides along, faintly until
-they have a destination. The timetable shows the whole morning's settled journeys at once. A memory
-is ticked when your entries bear it out, and crossed when they contradict it. Hint points to a
-mistake if there is one, and otherwise to the next thing that can be worked out.
+1. Pia says, "I had to let car C go, as Rosa and Sami filled it. I took the next." The car behind C
+   is D, so pick **D** in her Car field.
+2. Her card says that she steps in at floor 3. Move the slider until car D is level with that floor.
+   The clock says 9:05, so pick **9:05** as her time.
+3. She also says, "It was 9:06 when I stepped out." A minute later D is at floor 4, so pick
+   **Floor 4** as her destination. That memory gets a tick, and the tally says "1 of 4 journeys
+   settled".
 
-There are 500 cases at each of three levels, with four, six or eight clerks. Each has an address to
-share, such as `?case=senior-12`, and the browser keeps your entries and notes.
+The first memory also puts Rosa and Sami in car C. Go on until the page says "Case closed", and
+press Hint if you're stuck.
 
-Each case keeps its own Undo and Redo while the page stays open, and they change no other case.
-Another tab's change to a case clears that case's, even if you're on a different one at the time. A
-reload clears them all.
+You can also fill in a card by picking the clerk, and pressing the buttons under the picture that
+step them into a car and out again. Whoever has stepped in rides along as the slider turns the loop.
+A card's Notes button lets you strike off what you've ruled out, and the Timetable tab shows the
+whole morning's settled journeys at once.
 
-## Pencil notes
+## The rules, and how sure they are
 
-A card's Notes button opens every time, car and destination that its fields offer. Press one to
-strike it off, and again to lift the strike.
+A rule that's **proved** holds for every input to the functions in site/src/rules. The page that
+calls them is **only tested**, and that includes its controls, pictures, English and saving. No
+proof shows that a case can always be made, that a hint can always be found, or that nothing
+crashes.
 
-- **A choice is never both written and struck.** Writing it, in a field or by stepping in or out,
-  lifts its strike, and striking what's written empties that field. Strikes never fill in a field,
-  settle a journey or close a case.
-- **Keys pressed in one field are one entry,** until the focus leaves it or the cards are changed
-  some other way. The field takes each choice as the keys reach it, but only the one that they end
-  on loses its strike, and one Undo takes them all back. Keys that end where they began are no step
-  of Undo. A pick from a list that's opened by a mouse or a finger is an entry of its own.
-- **A clerk's remaining journeys** are those that the elevator allows, that agree with the card's
-  entries and that use nothing struck. Memories, other cards and the answer play no part. An
-  unstruck choice that none of them has is dimmed, but can still be struck or written.
-- **With its notes shut,** a card that has strikes shows what remains for each blank field: the
-  choices if there are one to three, and otherwise how many.
-- **Ticks, crosses and objections** go by the remaining journeys. The objection blames the notes
-  only if the card's entries alone would leave a journey.
-- **Striking a true choice is a mistake.** Hint points to wrong entries on any card first, and then
-  to wrong strikes, naming the clerk and the field but not the choice. With no mistakes, it reasons
-  from the strikes as from the entries.
-- **Strikes are kept as entries are.** Each press is one step of Undo, Erase all clears them, and a
-  damaged one sets aside its own case and no other.
+### The elevator
 
-## Faint riders
+The brief's "tick" is shown as a minute. Its "until it comes around again" is read as the next time
+that the car is at that floor, which is on the other side of the loop. So a clerk who misses a floor
+on the way down goes through the pit.
 
-A clerk rides faintly in the Building picture if their card has a time and a car, no destination,
-and at least one remaining journey. With no remaining journey, they wait as for a blank card.
-
-- **The ride** lasts from the minute they step in, up to and including the last minute at which a
-  remaining journey ends. They carry a question mark and never look alarmed, and pressing the figure
-  picks the clerk. At any other minute they wait on their own floor, on the side where they step in.
-- **A car never shows more than two figures.** That's how "where a figure won't do" is read. Settled
-  clerks keep their places, and the room that's left goes to whoever stepped in first, or in a tie
-  to the earlier card. Anyone else waits, and a tag such as "R?" travels with the car. This is
-  decided for each minute, so the figure is back as soon as there's room.
-- **Every clerk is always in the picture,** and nobody is aboard and on a landing at once.
-- **Riding faintly settles nothing.** Every clerk who isn't a faint rider is drawn just where they
-  would be without it. The picture goes by the cards alone, and never by the answer.
-
-## Small windows
-
-These hold in every window of at least 320x553 upright, or 568x280 sideways.
-
-- **Every control can be brought into view and pressed,** and the press goes to that control.
-- **The picture's controls keep to its side of the page,** and it holds still as the "Into" buttons
-  and "Step out" come and go. Where their words don't fit on one line, they take two.
-- **"Case closed" comes into sight, and can be put away,** which changes nothing on the cards. It's
-  back when the case is next closed or opened. A hint that's too long for the window scrolls.
-- **Whatever is tabbed to on a card is scrolled clear** of the toolbar and the picture, and of a
-  hint or the report as far as there's room.
-
-## How the brief is read
-
-- **"Until it comes around again"** is taken to mean the next time that the car is at that floor,
-  which is on the other side of the loop, and not a whole lap later. A clerk who misses a floor on
-  the way down goes through the pit.
-- **"Settled"** means filled in and possible, whether or not it's right. Otherwise the picture would
-  confirm guesses. If three clerks are put in one car, none of the three is settled.
-- **"Without trial and error"** means that the fields can be filled in one at a time, each from the
-  fields so far and at most two memories, or three in a Chief case.
-- A tick is shown as a minute. The player is told each clerk's starting floor, and the span of time
-  in which they all stepped in. A clerk rides once, and sets off toward their destination.
-
-## The rules that it keeps
-
-Here a journey is *possible* if the elevator's rules allow it, leaving aside the room in the car. An
-*objection* is the message on a card that breaks those rules, and a *mark* is a memory's tick or
-cross.
-
-**Proved of the elevator**
+These rules are proved, for buildings of two to six floors:
 
 - Every car advances one place each minute, and no two are ever in the same place.
-- A clerk steps out the first time that their car is at their floor, or the second time if they
-  missed it. Nobody steps in or out in the loft or the pit, or rides a whole lap.
-- The journeys that a clerk may be given are exactly the possible ones, in a building of any size
-  from two floors to six.
-- The player's settled journeys never put three clerks in one car.
-- "I shared a car with", "passed me at floor" and "I had to let a car go" count as true exactly when
-  that happened, going by where each clerk was at each minute. What the other kinds of memory mean,
-  and the letter of the car that was let go, are only tested.
+- A journey is *possible* exactly when the clerk steps in at their own floor within the span of
+  time, sets off toward their destination, and steps out the first time that the car is there, or
+  the second if they missed it. Nobody steps in or out in the loft or the pit, or rides a whole lap.
+- "I shared a car with", "passed me at floor" and "I had to let a car go" are true exactly when that
+  happened, going by where each clerk was at each minute.
 
-**Proved of the player's entries and notes**
+What the other memories mean, and the letter of the car that was let go, are only tested, and the
+proofs about answers, marks and hints trust that code. Every kind of memory is compared with a model
+elevator, for every way that two rides can meet on up to four floors, for full cars on three, and on
+whole mornings. It's also tested that a memory is false if it names a stranger, its own teller, or
+one clerk twice.
+
+### The cases
+
+A search chooses each case's memories, and the page won't show a case that fails a separate check.
+It's proved that in a case which passes, the answer's journeys are possible and never put three in a
+car, every memory is true, and no other answer fits them all.
+
+"Without trial and error" means that the fields can be filled in one at a time, each from the fields
+so far and at most two memories, or three in a Chief case. That isn't proved, but is checked each
+time that a case is made.
+
+It's only tested that all 1,500 cases pass, are as they were published, and can be acted out in the
+model elevator. Each has a memory of company in a car, of a passing and of a full car. Each can be
+finished by hints alone, or by striking off choices one memory at a time.
+
+### The cards
+
+An *entry* is what's written in one field. A clerk's *remaining journeys* are the possible ones that
+agree with the card's entries and use nothing struck. Memories and other cards play no part in them.
+The dimming, marks, objections and picture go by the cards, and are never given the answer.
+
+These rules are proved:
 
 - The case closes exactly when every field matches the answer, whatever is struck.
-- A journey is settled exactly when it's filled in, it's possible, and it doesn't put three in a
-  car. The settled journey is the one that the player wrote.
-- No choice is both written and struck. Pressing one in the notes changes that one strike, fills in
-  nothing, and empties a field only if that choice is in it.
-- Writing a choice lifts its strike and no other. However many keys make up an entry, the only
-  strike lifted is on the choice that they end on, and no other field changes. Undo, pressed
-  straight after them, takes them all back. Telling keys from picks, and noticing that the focus has
-  left, are only tested.
-- The notes list just the choices that the fields offer. One shows as struck if it's struck, as
-  remaining if a remaining journey has it, and otherwise as dimmed.
-- A full card gets an objection exactly when it isn't settled. A card with blanks gets one exactly
-  when it has no remaining journey, or each would make a third in a car. Only clerks with full cards
-  count as taking up room, so three faint riders in one car get no objection.
-- The objection blames the notes exactly when the fields leave some journey and the strikes take
-  them all. Otherwise, the reason that it gives is only tested.
-- A ticked memory is true, and a crossed one false, whichever remaining journeys fill in the blanks.
-  A memory has its mark by the time that the cards it's about are full and possible.
+- A journey is *settled*, just as it's written, exactly when it's filled in, is possible, and
+  doesn't put three in a car. If it does, none of the three is settled. It needn't be right, or the
+  picture would confirm guesses.
+- The notes list just the choices that the fields offer, which cover every possible journey. An
+  unstruck choice is dimmed exactly when no remaining journey has it.
+- No choice is both written and struck. Writing one lifts its strike and no other. Pressing one in
+  the notes makes or lifts that one strike, fills in nothing, and empties a field only if that
+  choice is in it.
+- A full card gets an *objection*, a message that it breaks the elevator's rules, exactly when it
+  isn't settled. A card with blanks gets one exactly when it has no remaining journey, or each would
+  make a third in a car with two clerks whose cards are full. The objection blames the notes exactly
+  when the entries leave some journey and the strikes take them all.
+- A memory's *mark* is a tick only if it's true, and a cross only if it's false, whichever remaining
+  journeys fill in the blanks. It has its mark once the cards that it's about are full and possible.
 - While every entry and strike is right, no true choice is dimmed, and nothing is crossed or
   objected to. A closed case is all ticks.
-- A case's saved entries and strikes are all accepted if its cards offer every one of them, and
-  otherwise are all set aside. The cards offer every possible journey.
 
-**Proved of the hints**
+These are only tested:
 
-- A hint points out a mistake exactly when an entry or a strike is wrong, and wrong entries come
-  first. The field that it blames has a wrong entry, or has its true choice struck.
+- An objection that doesn't blame the notes gives the right reason.
+- A memory is marked as soon as the blanks can make no difference to it, leaving aside the room in a
+  car. With nothing struck, the marks, objections and hints match those recorded for 1,200 sets of
+  entries.
+- A dimmed choice can still be struck or written. Stepping in or out writes choices as a field does.
+- With its notes shut, a card that has strikes shows what remains for each blank field. It lists one
+  to three choices, and otherwise says how many there are.
+
+### Hints
+
+These rules are proved:
+
+- Hint points to a mistake exactly when an entry is wrong or a true choice is struck. Wrong entries
+  on any card come first. It names the clerk and the field that has the mistake, but not the choice.
 - Any other hint is about a blank field, whose value follows from the entries, the strikes and the
-  memories that it cites. Its reasoning never rules out the answer, or keeps a struck choice.
-- A hint cites no more memories than its case's limit. That the limit is two, or three in a Chief
-  case, is only tested.
+  memories that it cites. Its reasoning never rules out the answer, or keeps a struck choice. It
+  keeps to its case's limit on memories, though the limit itself is only tested.
 - Following a hint never writes in a wrong entry, or loses a right one. It strikes nothing, and the
   only strike that it lifts is the wrong one that it points to.
 
-**Proved of the faint riders**
+That hints finish a case from any entries and strikes is only tested, on a sample.
 
-- A card has a faint ride exactly when it has a time, a car, no destination and a remaining journey.
-  The ride is in that car, from that minute to the last at which a remaining journey ends.
-- At no minute are three clerks given a place in one car. A settled clerk always has theirs, and a
-  faint rider goes without only while two others have one. Which faint riders get the places is only
-  tested.
+### The picture
 
-The dimming, marks, objections and faint rides can't give the answer away, since the functions that
-work them out aren't given it.
+These rules are proved:
 
-**Checked each time a case is made.** A search chooses the memories, and a separate check replays
-the deductions. The page won't show a case that fails.
+- A clerk *rides faintly* exactly when their card has a time, a car, no destination and a remaining
+  journey. They ride in that car from that minute, up to and including the last at which a remaining
+  journey ends. That settles nothing.
+- At no minute do three clerks have a place in one car. A settled clerk always has theirs, and a
+  faint rider goes without only while two others have one.
 
-- It's proved that in a case which passes, the answer's journeys are possible and never put three in
-  a car, every memory is true, and no other answer fits them all.
-- That the case can be solved without trial and error is checked by that replay, and isn't proved.
+These are only tested:
 
-**Where the proofs stop**
-
-- They cover the functions in rules/, and not the page that calls them. Its controls, pictures and
-  English are only tested, and so is saving to the browser and reading back. A saved value that
-  can't be read blanks just its own case, but if what's stored isn't valid JSON, every case starts
-  blank.
-- They don't show that a case can always be made, that a next step can always be found for a hint,
-  or that nothing crashes.
-- Those about answers, marks and hints trust the code that says what each memory means and whom it's
-  about.
-
-**Only tested**
-
-- All 1,500 cases are as they were published, and pass that check. Each has a memory of company in a
-  car, of a passing and of a full car, and can be acted out in a model elevator.
-- Every kind of memory means what it does in that model, which shares no code with the rules. That's
-  tried for every way that two rides can meet on up to four floors, for full cars on three floors,
-  and on whole mornings at each level.
-- A memory is false if it names a clerk who doesn't exist, its own teller, or one clerk twice.
-- The English of each memory, and of the porter's comment on it, is compared with fixed sentences.
-- A memory is marked as soon as the blanks can make no difference to it. Marks take no account of
-  the room in a car.
-- Hints finish all 1,500 cases from blank cards, and a sample of them from other entries and
-  strikes, right or wrong.
-- All 1,500 can be finished by striking off choices, one memory at a time.
-- With nothing struck, the marks, objections and hints are those that the page gave before it had
-  notes. That's compared on 1,200 sets of entries, in 150 cases.
-- The page shows what the rules work out, through random entries, strikes, hints, undo and reloads.
-  That includes what a card shows with its notes shut.
-- On random cards that crowd one car, every clerk is in the picture, a faint rider is drawn just
-  once, and nobody else is moved by them. That's tried between the minutes too. On the minute, no
-  figure or tag is on top of another, and faint rides last as long as in the model elevator.
-- Random keys in a card's fields, mixed with picks, strikes, Undo, Redo and moves of the focus, do
-  just what picking their last choice would have.
-- Each case keeps its own Undo and Redo, until a reload or another tab's change to that case. That's
-  tried with two tabs playing three cases at random.
+- The room that's left goes to whoever stepped in first, or in a tie to the earlier card. For anyone
+  else, a *tag* such as "R?" travels with the car until there's room.
+- A faint rider carries a question mark and never looks alarmed, and pressing the figure picks the
+  clerk. While they aren't in the car, they wait on their own floor, on the side where they step in.
+  A clerk with no remaining journey waits as for a blank card.
+- Every clerk is always in the picture, and nobody is aboard and on a landing at once. A clerk who
+  isn't a faint rider is drawn just where they'd be without faint riders. On the minute, no
+  figure or tag is on top of another.
+- The loop turns to a time that's chosen in a field, and starts at 9:00 when a case opens. The
+  picture glides after the slider, unless the browser is set to reduce motion.
 - In the timetable of each case's answer, no initial covers a letter or another initial.
-- The rules for small windows are tried in up to 24 sizes, which include the smallest and those on
-  each side of the main changes of layout. The phones are Chromium's emulation of one.
-- The drawings, the controls, addresses and saving.
+
+### Undo and saving
+
+Keys that are pressed in one field are one entry, and the field takes each choice as they reach it.
+It's proved that only the choice they end on loses its strike, that no other field changes, and that
+one Undo straight afterward takes them all back. It's also proved that a case's saved entries and
+strikes are all accepted if its cards offer every one, and are otherwise all set aside.
+
+These rules are only tested, mostly by random play against a plain model:
+
+- An entry by keys ends when the focus leaves the field, another case opens, or the cards are
+  changed some other way. Keys that end where they began are no step of Undo. A pick from a list
+  that a mouse or a finger has opened is an entry of its own.
+- Each press in the notes is one step of Undo. So is Erase all, which clears the strikes too.
+- Each case has its own Undo and Redo, which change no other case. Another tab's change to a case
+  clears that case's, even while a different one is open, and a reload clears them all.
+- Each case has an address to share, such as `?case=senior-12`, and the browser keeps its entries
+  and strikes. A saved value that can't be read blanks just its own case, but if what's stored isn't
+  valid JSON, every case starts blank.
+
+### Small windows
+
+These rules are for every window of at least 320x553 upright, or 568x280 sideways. They're only
+tested, in up to 24 sizes, with the smallest and those on each side of the main changes of layout.
+
+- Every control can be brought into view and pressed, and the press goes to that control.
+- The picture's controls keep to its side of the page, and take two lines where their words don't
+  fit on one. The picture holds still as the "Into" buttons and "Step out" come and go.
+- "Case closed" comes into sight, and can be put away, which changes nothing on the cards. It's back
+  when the case is next closed or opened. A hint that's too long for the window scrolls.
+- Whatever is tabbed to on a card is scrolled clear of the toolbar and the picture, and of a hint or
+  the report as far as there's room.
 
 ## Known limits
 
 - The page has only been tried in Chromium, and never on a real phone or with a screen reader.
-- Typing "Floor 3" over "Floor 4" can enter "Floor 3, missed". That's how the browser searches a list.
+- Typing "Floor 3" over "Floor 4" can enter "Floor 3, missed", because of how the browser searches a
+  list.
 - An entry can overwrite another tab's save to the same case, if this tab hasn't yet heard of it.
 - The page doesn't say when saved work can't be read. It keeps invalid JSON under the storage key
   `endless-elevator.unread`, but doesn't offer it back.
@@ -218,28 +193,38 @@ the deductions. The page won't show a case that fails.
 
 ## The code
 
+    stet test             # runs the tests
+    stet test --scripts   # also compares the 1,500 cases as JavaScript
+    stet prove            # proves the claims
+    stet release          # writes the site to site/dist
+
 | In site/src | What it has |
 |-|-|
-| rules/ | The elevator, the memories, the notes, Undo, the faint riders, the solver and the making of cases, with all of the claims. Start at shaft.stet, and end at puzzle.stet |
-| state/ | The open case with its entries and strikes, each case's Undo, the slider, the picked clerk, the hint and the keys |
-| views/ | The markup and the SVG, each with its style sheet |
-| The rest | The cast, the English, the picture's geometry and the cases' names |
+| rules/shaft, journey, office, capacity, memory | The elevator, and what the memories mean. Start here. |
+| rules/choice, card, ledger, worksheet | The fields, a card and its remaining journeys, the check of saved cards, and Undo |
+| rules/settling, objection, marking, notes, faint, hint | What's worked out from the cards |
+| rules/level, rush, witnesses, selection, solver, deduction, puzzle | The making and checking of a case, which the code calls a `Puzzle` |
+| state/address, drawer, desk, edits | Which case is open, what's saved, what's worked out from it, and the player's changes |
+| state/dial, escort, porter, commands | The slider, the picked clerk, the hint and the keys |
+| app, views/ | The markup and the SVG, with a style sheet beside each view |
+| scene, poses, seats, landings, tags | Where things are in the picture |
+| cast, wording, advice, case_id | The clerks, the English and the cases' names |
 
-A case is made from its level and number alone, and shared addresses and saved entries rely on it
-staying the same. So catalog.tests has fingerprints of all 1,500, and fails if a change to the code
-or to Stet's random numbers alters one. Mend the change, and not the fingerprints. The script in
-test/ compares them as JavaScript too, and `stet test --scripts` runs it.
+A file's tests are beside it, and those that span several files are named for their subject, such as
+two_tabs.tests and views/focus.tests. The page tests share the helpers in player.tests and
+windows.tests. Keep the model elevator (rules/model.tests) and the model of Undo (notebook.tests)
+apart from the code that they check, or one slip would change both.
 
-The model elevator is rules/model.tests. Keep it apart from the rules, or one slip would change
-both.
+A case is made from its level and number alone, and shared addresses and saved work rely on that. So
+catalog.tests has fingerprints of all 1,500, and fails if a change to the code or to Stet's random
+numbers alters one. Mend the change, and not the fingerprints.
 
-The picture and the toolbar are pinned over the cards, and their heights come from two variables in
-style.css. Anything that has to keep clear of them should go by those. windows.tests has the sizes
-that the layout is tested at, so add to it when you add a breakpoint.
+The picture and the toolbar are pinned over the cards. Anything that has to keep clear of them
+should go by the two variables in style.css that set their heights. When you add a breakpoint, add
+its sizes to windows.tests.
 
 The page uses Stet's look, icons, tabs, dialog, tooltips, shortcuts and undo. It leaves out
-extra/data_table, since the entries are on cards beside the memories, and the timetable is a drawing
-with lines across it and nothing to sort. It leaves out widgets/menus, since the choices are plain
-words that suit the browser's own select, and widgets/toasts, since a hint has several lines and
-two stages. The notes aren't in a Popover or a MultiSelect, which float over the memories and close
-at a press outside. They have to stay open while the player reads and turns the loop.
+extra/data_table, since the entries are on cards and the timetable is a drawing with nothing to
+sort. It leaves out widgets/menus, since the choices suit the browser's own select, and
+widgets/toasts, since a hint has several lines and two stages. The notes aren't in a Popover or a
+MultiSelect, since they have to stay open, and off the memories, while the player turns the loop.

@@ -1,5 +1,5 @@
 import test_tabs { css, open_tab }
-import ./player { fill_in, solve_first_case }
+import ./player { fill_in, solve_first_case, turn_to }
 import ./windows
 
 with test_tabs
@@ -13,6 +13,25 @@ test "the first case tells where each clerk starts, and what they remember" {
     "I had to let car C go, as Rosa and Sami filled it. I took the next.",
   ]
   expect tab.count(css(".memory")) == 6
+}
+
+// Floor 3 is at y = -180, and floor 4 at -240.
+test "the example in README.md works as it's told" {
+  tab = open_tab("/")
+  expect tab.address() == "/?case=junior-1"
+  tab.type("Pia's car", "D")
+  var heights = List<Text>()
+  for tick in 0..=6 {
+    turn_to(tab, tick)
+    heights.push(tab.attribute(css(".cabin", text: "D"), "transform") else "nowhere")
+  }
+
+  expect heights.find_where(it => it.ends_with(" -180.0)")) == 5
+    and heights[6].ends_with(" -240.0)")
+  tab.type("Pia's time", "9:05")
+  tab.type("Pia's destination", "Floor 4")
+  expect tab.texts(css(".fits q")) == ["It was 9:06 when I stepped out."]
+  expect tab.texts(css(".tally")) == ["1 of 4 journeys settled"]
 }
 
 test "filling in a card settles a journey, and blanking a field unsettles it" {
