@@ -3,7 +3,7 @@ import random
 import ./capacity
 import ./card { Card }
 import ./choice { Field }
-import ./deduction { Step }
+import ./deduction
 import ./journey { Journey }
 import ./ledger
 import ./level { Level }
